@@ -1,0 +1,59 @@
+// A search tree that hangs from its root. Each number in it is a fork, whose two sides may be bare.
+pub type Tree = bare | fork(left: Tree, number: Int, right: Tree)
+
+// The numbers as they're read from left to right.
+pub spec fn reading(tree: Tree) -> [Int] {
+  match tree {
+    :bare => []
+    :fork(left, number, right) => reading(left) + [number] + reading(right)
+  }
+}
+
+// Each number is larger than all those before it, so none appears twice.
+pub spec fn is_ascending(numbers: [Int]) -> Bool {
+  every later in 0..numbers.size {
+    every earlier in 0..later { numbers[earlier] < numbers[later] }
+  }
+}
+
+// How many levels the longest branch hangs down.
+pub fn Tree.depth(self) -> Int {
+  claim result >= 0
+
+  match self {
+    :bare => 0
+    :fork(left, _, right) => 1 + max(left.depth(), right.depth())
+  }
+}
+
+// The forks that `fruit` passes as it falls, from the top. It goes left at a larger number, and
+// right at a smaller one.
+pub fn Tree.route(self, fruit: Int) -> List<Int> {
+  match self {
+    :bare => []
+    :fork(left, number, _) if fruit < number => [number] + left.route(fruit)
+    :fork(_, number, right) => [number] + right.route(fruit)
+  }
+}
+
+// The tree once `fruit` has fallen through it and attached.
+pub fn Tree.with_fruit(take self, fruit: Int) -> Tree {
+  claim if is_ascending(reading(self)) { is_ascending(reading(result)) }
+  claim every n: Int {
+    reading(result).has(n) == (n == fruit or reading(self).has(n))
+  }
+
+  match take self {
+    :bare => :fork(:bare, fruit, :bare)
+    :fork(left, number, right) if fruit < number => :fork(left.with_fruit(fruit), number, right)
+    :fork(left, number, right) if fruit > number => :fork(left, number, right.with_fruit(fruit))
+    :fork(left, number, right) => :fork(left, number, right)
+  }
+}
+
+// The tree that these numbers make if nobody rotates it.
+pub fn grown_from(numbers: [Int]) -> Tree {
+  var tree = Tree.bare
+  for number in numbers { tree = tree.with_fruit(number) }
+  tree
+}
