@@ -17,8 +17,17 @@ pub spec fn is_ascending(numbers: [Int]) -> Bool {
 }
 
 // How many levels the longest branch hangs down.
-pub fn Tree.depth(self) -> Int {
+pub spec fn depth_of(tree: Tree) -> Int {
   claim result >= 0
+
+  match tree {
+    :bare => 0
+    :fork(left, _, right) => 1 + max(depth_of(left), depth_of(right))
+  }
+}
+
+pub fn Tree.depth(self) -> Int {
+  claim result == depth_of(self)
 
   match self {
     :bare => 0
