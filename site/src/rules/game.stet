@@ -1,0 +1,91 @@
+// A game, one move at a time. Nothing here knows about time or the screen.
+import ./rotation { branch_on_route, deeper_side, is_even, is_rotation, rotated_on_route }
+import ./tree { Tree, depth_of, is_ascending, reading }
+
+pub type Ending = touched_floor | basket_empty
+
+pub type Game {
+  // Every number of the game, in the order that they fall.
+  pub readonly numbers: List<Int>,
+  // A branch touches the floor when it's this many levels deep.
+  pub readonly floor: Int,
+  pub readonly tree: Tree = :bare,
+  pub readonly attached: Size = 0,
+  // The level of the fork that the falling fruit is passing, or 0 while it's above the tree.
+  pub readonly level: Size = 0,
+  pub readonly rotations: Int = 0,
+}
+  claim @attached <= @numbers.size
+  // Read from left to right, the numbers are in order, and none is doubled.
+  claim is_ascending(reading(@tree))
+  // The tree holds every number that has fallen, and no others.
+  claim every n: Int { reading(@tree).has(n) == @numbers[..@attached].has(n) }
+
+// The first `planted` numbers are already hanging when the game begins.
+pub fn Game.new(numbers: [Int], floor: Int, planted: Size = 0) -> Game {
+  var game = Game { numbers, floor }
+  for _ in 0..planted { game.attach() }
+  game
+}
+
+pub fn Game.ending(self) -> Ending? {
+  claim (result == Ending.touched_floor) == (depth_of(@tree) >= @floor)
+  claim (result is none) == (depth_of(@tree) < @floor and @attached < @numbers.size)
+
+  if @tree.depth() >= @floor { return Ending.touched_floor }
+  if @attached == @numbers.size { return Ending.basket_empty }
+  none
+}
+
+pub fn Game.falling(self) -> Int? {
+  if @ending() is none { @numbers[@attached] } else { none }
+}
+
+// The numbers that are waiting behind the one that's falling.
+pub fn Game.waiting(self) -> List<Int> {
+  if @ending() is none { @numbers[@attached + 1..] } else { [] }
+}
+
+// The fruit that touches the floor doesn't count.
+pub fn Game.score(self) -> Int {
+  if @ending() == Ending.touched_floor { @attached - 1 } else { @attached }
+}
+
+// The fork that the falling fruit is passing, with all that hangs from it. It's bare if there's
+// none.
+pub fn Game.passing(self) -> Tree {
+  fruit = @falling() else return :bare
+  if @level == 0 { :bare } else { branch_on_route(@tree, fruit, @level - 1) }
+}
+
+// Rotates the fork that's being passed, and returns whether anything moved.
+pub fn Game.press(edit self) -> Bool {
+  claim is_rotation(old @passing(), @passing())
+  claim result == not is_even(old @passing())
+  claim if not result { identical(self, old self) }
+
+  // A press never loses the game, or changes how the numbers read.
+  claim @ending() == old @ending()
+  claim reading(@tree) == reading(old @tree)
+
+  if deeper_side(@passing()) is none { return false }
+  @tree = rotated_on_route(@tree, @numbers[@attached], @level - 1)
+  @rotations += 1
+  true
+}
+
+// Moves the falling fruit on to its next fork, or attaches it if there are no more.
+pub fn Game.advance(edit self) {
+  claim if old @ending() is not none { identical(self, old self) }
+  claim @numbers == old @numbers and old @attached <= @attached <= old @attached + 1
+
+  fruit = @falling() else return
+  if @level < @tree.route(fruit).size { @level += 1 } else { @attach() }
+}
+
+fn Game.attach(edit self) {
+  fruit = @falling() else return
+  @tree = @tree.with_fruit(fruit)
+  @attached += 1
+  @level = 0
+}

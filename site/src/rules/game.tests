@@ -1,0 +1,53 @@
+import ./sketch { sketch }
+
+// Lets one fruit fall all the way, with a press at each of these levels.
+fn drop(edit game: Game, presses: [Int]) {
+  attached = game.attached
+  while game.attached == attached {
+    if presses.has(game.level) { _ = game.press() }
+    game.advance()
+  }
+}
+
+test "a fruit passes each fork on its route, and then attaches" {
+  var game = Game([50, 30, 70, 40, 10], 7, planted: 3)
+  expect game.falling() == 40 and game.waiting() == [10]
+  expect game.passing() == :bare
+  game.advance()
+  expect sketch(game.passing()) == "(30 50 70)"
+  game.advance()
+  expect sketch(game.passing()) == "30"
+  game.advance()
+  expect sketch(game.tree) == "((. 30 40) 50 70)"
+  expect game.falling() == 10 and game.score() == 4
+}
+
+test "a press does nothing above the tree, or at an even fork" {
+  var game = Game([50, 30, 40], 7, planted: 2)
+  drop(edit game, [0, 2])
+  expect sketch(game.tree) == "((. 30 40) 50 .)" and game.rotations == 0
+}
+
+test "after a rotation, the fruit is steered by the number that was lifted" {
+  var game = Game([50, 30, 10, 40], 7, planted: 3)
+  drop(edit game, [1])
+  expect sketch(game.tree) == "(10 30 (40 50 .))" and game.rotations == 1
+}
+
+test "a kink takes two rotations on successive drops" {
+  var game = Game([70, 30, 50, 60, 80], 4, planted: 3)
+  drop(edit game, [2])
+  expect sketch(game.tree) == "((30 50 60) 70 .)"
+  drop(edit game, [1])
+  expect sketch(game.tree) == "(30 50 (60 70 80))"
+  expect game.ending() == Ending.basket_empty and game.score() == 5
+}
+
+test "the game ends when a branch touches the floor, and that fruit doesn't count" {
+  var game = Game([1, 2, 3, 4], 3, planted: 2)
+  expect game.ending() is none
+  drop(edit game, [])
+  expect game.ending() == Ending.touched_floor and game.score() == 2
+  expect game.falling() is none and game.waiting().is_empty()
+  expect not game.press()
+}
