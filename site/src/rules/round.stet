@@ -1,0 +1,36 @@
+// A game with a clock, which moves the fruit on from each fork when its time there is up.
+import ./game { Game }
+
+pub type Round {
+  pub readonly game: Game,
+  // Without a clock, the fruit waits at each fork until it's sent on.
+  pub readonly is_timed: Bool,
+  // How much of its time at this fork the fruit has used, from 0 to 1.
+  pub readonly progress: F64 = 0.0,
+}
+
+pub fn Round.new(take game: Game, is_timed: Bool) -> Round { Round { game, is_timed } }
+
+// Each fruit spends less time at a fork than the one before it did.
+pub fn seconds_per_fork(attached: Int) -> F64 { 0.25 + 0.96.pow(F64(attached)) }
+
+// How many times faster this fruit falls than the first one.
+pub fn Round.speed(self) -> F64 { seconds_per_fork(0) / seconds_per_fork(@game.attached) }
+
+pub fn Round.pass_time(edit self, seconds: F64) {
+  if @game.ending() is not none or (@game.level > 0 and not @is_timed) { return }
+
+  // There's nothing to decide above the tree, so the fruit doesn't stay there as long.
+  share = if @game.level == 0 { 0.6 } else { 1.0 }
+  @progress += seconds / (share * seconds_per_fork(@game.attached))
+
+  // Any time that's left over is dropped, so that a slow frame can't skip a fork.
+  if @progress >= 1.0 { @roll_on() }
+}
+
+pub fn Round.roll_on(edit self) {
+  @game.advance()
+  @progress = 0.0
+}
+
+pub fn Round.press(edit self) -> Bool { @game.press() }
