@@ -1,0 +1,58 @@
+// Where each fruit hangs. Every number has a column of its own, so the picture reads in order from
+// left to right, and a rotation only moves fruit up and down.
+import ../rules/rotation { levels }
+import ../rules/tree { Tree, reading }
+
+pub data Point { x: F64, y: F64 }
+
+// `load` is how many fruit hang from the branch that leads here.
+pub data Spot { key number: Int, level: Int, parent: Int?, load: Int }
+
+// One spot for each fruit, from left to right.
+pub fn spots(branch: Tree, level: Int = 1, parent: Int? = none) -> List<Spot> {
+  claim result.map(spot => spot.number) == reading(branch)
+  claim result.map(spot => spot.level) == levels(branch, level)
+
+  :fork(left, number, right) = branch else return []
+  before = spots(left, level + 1, number)
+  after = spots(right, level + 1, number)
+  before + [Spot { number, level, parent, load: before.size + 1 + after.size }] + after
+}
+
+// The columns and levels of a picture, in pixels. `top` is the middle of the top fruit, and a fruit
+// at the level `floor` rests on `ground`.
+pub data Grid { width: F64, top: F64, ground: F64, floor: Int, columns: Int }
+
+pub fn Grid.column_width(self) -> F64 {
+  min(@width / F64(@columns + 2), (@ground - @top) / F64(@floor) * 1.15)
+}
+
+// Two fruit on one level always have a column between them, so this is small enough to keep them
+// apart.
+pub fn Grid.radius(self) -> F64 {
+  min(@column_width() * 0.96, min((@ground - @top) / F64(@floor) * 0.34, 28.0))
+}
+
+pub fn Grid.x(self, column: Int) -> F64 {
+  @width / 2.0 + (F64(column) - F64(@columns - 1) / 2.0) * @column_width()
+}
+
+pub fn Grid.y(self, level: Int) -> F64 {
+  @top + (@ground - @radius() - @top) * F64(level - 1) / F64(@floor - 1)
+}
+
+// A fruit as it's drawn.
+pub data Bead { spot: Spot, at: Point }
+
+pub fn Grid.beads(self, tree: Tree) -> List<Bead> {
+  var beads = List<Bead>()
+  for column, spot in spots(tree) {
+    beads.push(Bead { spot, at: Point { x: @x(column), y: @y(spot.level) } })
+  }
+
+  beads
+}
+
+pub fn position(beads: [Bead], number: Int?) -> Point? {
+  beads.first_where(bead => bead.spot.number == number)?.at
+}

@@ -1,0 +1,29 @@
+import ../rules/balanced { Balanced }
+import ../rules/tree { grown_from }
+
+test "each spot knows its level, its parent and its load" {
+  expect spots(grown_from([30, 10, 20])) == [
+    Spot { number: 10, level: 2, parent: 30, load: 2 },
+    Spot { number: 20, level: 3, parent: 10, load: 1 },
+    Spot { number: 30, level: 1, parent: none, load: 3 },
+  ]
+}
+
+test "a fruit touches the ground at the floor's level, and not before" {
+  grid = Grid { width: 900.0, top: 100.0, ground: 500.0, floor: 7, columns: each(7, 30, 64) }
+  expect (grid.y(7) + grid.radius() - 500.0).abs() < 0.001
+  expect grid.y(6) + grid.radius() < 450.0
+}
+
+test "fruit stays in order, inside the picture and clear of other fruit" {
+  count = each(1, 2, 7, 20, 40, 64)
+  grid = Grid { width: each(320.0, 1600.0), top: 90.0, ground: 400.0, floor: 7, columns: count }
+  beads = grid.beads(Balanced(List.filled_by(count, i => i)).tree)
+  for i, bead in beads {
+    expect grid.radius() <= bead.at.x <= grid.width - grid.radius()
+    for other in beads[..i] {
+      expect other.at.x < bead.at.x
+      expect (bead.at.x - other.at.x).hypot(bead.at.y - other.at.y) > 2.0 * grid.radius()
+    }
+  }
+}
