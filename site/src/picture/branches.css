@@ -1,0 +1,1 @@
+.branch { fill: none; stroke: #a9794f; stroke-linecap: round }

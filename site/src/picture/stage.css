@@ -1,0 +1,15 @@
+#stage {
+  position: absolute;
+  inset: 0;
+  width: 100%;
+  height: 100%;
+  background: linear-gradient(#111b33, #222a52 45%, #4d3a63 72%, #a85f62 92%);
+  user-select: none;
+}
+
+.level { stroke: #ffffff1c; stroke-dasharray: 2 6 }
+.level-name { fill: #fff8; font-size: 11px }
+.floor { stroke: #4c8a5a; stroke-width: 3 }
+.plumb-line { stroke: #ffffff0d }
+.number-line text { font-size: 14px; font-weight: 700; text-anchor: middle }
+.number-line.crowded text { font-size: 11px }

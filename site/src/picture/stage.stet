@@ -1,0 +1,66 @@
+// The picture of a round, which fills whatever room it's given.
+import page
+import ../rules/round { Round }
+import ./branches { Branches }
+import ./fruit { Fruit, hue }
+import ./layout { Bead, Grid }
+import ./scenery { Backdrop, Canopy }
+
+const ground_height = 44.0
+
+pub view Stage(round: Round) {
+  var width = 900.0
+  var height = 560.0
+
+  live grid = Grid {
+    width: @width,
+    top: 44.0 + @height * 0.13,
+    ground: @height - ground_height,
+    floor: round.game.floor,
+    columns: round.game.attached,
+  }
+
+  live beads = @grid.beads(round.game.tree)
+
+  task measure {
+    await page.watch_rect("#stage", found => {
+      if found is some(box) and box.width > 0.0 { (@width, @height) = (box.width, box.height) }
+    })
+  }
+
+  <svg id="stage" viewBox="0 0 {@width} {@height}" role="img" aria-label="The tree">
+    <Backdrop width={@width} height={@height} ground={@grid.ground}/>
+    <Levels grid={@grid}/>
+    <NumberLine beads={@beads} grid={@grid}/>
+    <Branches beads={@beads} radius={@grid.radius()}/>
+    <g class="hanging">
+      for bead in @beads key bead.spot.number {
+        <Fruit number={bead.spot.number} at={bead.at} radius={@grid.radius()}/>
+      }
+    </g>
+    <Canopy width={@width}/>
+  </svg>
+}
+
+view Levels(grid: Grid) {
+  for level in 1..grid.floor {
+    <path class="level" d="M 0 {grid.y(level)} H {grid.width}"/>
+    <text class="level-name" x="6" y={grid.y(level) - 5.0}>"{level}"</text>
+  }
+  <path class="floor" d="M 0 {grid.ground} H {grid.width}"/>
+}
+
+// Each number is written on the ground, straight below its fruit.
+view NumberLine(beads: List<Bead>, grid: Grid) {
+  live is_crowded = grid.column_width() < 22.0
+
+  <g class="number-line" class.crowded={@is_crowded}>
+    for column, bead in beads key bead.spot.number {
+      below = if not @is_crowded { 28.0 } else if column % 2 == 0 { 19.0 } else { 34.0 }
+      <path class="plumb-line" d="M {bead.at.x} {bead.at.y} V {grid.ground}"/>
+      <text x={bead.at.x} y={grid.ground + below} fill="oklch(0.83 0.13 {hue(bead.spot.number)})">
+        "{bead.spot.number}"
+      </text>
+    }
+  </g>
+}
