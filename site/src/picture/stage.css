@@ -13,3 +13,4 @@
 .plumb-line { stroke: #ffffff0d }
 .number-line text { font-size: 14px; font-weight: 700; text-anchor: middle }
 .number-line.crowded text { font-size: 11px }
+.falling { filter: drop-shadow(0 0 7px #fff9) }

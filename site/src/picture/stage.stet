@@ -4,6 +4,7 @@ import ../rules/round { Round }
 import ./branches { Branches }
 import ./fruit { Fruit, hue }
 import ./layout { Bead, Grid }
+import ./pose { Pose }
 import ./scenery { Backdrop, Canopy }
 
 const ground_height = 44.0
@@ -17,10 +18,24 @@ pub view Stage(round: Round) {
     top: 44.0 + @height * 0.13,
     ground: @height - ground_height,
     floor: round.game.floor,
-    columns: round.game.attached,
+    columns: round.game.attached + (if round.game.falling() is none { 0 } else { 1 }),
   }
 
-  live beads = @grid.beads(round.game.tree)
+  live target = Pose(round, @grid)
+  var pose = @target
+  live hanging = @pose.beads.filter(bead => not @pose.is_bud(bead))
+
+  task glide {
+    var last_frame = await Window.next_frame()
+    loop {
+      now = await Window.next_frame()
+      if @pose != @target {
+        @pose = @pose.glided(@target, share_of_the_way(now - last_frame))
+      }
+
+      last_frame = now
+    }
+  }
 
   task measure {
     await page.watch_rect("#stage", found => {
@@ -31,15 +46,25 @@ pub view Stage(round: Round) {
   <svg id="stage" viewBox="0 0 {@width} {@height}" role="img" aria-label="The tree">
     <Backdrop width={@width} height={@height} ground={@grid.ground}/>
     <Levels grid={@grid}/>
-    <NumberLine beads={@beads} grid={@grid}/>
-    <Branches beads={@beads} radius={@grid.radius()}/>
+    <NumberLine beads={@hanging} grid={@grid}/>
+    <Branches beads={@hanging} radius={@pose.radius}/>
     <g class="hanging">
-      for bead in @beads key bead.spot.number {
-        <Fruit number={bead.spot.number} at={bead.at} radius={@grid.radius()}/>
+      for bead in @hanging key bead.spot.number {
+        <Fruit number={bead.spot.number} at={bead.at} radius={@pose.radius}/>
       }
     </g>
+    if @pose.tumbler is some(tumbler) {
+      <g class="falling">
+        <Fruit number={tumbler.number} at={tumbler.at} radius={@pose.radius} spin={tumbler.spin}/>
+      </g>
+    }
     <Canopy width={@width}/>
   </svg>
+}
+
+fn share_of_the_way(milliseconds: F64) -> F64 {
+  if Window.matches_media("(prefers-reduced-motion: reduce)") { return 1.0 }
+  1.0 - (-milliseconds / 75.0).exp()
 }
 
 view Levels(grid: Grid) {
