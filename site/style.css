@@ -15,6 +15,8 @@
   --muted-foreground: #a9c2b6;
   --accent: #24483e;
   --border: #2a4a41;
+  --sidebar: var(--foliage);
+  --primary-text: var(--gold);
   --primary: var(--gold);
   --primary-foreground: #2a1a00;
   --radius: 12px;
@@ -33,7 +35,3 @@
 
 h1 { font-size: 1.75rem; white-space: nowrap }
 h1 em { display: inline-block; rotate: 5deg; color: var(--gold) }
-
-main { display: grid }
-.board { display: flex; flex-direction: column; overflow: hidden; border-radius: 18px; background: var(--foliage) }
-.window { position: relative; flex: 1; min-height: 300px }

@@ -1,0 +1,52 @@
+.board {
+  display: flex;
+  flex-direction: column;
+  height: calc(100dvh - 88px);
+  min-height: 460px;
+  overflow: hidden;
+  border-radius: 18px;
+  background: var(--foliage);
+}
+
+.figures { display: flex; align-items: center; gap: 28px; height: 52px; margin: 0; padding: 4px 18px 0 }
+.figures > div { display: flex; align-items: baseline; gap: 8px }
+dt { color: var(--muted-foreground); font-size: 0.8rem }
+dd { margin: 0; font-size: 1.35rem; font-weight: 700; font-variant-numeric: tabular-nums; white-space: nowrap }
+.figures > .waiting { align-items: center; gap: 4px; margin-left: auto }
+.waiting svg { display: block; width: 32px }
+
+.window { position: relative; flex: 1 }
+.window.active { cursor: pointer; touch-action: none; -webkit-tap-highlight-color: transparent }
+
+.controls { display: flex; align-items: center; gap: 10px; padding: 10px 18px }
+.controls button { height: 48px; font-size: 1rem; touch-action: manipulation }
+
+.notice {
+  position: absolute;
+  inset: auto 12px 56px;
+  display: flex;
+  flex-wrap: wrap;
+  align-items: center;
+  justify-content: center;
+  gap: 10px 20px;
+  width: fit-content;
+  margin: auto;
+  padding: 12px 20px;
+  border: 1px solid #fff2;
+  border-radius: 18px;
+  background: #0b1a18e6;
+  box-shadow: 0 10px 30px #0006;
+}
+
+.notice.high { inset: 8px 12px auto }
+.notice h2 { font-size: 1.25rem; text-align: center }
+
+@media (width < 700px) {
+  .board { height: calc(100dvh - 112px) }
+  .figures { gap: 16px; padding-inline: 12px }
+  .figures > div:not(.waiting) { flex-direction: column; gap: 0; line-height: 1.2 }
+  dd { font-size: 1.1rem }
+  .waiting svg { width: 26px }
+  .controls { flex-wrap: wrap; padding: 8px 12px 12px }
+  .controls button { flex: 1 }
+}

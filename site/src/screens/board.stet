@@ -1,0 +1,72 @@
+// The stage, with its figures above it and its controls below.
+import icons { Icon }
+import widgets/shortcuts { KeyCaps }
+import ../picture/fruit { Fruit }
+import ../picture/layout { Point }
+import ../picture/stage { Stage }
+import ../rules/round { Round }
+
+// `notice` is drawn over the stage.
+pub view Board(
+  round: Round,
+  is_active: Bool,
+  figures: view(),
+  notice: view(),
+  on.press,
+  on.roll_on,
+) {
+  live game = round.game
+
+  <section class="board" aria-label="Board">
+    <dl class="figures">
+      figures()
+      <Waiting numbers={@game.waiting()}/>
+    </dl>
+    <div
+      class="window"
+      class.active={is_active}
+      on.pointerdown={if event.button == 0 { on.press() }}
+    >
+      <Stage round={round}/>
+      notice()
+    </div>
+    <div class="controls">
+      <button id="rotate" class="primary" disabled={not is_active} on.click={on.press()}>
+        <Icon name={icons.refresh_cw}/>
+        "Rotate"
+        <span class="wide-only" aria-hidden="true"><KeyCaps keys="space"/></span>
+      </button>
+      <button disabled={not is_active} on.click={on.roll_on()}>
+        <Icon name={icons.chevrons_down}/>
+        "Roll on"
+        <span class="wide-only" aria-hidden="true"><KeyCaps keys="down"/></span>
+      </button>
+    </div>
+  </section>
+}
+
+pub view Figure(id: HtmlName, label: Str, children: view()) {
+  <div><dt>{label}</dt><dd id={id}>children()</dd></div>
+}
+
+view Waiting(numbers: List<Int>) {
+  if numbers.is_empty() { return }
+  <div class="waiting">
+    <dt>"Next"</dt>
+    for number in numbers[..min(numbers.size, 3)] {
+      <dd>
+        <svg viewBox="-22 -30 44 54">
+          <Fruit number={number} at={Point { x: 0.0, y: 0.0 }} radius={20.0}/>
+        </svg>
+      </dd>
+    }
+  </div>
+}
+
+// A card over the stage. It's low down, unless there's a fruit on the floor to be seen.
+pub view Notice(title: Str, is_high: Bool = false, children: view()) {
+  <div class="notice" class.high={is_high}>
+    <h2>{title}</h2>
+    <div class="row">children()</div>
+  </div>
+}

@@ -1,0 +1,36 @@
+// The screen of the main game.
+import icons { Icon }
+import ../state/arcade
+import ./board { Board, Figure, Notice }
+
+pub view Play() {
+  live game = arcade.round.game
+
+  <Board
+    round={arcade.round}
+    is_active={arcade.phase == :playing}
+    on.press={arcade.press()}
+    on.roll_on={arcade.roll_on()}
+  >
+    view figures() {
+      <Figure id="score" label="Fruit">"{@game.score()}"</Figure>
+      <Figure id="depth" label="Depth">"{@game.tree.depth()} of {@game.floor - 1}"</Figure>
+      <Figure id="speed" label="Speed">"{arcade.round.speed().to_fixed(1)}×"</Figure>
+    }
+    view notice() { <PlayNotice/> }
+  </Board>
+}
+
+view PlayNotice() {
+  match arcade.phase {
+    :ready => <Notice title="Keep the branches off the floor">
+      <button id="start" class="primary" on.click={arcade.start()}>
+        <Icon name={icons.play}/>"Start"
+      </button>
+    </Notice>
+    :playing => {}
+    :over => <Notice title="A branch touched the floor" is_high={true}>
+      <button class="primary" on.click={arcade.start()}>"Play again"</button>
+    </Notice>
+  }
+}
