@@ -1,27 +1,20 @@
 @import "stet/look";
 
-@palette { color: #ffc457 }
+@palette { color: #2c8a60 }
 
 :root, .app {
   --foliage: #112a24;
   --gold: #ffc457;
   --ice: #8fe3ff;
   --alarm: #ff8577;
-  --background: #0b1a18;
-  --foreground: #f4efe2;
-  --card: var(--foliage);
-  --popover: var(--foliage);
-  --muted: #1b3a32;
-  --muted-foreground: #a9c2b6;
-  --accent: #24483e;
-  --border: #2a4a41;
-  --sidebar: var(--foliage);
-  --primary-text: var(--gold);
   --primary: var(--gold);
   --primary-foreground: #2a1a00;
+  --font-size: 16px;
   --radius: 12px;
   --font-heading: "Iowan Old Style", "Palatino Linotype", Palatino, Georgia, serif;
 }
+
+html, body { background: #0b1a18 }
 
 .app {
   display: grid;

@@ -4,6 +4,7 @@ import ../rules/round { Round }
 import ./branches { Branches }
 import ./fruit { Fruit, hue }
 import ./layout { Bead, Grid }
+import ./marks { Depths, Rings, Route, Spotlight }
 import ./pose { Pose }
 import ./scenery { Backdrop, Canopy }
 
@@ -13,12 +14,14 @@ pub view Stage(round: Round) {
   var width = 900.0
   var height = 560.0
 
+  live game = round.game
+  live passing = @game.passing()
   live grid = Grid {
     width: @width,
     top: 44.0 + @height * 0.13,
     ground: @height - ground_height,
-    floor: round.game.floor,
-    columns: round.game.attached + (if round.game.falling() is none { 0 } else { 1 }),
+    floor: @game.floor,
+    columns: @game.attached + (if @game.falling() is none { 0 } else { 1 }),
   }
 
   live target = Pose(round, @grid)
@@ -48,11 +51,15 @@ pub view Stage(round: Round) {
     <Levels grid={@grid}/>
     <NumberLine beads={@hanging} grid={@grid}/>
     <Branches beads={@hanging} radius={@pose.radius}/>
+    <Route game={@game} pose={@pose}/>
+    <Spotlight passing={@passing} pose={@pose} progress={round.progress}/>
+    <Rings tree={@game.tree} pose={@pose}/>
     <g class="hanging">
       for bead in @hanging key bead.spot.number {
         <Fruit number={bead.spot.number} at={bead.at} radius={@pose.radius}/>
       }
     </g>
+    <Depths passing={@passing} pose={@pose} width={@width}/>
     if @pose.tumbler is some(tumbler) {
       <g class="falling">
         <Fruit number={tumbler.number} at={tumbler.at} radius={@pose.radius} spin={tumbler.spin}/>

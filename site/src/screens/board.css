@@ -20,6 +20,11 @@ dd { margin: 0; font-size: 1.35rem; font-weight: 700; font-variant-numeric: tabu
 
 .controls { display: flex; align-items: center; gap: 10px; padding: 10px 18px }
 .controls button { height: 48px; font-size: 1rem; touch-action: manipulation }
+.caption { display: grid; flex: 1; align-content: start; height: 2.7em; line-height: 1.35 }
+.caption span { overflow: hidden; text-overflow: ellipsis; white-space: nowrap }
+#advice { color: var(--muted-foreground) }
+#advice.leaning { color: var(--gold); font-weight: 700 }
+#advice.elbow { color: var(--ice); font-weight: 700 }
 
 .notice {
   position: absolute;
@@ -49,4 +54,5 @@ dd { margin: 0; font-size: 1.35rem; font-weight: 700; font-variant-numeric: tabu
   .waiting svg { width: 26px }
   .controls { flex-wrap: wrap; padding: 8px 12px 12px }
   .controls button { flex: 1 }
+  .caption { flex-basis: 100% }
 }

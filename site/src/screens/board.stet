@@ -5,6 +5,7 @@ import ../picture/fruit { Fruit }
 import ../picture/layout { Point }
 import ../picture/stage { Stage }
 import ../rules/round { Round }
+import ./captions { caption }
 
 // `notice` is drawn over the stage.
 pub view Board(
@@ -16,6 +17,7 @@ pub view Board(
   on.roll_on,
 ) {
   live game = round.game
+  live words = caption(@game)
 
   <section class="board" aria-label="Board">
     <dl class="figures">
@@ -31,6 +33,11 @@ pub view Board(
       notice()
     </div>
     <div class="controls">
+      // On the clock, the words change too often to be read aloud.
+      <p class="caption" aria-live={if round.is_timed { "off" } else { "polite" }}>
+        <span id="event">{@words.event}</span>
+        <span id="advice" class={@words.shape.name}>{@words.advice}</span>
+      </p>
       <button id="rotate" class="primary" disabled={not is_active} on.click={on.press()}>
         <Icon name={icons.refresh_cw}/>
         "Rotate"

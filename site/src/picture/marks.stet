@@ -1,0 +1,67 @@
+// The marks that help a player to decide: the fruit's route, the rings and the spotlight.
+import ../rules/advice { shapes }
+import ../rules/game { Game }
+import ../rules/tree { Tree }
+import ./branches { curve }
+import ./fruit { placement }
+import ./layout { position }
+import ./pose { Pose }
+
+// The way that the fruit will go if nothing more is rotated, down to the bud where it would attach.
+pub view Route(game: Game, pose: Pose) {
+  live stops = if game.falling() is some(fruit) {
+    game.tree.route(fruit) + [fruit]
+  } else {
+    List<Int>()
+  }
+
+  <g class="route" class.doomed={@stops.size >= game.floor}>
+    for bead in pose.beads.filter(bead => @stops.has(bead.spot.number)) key bead.spot.number {
+      <path class="trail" d={curve(pose.beads, bead)}/>
+      if pose.is_bud(bead) {
+        <circle class="bud" r="18" transform={placement(bead.at, pose.radius)}/>
+      }
+    }
+  </g>
+}
+
+// A ring around each fork that's worth rotating.
+pub view Rings(tree: Tree, pose: Pose) {
+  live found = shapes(tree)
+
+  for number, shape in @found key number {
+    if shape is :leaning | :elbow and position(pose.beads, number) is some(at) {
+      <circle class="ring {shape.name}" r="25" transform={placement(at, pose.radius)}/>
+    }
+  }
+}
+
+// Lights up the fork that a press would rotate. Its rim runs out with the fruit's time there.
+pub view Spotlight(passing: Tree, pose: Pose, progress: F64) {
+  :fork(_, number, _) = passing else return
+  at = position(pose.beads, number) else return
+
+  <g transform="{placement(at, pose.radius)} rotate(-90)">
+    <circle class="spotlight" r="32"/>
+    <circle class="timer" r="32" pathLength="1" stroke-dasharray="{1.0 - progress} 1"/>
+  </g>
+}
+
+// How deep each side of that fork is, with an arrow on the side that a press would lift.
+pub view Depths(passing: Tree, pose: Pose, width: F64) {
+  :fork(left, number, right) = passing else return
+  at = position(pose.beads, number) else return
+  reach = pose.radius * 1.6 + 19.0
+
+  <Depth x={max(at.x - reach, 17.0)} y={at.y} depth={left.depth()} other={right.depth()}/>
+  <Depth x={min(at.x + reach, width - 17.0)} y={at.y} depth={right.depth()} other={left.depth()}/>
+}
+
+view Depth(x: F64, y: F64, depth: Int, other: Int) {
+  <g class="depth" class.deeper={depth > other} transform="translate({x} {y})">
+    <rect x="-16" y="-10" width="32" height="20" rx="10"/>
+    <text y="4.5">
+      if depth > other { "{depth}↑" } else { "{depth}" }
+    </text>
+  </g>
+}

@@ -1,0 +1,41 @@
+// What a rotation would do for each fork, which the page shows as rings and captions.
+import ./rotation { Side, deeper_side, rotated }
+import ./tree { Tree, depth_of }
+
+pub type Shape =
+  | even     // It can't be rotated.
+  | leaning  // One rotation makes it shorter.
+  | elbow    // It's the lower fork of a kink, and rotating it straightens the kink.
+  | kinked   // It's lopsided, but until its elbow is rotated it only swings across.
+  | tilted   // It's uneven, but a rotation leaves it just as long.
+
+// The shape of each fork, by its number.
+pub fn shapes(tree: Tree) -> Map<Int, Shape> {
+  var found = Map<Int, Shape>()
+  add_shapes(edit found, tree, false)
+  found
+}
+
+fn add_shapes(edit found: Map<Int, Shape>, branch: Tree, is_below_kink: Bool) {
+  :fork(left, number, right) = branch else return
+  found[number] = shape(branch, is_below_kink)
+  add_shapes(edit found, left, kinked_side(branch) == Side.left)
+  add_shapes(edit found, right, kinked_side(branch) == Side.right)
+}
+
+fn shape(branch: Tree, is_below_kink: Bool) -> Shape {
+  claim (result == :leaning) == (depth_of(rotated(branch)) < depth_of(branch))
+
+  if deeper_side(branch) is none { return :even }
+  if rotated(branch).depth() < branch.depth() { return :leaning }
+  if is_below_kink { return :elbow }
+  if kinked_side(branch) is none { :tilted } else { :kinked }
+}
+
+// The side that's deeper by two levels or more, if it bends back toward the middle.
+fn kinked_side(branch: Tree) -> Side? {
+  :fork(left, _, right) = branch else return none
+  if left.depth() > right.depth() + 1 and deeper_side(left) == Side.right { return Side.left }
+  if right.depth() > left.depth() + 1 and deeper_side(right) == Side.left { return Side.right }
+  none
+}
