@@ -7,6 +7,9 @@
   --gold: #ffc457;
   --ice: #8fe3ff;
   --alarm: #ff8577;
+  --dusk: linear-gradient(#111b33, #222a52 45%, #4d3a63 70%, #a85f62 90%, #16352c 97%);
+  --primary-hover: #ffd584;
+  --ring: #c98a1b;
   --primary: var(--gold);
   --primary-foreground: #2a1a00;
   --font-size: 16px;
@@ -14,7 +17,7 @@
   --font-heading: "Iowan Old Style", "Palatino Linotype", Palatino, Georgia, serif;
 }
 
-html, body { background: #0b1a18 }
+html, body, .app { background: #0b1a18 }
 
 .app {
   display: grid;

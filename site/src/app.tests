@@ -1,5 +1,7 @@
 import test_tabs { BrowserTab, becomes_true, css, open_tab, wait }
-import ./reading { drawn_levels, falling, hanging, make_moves, numbers_in, text_of }
+import ./reading {
+  drawn_levels, falling, hanging, make_moves, numbers_in, roll_to_the_floor, text_of,
+}
 
 with test_tabs
 
@@ -14,7 +16,7 @@ test "left alone, the promised numbers fall and hang in order until one touches 
   set_time_limit(120s)
   tab = started()
   var coming = [falling(tab)] + numbers_in(tab, ".waiting .fruit")
-  while not tab.is_visible("A branch touched the floor") {
+  while tab.is_enabled("Rotate") {
     count = hanging(tab).size + 1
     expect falling(tab) == coming[count - 1]
     while hanging(tab).size < count { wait(1s) }
@@ -53,4 +55,22 @@ test "a held key rotates just once" {
   tab.key_up("space")
   wait(400ms)
   expect before.size == 2 and drawn_levels(tab) == before.reversed()
+}
+
+test "late presses don't dismiss the results, and the same numbers can be played again" {
+  set_time_limit(120s)
+  tab = started()
+  first = [falling(tab)] + numbers_in(tab, ".waiting .fruit")
+  roll_to_the_floor(tab)
+  tab.press("space")
+  expect tab.count(css(".results")) == 0
+  wait(2s)
+  tab.press("space")
+  expect text_of(tab, ".results h2") == "Just as nature would have had it"
+  tab.press("escape")
+  tab.click("Compare")
+  tab.click("Same numbers again")
+  expect [falling(tab)] + numbers_in(tab, ".waiting .fruit") == first
+  expect text_of(tab, "#score") == "0" and hanging(tab).is_empty()
+  expect tab.count(css(".results")) == 0 and tab.is_focused("Rotate")
 }

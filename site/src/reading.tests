@@ -23,6 +23,11 @@ pub fn drawn_levels(tab: BrowserTab, picture: Str = ".hanging") -> List<Int> {
   boxes.map(box => rows.count(y => y < box.y + 4.0))
 }
 
+// Rolls every fruit on until the game is over.
+pub fn roll_to_the_floor(tab: BrowserTab) {
+  while tab.is_enabled("Roll on") { tab.press("down") }
+}
+
 // Presses Space for each "R" and the down arrow for each ".", and then lets the picture settle.
 pub fn make_moves(tab: BrowserTab, moves: Str) {
   for move in moves.chars {

@@ -48,7 +48,7 @@ pub view Stage(round: Round) {
 
   <svg id="stage" viewBox="0 0 {@width} {@height}" role="img" aria-label="The tree">
     <Backdrop width={@width} height={@height} ground={@grid.ground}/>
-    <Levels grid={@grid}/>
+    <Levels grid={@grid} is_touched={@game.ending() == some(:touched_floor)}/>
     <NumberLine beads={@hanging} grid={@grid}/>
     <Branches beads={@hanging} radius={@pose.radius}/>
     <Route game={@game} pose={@pose}/>
@@ -74,12 +74,12 @@ fn share_of_the_way(milliseconds: F64) -> F64 {
   1.0 - (-milliseconds / 75.0).exp()
 }
 
-view Levels(grid: Grid) {
+view Levels(grid: Grid, is_touched: Bool) {
   for level in 1..grid.floor {
     <path class="level" d="M 0 {grid.y(level)} H {grid.width}"/>
     <text class="level-name" x="6" y={grid.y(level) - 5.0}>"{level}"</text>
   }
-  <path class="floor" d="M 0 {grid.ground} H {grid.width}"/>
+  <path class="floor" class.touched={is_touched} d="M 0 {grid.ground} H {grid.width}"/>
 }
 
 // Each number is written on the ground, straight below its fruit.

@@ -2,6 +2,7 @@
 import icons { Icon }
 import ../state/arcade
 import ./board { Board, Figure, Notice }
+import ./results { Results }
 
 pub view Play() {
   live game = arcade.round.game
@@ -19,6 +20,7 @@ pub view Play() {
     }
     view notice() { <PlayNotice/> }
   </Board>
+  if arcade.results == :open { <Results/> }
 }
 
 view PlayNotice() {
@@ -28,9 +30,10 @@ view PlayNotice() {
         <Icon name={icons.play}/>"Start"
       </button>
     </Notice>
-    :playing => {}
-    :over => <Notice title="A branch touched the floor" is_high={true}>
-      <button class="primary" on.click={arcade.start()}>"Play again"</button>
+    :over if arcade.results == :closed => <Notice title="A branch touched the floor" is_high={true}>
+      <button on.click={arcade.open_results()}>"Compare"</button>
+      <button class="primary" autofocus on.click={arcade.start()}>"Play again"</button>
     </Notice>
+    :playing | :over => {}
   }
 }

@@ -4,9 +4,11 @@ import ../rules/game { Game }
 import ../rules/round { Round }
 
 pub type Phase = ready | playing | over
+pub type Reveal = unseen | open | closed
 
 pub var round = Round(Game([], crops.floor), true)
 var has_started = false
+pub var results = Reveal.unseen
 
 pub live phase: Phase = if not @has_started {
   :ready
@@ -16,8 +18,13 @@ pub live phase: Phase = if not @has_started {
   :playing
 }
 
-pub fn start() {
-  @round = Round(Game(Crop.mixed.numbers(Random.below(1_000_000_000)), crops.floor), true)
+pub fn start() { begin(Crop.mixed.numbers(Random.below(1_000_000_000))) }
+
+pub fn replay() { begin(@round.game.numbers) }
+
+fn begin(take numbers: List<Int>) {
+  @round = Round(Game(numbers, crops.floor), true)
+  @results = :unseen
   @has_started = true
   Window.focus("rotate")
 }
@@ -33,3 +40,15 @@ pub fn roll_on() {
 pub fn pass_time(seconds: F64) {
   if @phase == :playing { @round.pass_time(seconds) }
 }
+
+// The player gets a moment to see which branch touched the floor.
+task reveal_results {
+  run while @phase == :over
+
+  await sleep(1.5s)
+  @results = :open
+}
+
+pub fn open_results() { @results = :open }
+
+pub fn close_results() { @results = :closed }

@@ -1,0 +1,40 @@
+// The comparison at the end of a game.
+import widgets/dialog { AlertDialog }
+import ../picture/portrait { Portrait }
+import ../rules/comparison { Comparison, Result }
+import ../rules/crops
+import ../state/arcade
+
+pub view Results() {
+  live game = arcade.round.game
+  live compared = Comparison(@game)
+
+  <AlertDialog class="results" aria-label="Results" on.close={arcade.close_results()}>
+    // The focus starts here, so that one last press of Space doesn't start another game.
+    <h2 tabindex="-1" autofocus>{@compared.verdict()}</h2>
+    <p class="muted">
+      "Each picture has the same {@game.attached} numbers. Each score is how many fruit of this crop that tree can hold before it touches the floor."
+    </p>
+    <div class="trees">
+      <Card id="yours" title="Your tree" result={@compared.yours}/>
+      <Card id="balanced" title="Self-balancing" result={@compared.balanced}/>
+      <Card id="untouched" title="Never rotated" result={@compared.untouched}/>
+    </div>
+    <footer class="row">
+      <button class="ghost" on.click={arcade.close_results()}>"Close"</button>
+      <button on.click={arcade.replay()}>"Same numbers again"</button>
+      <button class="primary" on.click={arcade.start()}>"New numbers"</button>
+    </footer>
+  </AlertDialog>
+}
+
+view Card(id: HtmlName, title: Str, result: Result) {
+  <article id={id}>
+    <h3>{title}</h3>
+    <p class="score"><strong>"{result.score}"</strong>" fruit"</p>
+    <div class="portrait"><Portrait tree={result.tree} floor={crops.floor}/></div>
+    <p class="detail muted">
+      "{result.tree.depth()} deep, after {result.rotations.with_noun("rotation", "rotations")}"
+    </p>
+  </article>
+}
