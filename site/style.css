@@ -9,7 +9,7 @@
   --alarm: #ff8577;
   --dusk: linear-gradient(#111b33, #222a52 45%, #4d3a63 70%, #a85f62 90%, #16352c 97%);
   --primary-hover: #ffd584;
-  --ring: #c98a1b;
+  --ring: #b97c14;
   --primary: var(--gold);
   --primary-foreground: #2a1a00;
   --font-size: 16px;

@@ -74,3 +74,27 @@ test "late presses don't dismiss the results, and the same numbers can be played
   expect text_of(tab, "#score") == "0" and hanging(tab).is_empty()
   expect tab.count(css(".results")) == 0 and tab.is_focused("Rotate")
 }
+
+test "a pause stops the clock and the presses, until the game is resumed" {
+  tab = started()
+  make_moves(tab, ". .. .")
+  before = drawn_levels(tab)
+  match each("key", "button", "hidden") {
+    "key" => tab.press("p")
+    "button" => tab.click("Pause")
+    else => {
+      tab.hide()
+      tab.show()
+    }
+  }
+
+  tab.click(css("#stage"))
+  make_moves(tab, "...")
+  wait(5s)
+  expect tab.is_visible("Paused") and drawn_levels(tab) == before
+
+  // The Space that resumes the game doesn't also rotate.
+  make_moves(tab, "R")
+  expect not tab.is_visible("Paused") and drawn_levels(tab) == before
+  expect becomes_true(4s, () => hanging(tab).size == 3)
+}

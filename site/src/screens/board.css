@@ -19,7 +19,7 @@ dd { margin: 0; font-size: 1.35rem; font-weight: 700; font-variant-numeric: tabu
 .window.active { cursor: pointer; touch-action: none; -webkit-tap-highlight-color: transparent }
 
 .controls { display: flex; align-items: center; gap: 10px; padding: 10px 18px }
-.controls button { height: 48px; font-size: 1rem; touch-action: manipulation }
+.controls :global(button) { min-width: 48px; height: 48px; font-size: 1rem; touch-action: manipulation }
 .caption { display: grid; flex: 1; align-content: start; height: 2.7em; line-height: 1.35 }
 .caption span { overflow: hidden; text-overflow: ellipsis; white-space: nowrap }
 #advice { color: var(--muted-foreground) }

@@ -13,6 +13,7 @@ pub view Board(
   is_active: Bool,
   figures: view(),
   notice: view(),
+  extra_button: view(),
   on.press,
   on.roll_on,
 ) {
@@ -48,6 +49,7 @@ pub view Board(
         "Roll on"
         <span class="wide-only" aria-hidden="true"><KeyCaps keys="down"/></span>
       </button>
+      extra_button()
     </div>
   </section>
 }

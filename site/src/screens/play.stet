@@ -18,6 +18,16 @@ pub view Play() {
       <Figure id="depth" label="Depth">"{@game.tree.depth()} of {@game.floor - 1}"</Figure>
       <Figure id="speed" label="Speed">"{arcade.round.speed().to_fixed(1)}×"</Figure>
     }
+    view extra_button() {
+      <button
+        class="icon"
+        aria-label="Pause"
+        disabled={arcade.phase != :playing}
+        on.click={arcade.pause()}
+      >
+        <Icon name={icons.pause}/>
+      </button>
+    }
     view notice() { <PlayNotice/> }
   </Board>
   if arcade.results == :open { <Results/> }
@@ -29,6 +39,10 @@ view PlayNotice() {
       <button id="start" class="primary" on.click={arcade.start()}>
         <Icon name={icons.play}/>"Start"
       </button>
+    </Notice>
+    :paused => <Notice title="Paused">
+      <button id="resume" class="primary" on.click={arcade.resume()}>"Resume"</button>
+      <button on.click={arcade.quit()}>"Quit"</button>
     </Notice>
     :over if arcade.results == :closed => <Notice title="A branch touched the floor" is_high={true}>
       <button on.click={arcade.open_results()}>"Compare"</button>

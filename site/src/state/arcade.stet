@@ -3,17 +3,20 @@ import ../rules/crops { Crop }
 import ../rules/game { Game }
 import ../rules/round { Round }
 
-pub type Phase = ready | playing | over
+pub type Phase = ready | playing | paused | over
 pub type Reveal = unseen | open | closed
 
 pub var round = Round(Game([], crops.floor), true)
 var has_started = false
+var is_paused = false
 pub var results = Reveal.unseen
 
 pub live phase: Phase = if not @has_started {
   :ready
 } else if @round.game.ending() is not none {
   :over
+} else if @is_paused {
+  :paused
 } else {
   :playing
 }
@@ -26,7 +29,31 @@ fn begin(take numbers: List<Int>) {
   @round = Round(Game(numbers, crops.floor), true)
   @results = :unseen
   @has_started = true
+  resume()
+}
+
+pub fn pause() {
+  if @phase != :playing { return }
+  @is_paused = true
+  Window.focus("resume")
+}
+
+pub fn resume() {
+  @is_paused = false
   Window.focus("rotate")
+}
+
+pub fn quit() {
+  @round = Round(Game([], crops.floor), true)
+  @has_started = false
+  Window.focus("start")
+}
+
+task pause_when_away {
+  loop {
+    await Window.wait_for(["blur", "visibilitychange"])
+    if @round.is_timed { pause() }
+  }
 }
 
 pub fn press() {

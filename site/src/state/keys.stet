@@ -1,0 +1,37 @@
+// The keyboard. A key that has no job just now is left to the browser.
+import widgets/shortcuts { Command }
+import ./arcade
+
+pub type Move = rotate | roll_on | pause | resume
+
+pub const playing_keys: List<Command<Move>> = [
+  Command { id: Move.rotate, label: "Rotate the fork", keys: "space" },
+  Command { id: Move.roll_on, label: "Roll on to the next fork", keys: "down" },
+  Command { id: Move.pause, label: "Pause the game", keys: "p" },
+]
+
+const paused_keys: List<Command<Move>> = [
+  Command { id: Move.resume, label: "Resume", keys: "p" },
+  Command { id: Move.resume, label: "Resume", keys: "space" },
+]
+
+var listener = shortcuts.Listener()
+
+live commands: List<Command<Move>> = match arcade.phase {
+  :playing => playing_keys
+  :paused => paused_keys
+  :ready | :over => []
+}
+
+pub fn hear(event: KeyEvent) {
+  move = @listener.press(event, @commands) else return
+
+  // A held key would swing a fork back and forth, or rush the fruit to the floor.
+  if event.repeat { return }
+  match move {
+    :rotate => arcade.press()
+    :roll_on => arcade.roll_on()
+    :pause => arcade.pause()
+    :resume => arcade.resume()
+  }
+}
