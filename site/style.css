@@ -9,7 +9,6 @@
   --alarm: #ff8577;
   --dusk: linear-gradient(#111b33, #222a52 45%, #4d3a63 70%, #a85f62 90%, #16352c 97%);
   --primary-hover: #ffd584;
-  --ring: #b97c14;
   --primary: var(--gold);
   --primary-foreground: #2a1a00;
   --font-size: 16px;
@@ -31,3 +30,21 @@ html, body, .app { background: #0b1a18 }
 
 h1 { font-size: 1.75rem; white-space: nowrap }
 h1 em { display: inline-block; rotate: 5deg; color: var(--gold) }
+
+main { display: grid; grid-template-columns: minmax(0, 1fr) 310px; gap: 12px }
+aside { display: grid; align-content: start; gap: 12px }
+
+.tile { display: grid; align-content: start; gap: 8px; padding: 16px; border-radius: 18px; background: var(--foliage) }
+.tile h2 { font-size: 1.25rem }
+.tile p { font-size: 0.9rem }
+
+.choice { display: grid; grid-template-columns: 1fr auto; padding: 7px 12px; border-radius: 10px; background: #ffffff0a; text-align: left }
+.choice:hover { background: #ffffff18 }
+.choice[aria-pressed="true"] { box-shadow: inset 0 0 0 2px var(--gold) }
+.choice small { grid-column: 1 / 3; color: var(--muted-foreground); font-size: 0.8rem }
+.record { color: var(--gold); font-size: 0.9rem }
+
+@media (width < 960px) {
+  main { grid-template-columns: minmax(0, 1fr) }
+  aside { grid-template-columns: repeat(auto-fit, minmax(280px, 1fr)) }
+}

@@ -2,6 +2,7 @@
 import icons { Icon }
 import ../state/arcade
 import ./board { Board, Figure, Notice }
+import ./panel { Legend, Rival, Setup }
 import ./results { Results }
 
 pub view Play() {
@@ -30,6 +31,16 @@ pub view Play() {
     }
     view notice() { <PlayNotice/> }
   </Board>
+  <aside>
+    <section class="tile">
+      <h2>"Press as it passes"</h2>
+      <p class="muted">
+        "Tap the picture or press Space while a fruit passes a fork. The fork rotates, and its deeper side is lifted."
+      </p>
+      <Legend/>
+    </section>
+    if arcade.phase is :playing | :paused { <Rival/> } else { <Setup/> }
+  </aside>
   if arcade.results == :open { <Results/> }
 }
 

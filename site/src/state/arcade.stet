@@ -2,10 +2,13 @@
 import ../rules/crops { Crop }
 import ../rules/game { Game }
 import ../rules/round { Round }
+import ./records
 
 pub type Phase = ready | playing | paused | over
 pub type Reveal = unseen | open | closed
 
+pub var crop = Crop.mixed
+pub var is_practice = false
 pub var round = Round(Game([], crops.floor), true)
 var has_started = false
 var is_paused = false
@@ -21,12 +24,12 @@ pub live phase: Phase = if not @has_started {
   :playing
 }
 
-pub fn start() { begin(Crop.mixed.numbers(Random.below(1_000_000_000))) }
+pub fn start() { begin(@crop.numbers(Random.below(1_000_000_000))) }
 
 pub fn replay() { begin(@round.game.numbers) }
 
 fn begin(take numbers: List<Int>) {
-  @round = Round(Game(numbers, crops.floor), true)
+  @round = Round(Game(numbers, crops.floor), not @is_practice)
   @results = :unseen
   @has_started = true
   resume()
@@ -44,9 +47,21 @@ pub fn resume() {
 }
 
 pub fn quit() {
+  clear()
+  Window.focus("start")
+}
+
+pub fn choose(chosen: Crop) {
+  @crop = chosen
+  clear()
+}
+
+pub fn set_practice(is_on: Bool) { @is_practice = is_on }
+
+fn clear() {
   @round = Round(Game([], crops.floor), true)
   @has_started = false
-  Window.focus("start")
+  @results = :unseen
 }
 
 task pause_when_away {
@@ -61,11 +76,20 @@ pub fn press() {
 }
 
 pub fn roll_on() {
-  if @phase == :playing { @round.roll_on() }
+  if @phase != :playing { return }
+  @round.roll_on()
+  note_score()
 }
 
 pub fn pass_time(seconds: F64) {
-  if @phase == :playing { @round.pass_time(seconds) }
+  if @phase != :playing { return }
+  @round.pass_time(seconds)
+  note_score()
+}
+
+// A best score is saved as it's reached, so it isn't lost if the game is left unfinished.
+fn note_score() {
+  if @round.is_timed { records.note_score(@crop, @round.game.score()) }
 }
 
 // The player gets a moment to see which branch touched the floor.

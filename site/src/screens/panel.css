@@ -1,0 +1,8 @@
+label { margin-top: 6px }
+.legend { display: grid; gap: 10px; margin: 0; padding: 0; font-size: 0.9rem }
+li { display: flex; align-items: center; gap: 10px; margin: 0; line-height: 1.25 }
+i { flex: none; width: 22px; height: 22px; border-radius: 50% }
+.leaning { border: 3px solid var(--gold); box-shadow: 0 0 6px var(--gold) }
+.elbow { border: 3px dashed var(--ice) }
+.bud { border: 1.5px dashed #fff3d6 }
+.doomed { border: 1.5px dashed var(--alarm); background: #ff857770 }

@@ -1,0 +1,56 @@
+// The cards beside the main game.
+import ../picture/portrait { Portrait }
+import ../rules/balanced { Balanced }
+import ../rules/crops { Crop }
+import ../state/arcade
+import ../state/records
+
+pub view Setup() {
+  <section class="tile" aria-label="Crops">
+    <h2>"Choose a crop"</h2>
+    for crop in Crop.all {
+      best = records.best_score(crop)
+      <button
+        id={crop.name}
+        class="plain choice"
+        aria-pressed={crop == arcade.crop}
+        on.click={arcade.choose(crop)}
+      >
+        <strong>{crop.title}</strong>
+        if best > 0 { <span class="record">"Best {best}"</span> }
+        <small>{crop.description}</small>
+      </button>
+    }
+    <label>
+      <input
+        type="checkbox"
+        role="switch"
+        checked={arcade.is_practice}
+        on.change={arcade.set_practice(checked)}
+      />
+      "Practice with no clock"
+    </label>
+  </section>
+}
+
+pub view Rival() {
+  live fallen: List<Int> = arcade.round.game.numbers[..arcade.round.game.attached]
+  live rival = Balanced(@fallen)
+
+  <section id="rival" class="tile">
+    <h2>"Your rival"</h2>
+    <Portrait tree={@rival.tree} floor={crops.floor}/>
+    <p class="muted">
+      "This tree gets the same numbers, and balances itself. It's {@rival.tree.depth()} deep."
+    </p>
+  </section>
+}
+
+pub view Legend() {
+  <ul class="legend">
+    <li><i class="leaning"></i>"Rotate here to shorten a branch."</li>
+    <li><i class="elbow"></i>"Rotate here to straighten a kink."</li>
+    <li><i class="bud"></i>"The fruit will attach here."</li>
+    <li><i class="doomed"></i>"It will touch the floor. Do something!"</li>
+  </ul>
+}

@@ -1,0 +1,76 @@
+import test_tabs { BrowserTab, css, open_tab, wait }
+import ../reading {
+  drawn_levels, falling, hanging, make_moves, numbers_in, roll_to_the_floor, text_of,
+}
+
+with test_tabs
+
+// A climbing or zigzag crop grows the same shapes whatever its numbers are.
+fn started(crop: Str, is_practice: Bool) -> BrowserTab {
+  tab = open_tab("/")
+  tab.set_frame_rate(10)
+  tab.click(css("#{crop}"))
+  if is_practice { tab.click("Practice with no clock") }
+  tab.click("Start")
+  tab
+}
+
+test "a short climbing game, read back from the board, the rival and the results" {
+  set_time_limit(120s)
+  tab = started("climbing", true)
+  make_moves(tab, ". .. ... .")
+  wait(5s)
+  expect drawn_levels(tab) == [1, 2, 3]
+  expect text_of(tab, ".depth") == "0|2↑" and text_of(tab, "#depth") == "3 of 6"
+  expect drawn_levels(tab, picture: "#rival") == [2, 1, 2]
+  expect tab.has_text(css("#rival"), "It's 2 deep.")
+
+  make_moves(tab, "R")
+  expect drawn_levels(tab) == [2, 1, 2]
+  expect text_of(tab, ".depth") == "1|1" and text_of(tab, "#depth") == "2 of 6"
+
+  // The fork is even now, so this press does nothing and isn't counted.
+  make_moves(tab, "R")
+  roll_to_the_floor(tab)
+  wait(2s)
+  expect text_of(tab, "#score") == "7" and text_of(tab, "#speed") == "1.3×"
+  expect text_of(tab, ".results .score") == "7 fruit|63 fruit|6 fruit"
+  expect text_of(tab, "#yours .detail") == "7 deep, after 1 rotation"
+  expect text_of(tab, "#balanced .detail") == "4 deep, after 4 rotations"
+  expect text_of(tab, "#untouched .detail") == "8 deep, after 0 rotations"
+  expect drawn_levels(tab, picture: "#yours") == [2, 1, 2, 3, 4, 5, 6, 7]
+  expect drawn_levels(tab, picture: "#balanced") == [3, 2, 3, 1, 3, 2, 3, 4]
+  expect numbers_in(tab, "#balanced .fruit") == hanging(tab)
+
+  // Practice sets no record.
+  expect tab.count(css(".record")) == 0
+}
+
+test "each crop keeps its best score, through a worse game and a reload" {
+  set_time_limit(120s)
+  tab = started("zigzag", false)
+  roll_to_the_floor(tab)
+  wait(2s)
+  tab.click("New numbers")
+  make_moves(tab, ". ..")
+  tab.click("Pause")
+  tab.click("Quit")
+  tab.reload()
+  expect text_of(tab, "#zigzag .record") == "Best 6" and tab.count(css(".record")) == 1
+}
+
+test "two tabs that play at once both keep their scores" {
+  (first, second) = (started("climbing", false), started("zigzag", false))
+  make_moves(first, ". ..")
+  make_moves(second, ". .. ...")
+  expect text_of(open_tab("/"), ".record") == "Best 2|Best 3"
+}
+
+test "choosing another crop as a game ends brings up no results" {
+  set_time_limit(120s)
+  tab = started("climbing", false)
+  roll_to_the_floor(tab)
+  tab.click(css("#mixed"))
+  wait(3s)
+  expect tab.count(css(".results")) == 0 and tab.is_visible("Start")
+}

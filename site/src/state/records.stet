@@ -1,0 +1,19 @@
+// What the browser remembers between visits.
+import json { Json }
+import storage
+import ../rules/crops { Crop }
+
+// The scores are kept by the name of their crop.
+data Records { best_scores: Map<Text, Int> = Map() }
+Records is Json
+
+live saved = storage.slot("leaning-number-tree", Records {})
+
+pub fn best_score(crop: Crop) -> Int { @saved.value.best_scores.get(crop.name) else 0 }
+
+pub fn note_score(crop: Crop, score: Int) {
+  if score <= best_score(crop) { return }
+
+  // Another tab may have just saved a better one.
+  @saved.change(it => it.best_scores[crop.name] = max(score, it.best_scores.get(crop.name) else 0))
+}
