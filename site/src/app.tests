@@ -98,3 +98,13 @@ test "a pause stops the clock and the presses, until the game is resumed" {
   expect not tab.is_visible("Paused") and drawn_levels(tab) == before
   expect becomes_true(4s, () => hanging(tab).size == 3)
 }
+
+test "the first screen plays itself, sets no record, and starts a game at a press of Space" {
+  tab = open_tab("/")
+  tab.set_frame_rate(10)
+  expect hanging(tab).size == 12
+  wait(6s)
+  expect hanging(tab).size > 12 and tab.stored_keys(:local).is_empty()
+  tab.press("space")
+  expect hanging(tab).is_empty() and text_of(tab, "#score") == "0"
+}

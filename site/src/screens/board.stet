@@ -7,9 +7,10 @@ import ../picture/stage { Stage }
 import ../rules/round { Round }
 import ./captions { caption }
 
-// `notice` is drawn over the stage.
+// `notice` is drawn over the stage, which starts afresh when `round_number` changes.
 pub view Board(
   round: Round,
+  round_number: Int,
   is_active: Bool,
   figures: view(),
   notice: view(),
@@ -30,7 +31,7 @@ pub view Board(
       class.active={is_active}
       on.pointerdown={if event.button == 0 { on.press() }}
     >
-      <Stage round={round}/>
+      <Stage key={round_number} round={round}/>
       notice()
     </div>
     <div class="controls">

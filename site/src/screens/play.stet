@@ -10,11 +10,16 @@ pub view Play() {
 
   <Board
     round={arcade.round}
+    round_number={arcade.round_number}
     is_active={arcade.phase == :playing}
     on.press={arcade.press()}
     on.roll_on={arcade.roll_on()}
   >
     view figures() {
+      if arcade.phase == :demo {
+        <Figure id="demo" label="Demo">"Playing by itself"</Figure>
+        return
+      }
       <Figure id="score" label="Fruit">"{@game.score()}"</Figure>
       <Figure id="depth" label="Depth">"{@game.tree.depth()} of {@game.floor - 1}"</Figure>
       <Figure id="speed" label="Speed">"{arcade.round.speed().to_fixed(1)}×"</Figure>
@@ -46,7 +51,7 @@ pub view Play() {
 
 view PlayNotice() {
   match arcade.phase {
-    :ready => <Notice title="Keep the branches off the floor">
+    :demo => <Notice title="Keep the branches off the floor">
       <button id="start" class="primary" on.click={arcade.start()}>
         <Icon name={icons.play}/>"Start"
       </button>

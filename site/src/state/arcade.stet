@@ -1,21 +1,23 @@
 // The state of the main game, in which fruit keeps coming until a branch touches the floor.
 import ../rules/crops { Crop }
+import ../rules/demo
 import ../rules/game { Game }
 import ../rules/round { Round }
 import ./records
 
-pub type Phase = ready | playing | paused | over
+pub type Phase = demo | playing | paused | over
 pub type Reveal = unseen | open | closed
 
 pub var crop = Crop.mixed
 pub var is_practice = false
-pub var round = Round(Game([], crops.floor), true)
+pub var round = demo.round_of(fresh_numbers(Crop.mixed))
+pub var round_number = 0
 var has_started = false
 var is_paused = false
 pub var results = Reveal.unseen
 
 pub live phase: Phase = if not @has_started {
-  :ready
+  :demo
 } else if @round.game.ending() is not none {
   :over
 } else if @is_paused {
@@ -24,12 +26,15 @@ pub live phase: Phase = if not @has_started {
   :playing
 }
 
-pub fn start() { begin(@crop.numbers(Random.below(1_000_000_000))) }
+fn fresh_numbers(kind: Crop) -> List<Int> { kind.numbers(Random.below(1_000_000_000)) }
+
+pub fn start() { begin(fresh_numbers(@crop)) }
 
 pub fn replay() { begin(@round.game.numbers) }
 
 fn begin(take numbers: List<Int>) {
   @round = Round(Game(numbers, crops.floor), not @is_practice)
+  @round_number += 1
   @results = :unseen
   @has_started = true
   resume()
@@ -47,19 +52,20 @@ pub fn resume() {
 }
 
 pub fn quit() {
-  clear()
+  begin_demo()
   Window.focus("start")
 }
 
 pub fn choose(chosen: Crop) {
   @crop = chosen
-  clear()
+  begin_demo()
 }
 
 pub fn set_practice(is_on: Bool) { @is_practice = is_on }
 
-fn clear() {
-  @round = Round(Game([], crops.floor), true)
+fn begin_demo() {
+  @round = demo.round_of(fresh_numbers(@crop))
+  @round_number += 1
   @has_started = false
   @results = :unseen
 }
@@ -82,9 +88,16 @@ pub fn roll_on() {
 }
 
 pub fn pass_time(seconds: F64) {
+  if @phase == :demo { play_demo(seconds) }
   if @phase != :playing { return }
   @round.pass_time(seconds)
   note_score()
+}
+
+fn play_demo(seconds: F64) {
+  if Window.matches_media("(prefers-reduced-motion: reduce)") { return }
+  demo.play(edit @round, seconds)
+  if @round.game.ending() is not none { begin_demo() }
 }
 
 // A best score is saved as it's reached, so it isn't lost if the game is left unfinished.

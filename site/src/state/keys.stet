@@ -20,7 +20,7 @@ var listener = shortcuts.Listener()
 live commands: List<Command<Move>> = match arcade.phase {
   :playing => playing_keys
   :paused => paused_keys
-  :ready | :over => []
+  :demo | :over => []
 }
 
 pub fn hear(event: KeyEvent) {
