@@ -6,7 +6,7 @@
 .doomed .bud { fill-opacity: 0.45 }
 
 .ring { fill: none; stroke: currentColor; stroke-width: 3.5; filter: drop-shadow(0 0 4px currentColor) }
-.ring.leaning { color: var(--gold) }
+.ring.leaning, .ring.rescue { color: var(--gold) }
 .ring.elbow { color: var(--ice); stroke-dasharray: 8.1 5 }
 
 .spotlight { fill: #fff3 }

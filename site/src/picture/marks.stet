@@ -26,11 +26,11 @@ pub view Route(game: Game, pose: Pose) {
 }
 
 // A ring around each fork that's worth rotating.
-pub view Rings(tree: Tree, pose: Pose) {
-  live found = shapes(tree)
+pub view Rings(game: Game, pose: Pose) {
+  live found = shapes(game)
 
   for number, shape in @found key number {
-    if shape is :leaning | :elbow and position(pose.beads, number) is some(at) {
+    if shape.has_ring() and position(pose.beads, number) is some(at) {
       <circle class="ring {shape.name}" r="25" transform={placement(at, pose.radius)}/>
     }
   }

@@ -53,7 +53,7 @@ pub view Stage(round: Round) {
     <Branches beads={@hanging} radius={@pose.radius}/>
     <Route game={@game} pose={@pose}/>
     <Spotlight passing={@passing} pose={@pose} progress={round.progress}/>
-    <Rings tree={@game.tree} pose={@pose}/>
+    <Rings game={@game} pose={@pose}/>
     <g class="hanging">
       for bead in @hanging key bead.spot.number {
         <Fruit number={bead.spot.number} at={bead.at} radius={@pose.radius}/>

@@ -1,5 +1,6 @@
 // What a rotation would do for each fork, which the page shows as rings and captions.
-import ./rotation { Side, deeper_side, rotated }
+import ./game { Game }
+import ./rotation { Side, deeper_side, rotated, rotated_on_route }
 import ./tree { Tree, depth_of }
 
 pub type Shape =
@@ -8,11 +9,23 @@ pub type Shape =
   | elbow    // It's the lower fork of a kink, and rotating it straightens the kink.
   | kinked   // It's lopsided, but until its elbow is rotated it only swings across.
   | tilted   // It's uneven, but a rotation leaves it just as long.
+  | rescue   // The falling fruit is heading for the floor, and a rotation here saves it.
+  | trap     // The falling fruit is safe, and a rotation here sends it toward the floor.
 
-// The shape of each fork, by its number.
-pub fn shapes(tree: Tree) -> Map<Int, Shape> {
+pub fn Shape.has_ring(self) -> Bool { self is :leaning | :elbow | :rescue }
+
+// The shape of each fork, by its number. The fate of the falling fruit outweighs any other advice.
+pub fn shapes(game: Game) -> Map<Int, Shape> {
   var found = Map<Int, Shape>()
-  add_shapes(edit found, tree, false)
+  add_shapes(edit found, game.tree, false)
+  fruit = game.falling() else return found
+  is_doomed = game.tree.would_reach(fruit, game.floor)
+  for passed, number in game.tree.route(fruit) {
+    if rotated_on_route(game.tree, fruit, passed).would_reach(fruit, game.floor) != is_doomed {
+      found[number] = if is_doomed { :rescue } else { :trap }
+    }
+  }
+
   found
 }
 

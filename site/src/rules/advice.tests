@@ -1,8 +1,8 @@
-import ./rotation { rotated_on_route }
+import ./crops { Crop }
 import ./tree { grown_from }
 
 fn shapes_in_order(numbers: [Int]) -> List<Shape> {
-  found = shapes(grown_from(numbers))
+  found = shapes(Game(numbers, 7, planted: numbers.size))
   numbers.sorted().filter_map(number => found.get(number))
 }
 
@@ -20,4 +20,25 @@ test "rotating an elbow always straightens its kink" (numbers: List<u8>) {
   outermost = if side == :left { -1 } else { 256 }
   expect kinked_side(rotated_on_route(branch, outermost, 1)) is none
     or rotated_on_route(branch, outermost, 1).depth() < branch.depth()
+}
+
+fn survives_this_fruit(take game: Game) -> Bool {
+  attached = game.attached
+  while game.attached == attached { game.advance() }
+  game.ending() != some(:touched_floor)
+}
+
+test "no ring costs a fruit that was safe, and a rescue saves it" (crop: Crop, seed: Int) {
+  var game = Game(crop.numbers(seed), 6)
+  while game.ending() is none {
+    if game.passing() is :fork(_, number, _)
+        and shapes(game).get(number) is some(found)
+        and found.has_ring() {
+      should_survive = found == :rescue or survives_this_fruit(game)
+      expect game.press()
+      expect survives_this_fruit(game) or not should_survive
+    }
+
+    game.advance()
+  }
 }

@@ -22,5 +22,5 @@ pub fn play(edit round: Round, seconds: F64) {
 
 fn is_at_ring(game: Game) -> Bool {
   :fork(_, number, _) = game.passing() else return false
-  shapes(game.tree).get(number) is some(:leaning | :elbow)
+  shapes(game).get(number) is some(shape) and shape.has_ring()
 }

@@ -45,6 +45,9 @@ pub fn Tree.route(self, fruit: Int) -> List<Int> {
   }
 }
 
+// Whether `fruit` would attach at this level or lower.
+pub fn Tree.would_reach(self, fruit: Int, level: Int) -> Bool { @route(fruit).size + 1 >= level }
+
 // The tree once `fruit` has fallen through it and attached.
 pub fn Tree.with_fruit(take self, fruit: Int) -> Tree {
   claim if is_ascending(reading(self)) { is_ascending(reading(result)) }

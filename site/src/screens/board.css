@@ -23,7 +23,8 @@ dd { margin: 0; font-size: 1.35rem; font-weight: 700; font-variant-numeric: tabu
 .caption { display: grid; flex: 1; align-content: start; height: 2.7em; line-height: 1.35 }
 .caption span { overflow: hidden; text-overflow: ellipsis; white-space: nowrap }
 #advice { color: var(--muted-foreground) }
-#advice.leaning { color: var(--gold); font-weight: 700 }
+#advice.trap { color: var(--alarm) }
+#advice.leaning, #advice.rescue { color: var(--gold); font-weight: 700 }
 #advice.elbow { color: var(--ice); font-weight: 700 }
 
 .notice {

@@ -7,7 +7,7 @@ pub data Caption { event: Text, advice: Text = "", shape: Shape = :even }
 pub fn caption(game: Game) -> Caption {
   fruit = game.falling() else return Caption { event: ending_words(game) }
   :fork(left, number, right) = game.passing() else return Caption { event: "Here comes {fruit}." }
-  shape = shapes(game.tree).get(number) else panic("every fork has a shape")
+  shape = shapes(game).get(number) else panic("every fork has a shape")
   deeper = if left.depth() > right.depth() { "left" } else { "right" }
   Caption { event: turn_words(fruit, number), advice: advice_words(shape, number, deeper), shape }
 }
@@ -23,6 +23,8 @@ fn advice_words(shape: Shape, fork: Int, deeper: Str) -> Text {
     :leaning => "Rotate {fork} to shorten its {deeper} side!"
     :elbow => "Rotate {fork} to straighten the kink!"
     :kinked => "A kink. Start with the fork below, on the {deeper}."
+    :rescue => "Rotate {fork} to save this fruit!"
+    :trap => "Rotating {fork} would aim it at the floor."
     :tilted => "Rotating {fork} would tip it the other way."
   }
 }

@@ -1,5 +1,5 @@
-fn words(numbers: [Int], level: Int) -> Text {
-  var game = Game(numbers, 4, planted: numbers.size - 1)
+fn words(numbers: [Int], level: Int, floor: Int = 7) -> Text {
+  var game = Game(numbers, floor, planted: numbers.size - 1)
   for _ in 0..level { game.advance() }
   "{caption(game).event} {caption(game).advice}".trim()
 }
@@ -20,7 +20,10 @@ expect words([1, 5, 3, 2], 2)
 expect words([1, 5, 3, 2], 3)
   == "2 is less than 3, so it goes left. 3 hangs evenly, so it won't rotate."
 
-expect words([1, 5, 3, 2], 4) == "2 touched the floor."
+expect words([1, 5, 3, 2], 4, floor: 4) == "2 touched the floor."
 
 expect words([1, 5, 3], 1)
   == "3 is more than 1, so it goes right. Rotating 1 would tip it the other way."
+
+expect words([1, 2, 3, 4], 2, floor: 4).ends_with("Rotate 2 to save this fruit!")
+expect words([7, 3, 5, 1], 2, floor: 4).ends_with("Rotating 3 would aim it at the floor.")

@@ -48,7 +48,7 @@ pub view Rival() {
 
 pub view Legend() {
   <ul class="legend">
-    <li><i class="leaning"></i>"Rotate here to shorten a branch."</li>
+    <li><i class="leaning"></i>"Rotate here to shorten a branch, or to save the falling fruit."</li>
     <li><i class="elbow"></i>"Rotate here to straighten a kink."</li>
     <li><i class="bud"></i>"The fruit will attach here."</li>
     <li><i class="doomed"></i>"It will touch the floor. Do something!"</li>
