@@ -28,10 +28,12 @@ html, body, .app { background: #0b1a18 }
   padding: 12px 20px 20px;
 }
 
-h1 { font-size: 1.75rem; white-space: nowrap }
+h1 { margin-right: 20px; font-size: 1.75rem; white-space: nowrap }
 h1 em { display: inline-block; rotate: 5deg; color: var(--gold) }
 
-main { display: grid; grid-template-columns: minmax(0, 1fr) 310px; gap: 12px }
+header { display: flex; flex-wrap: wrap; align-items: center; gap: 0 8px; min-height: 44px }
+
+.screen { display: grid; margin: 0; padding: 0; grid-template-columns: minmax(0, 1fr) 310px; gap: 12px }
 aside { display: grid; align-content: start; gap: 12px }
 
 .tile { display: grid; align-content: start; gap: 8px; padding: 16px; border-radius: 18px; background: var(--foliage) }
@@ -45,6 +47,6 @@ aside { display: grid; align-content: start; gap: 12px }
 .record { color: var(--gold); font-size: 0.9rem }
 
 @media (width < 960px) {
-  main { grid-template-columns: minmax(0, 1fr) }
+  .screen { grid-template-columns: minmax(0, 1fr) }
   aside { grid-template-columns: repeat(auto-fit, minmax(280px, 1fr)) }
 }

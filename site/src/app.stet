@@ -1,7 +1,10 @@
 // The frame of the page, with its clock.
+import widgets/tabs
+import widgets/tooltips { Tooltips }
 import ./screens/play { Play }
-import ./state/arcade
+import ./screens/puzzle_screen { Puzzles }
 import ./state/keys
+import ./state/mode { Mode }
 
 task keep_time {
   var last_frame = await Window.next_frame()
@@ -9,14 +12,33 @@ task keep_time {
     now = await Window.next_frame()
 
     // If the browser stalls, the player doesn't lose that time.
-    arcade.pass_time(min(now - last_frame, 100.0) / 1000.0)
+    mode.pass_time(min(now - last_frame, 100.0) / 1000.0)
     last_frame = now
   }
 }
 
 view Page() {
   <div class="app dark" on.keydown={keys.hear(event)} on.mount={Window.focus("start")}>
-    <header><h1>"The " <em>"Leaning"</em> " Number Tree"</h1></header>
-    <main><Play/></main>
+    <header>
+      <h1>"The " <em>"Leaning"</em> " Number Tree"</h1>
+      <tabs.Tabs
+        id="modes"
+        aria-label="Modes"
+        items={Mode.all}
+        selected={mode.current}
+        on.select={mode.choose(value)}
+      >
+        view label(item) { {item.title} }
+      </tabs.Tabs>
+    </header>
+    <main>
+      <tabs.Panel id="modes" class="screen">
+        match mode.current {
+          :play => <Play/>
+          :puzzles => <Puzzles/>
+        }
+      </tabs.Panel>
+    </main>
+    <Tooltips/>
   </div>
 }

@@ -21,7 +21,9 @@ pub fn shapes(game: Game) -> Map<Int, Shape> {
   fruit = game.falling() else return found
   is_doomed = game.tree.would_reach(fruit, game.floor)
   for passed, number in game.tree.route(fruit) {
-    if rotated_on_route(game.tree, fruit, passed).would_reach(fruit, game.floor) != is_doomed {
+    // An elbow is worth rotating anyway, and its own ring says more about why.
+    if is_doomed and found.get(number) == Shape.elbow { continue }
+    if rotated_on_route(copy game.tree, fruit, passed).would_reach(fruit, game.floor) != is_doomed {
       found[number] = if is_doomed { :rescue } else { :trap }
     }
   }

@@ -14,6 +14,7 @@ dt { color: var(--muted-foreground); font-size: 0.8rem }
 dd { margin: 0; font-size: 1.35rem; font-weight: 700; font-variant-numeric: tabular-nums; white-space: nowrap }
 .figures > .waiting { align-items: center; gap: 4px; margin-left: auto }
 .waiting svg { display: block; width: 32px }
+.hint { padding: 0 18px 8px; color: #ffe9bd; line-height: 1.35 }
 
 .window { position: relative; flex: 1 }
 .window.active { cursor: pointer; touch-action: none; -webkit-tap-highlight-color: transparent }

@@ -12,6 +12,7 @@ pub view Board(
   round: Round,
   round_number: Int,
   is_active: Bool,
+  hint: Str? = none,
   figures: view(),
   notice: view(),
   extra_button: view(),
@@ -26,6 +27,7 @@ pub view Board(
       figures()
       <Waiting numbers={@game.waiting()}/>
     </dl>
+    if hint is some(text) { <p class="hint">{text}</p> }
     <div
       class="window"
       class.active={is_active}

@@ -28,6 +28,7 @@ pub view Play() {
       <button
         class="icon"
         aria-label="Pause"
+        data-tip="Pause"
         disabled={arcade.phase != :playing}
         on.click={arcade.pause()}
       >
@@ -57,7 +58,7 @@ view PlayNotice() {
       </button>
     </Notice>
     :paused => <Notice title="Paused">
-      <button id="resume" class="primary" on.click={arcade.resume()}>"Resume"</button>
+      <button class="primary" autofocus on.click={arcade.resume()}>"Resume"</button>
       <button on.click={arcade.quit()}>"Quit"</button>
     </Notice>
     :over if arcade.results == :closed => <Notice title="A branch touched the floor" is_high={true}>

@@ -41,9 +41,7 @@ fn begin(take numbers: List<Int>) {
 }
 
 pub fn pause() {
-  if @phase != :playing { return }
-  @is_paused = true
-  Window.focus("resume")
+  if @phase == :playing { @is_paused = true }
 }
 
 pub fn resume() {

@@ -1,6 +1,8 @@
 // The keyboard. A key that has no job just now is left to the browser.
 import widgets/shortcuts { Command }
 import ./arcade
+import ./mode
+import ./solving
 
 pub type Move = rotate | roll_on | pause | resume
 
@@ -17,10 +19,11 @@ const paused_keys: List<Command<Move>> = [
 
 var listener = shortcuts.Listener()
 
-live commands: List<Command<Move>> = match arcade.phase {
-  :playing => playing_keys
-  :paused => paused_keys
-  :demo | :over => []
+live commands: List<Command<Move>> = match mode.current {
+  :play if arcade.phase == :playing => playing_keys
+  :play if arcade.phase == :paused => paused_keys
+  :puzzles if solving.is_active => playing_keys
+  else => []
 }
 
 pub fn hear(event: KeyEvent) {
@@ -29,8 +32,8 @@ pub fn hear(event: KeyEvent) {
   // A held key would swing a fork back and forth, or rush the fruit to the floor.
   if event.repeat { return }
   match move {
-    :rotate => arcade.press()
-    :roll_on => arcade.roll_on()
+    :rotate => if mode.current == :play { arcade.press() } else { solving.press() }
+    :roll_on => if mode.current == :play { arcade.roll_on() } else { solving.roll_on() }
     :pause => arcade.pause()
     :resume => arcade.resume()
   }

@@ -3,8 +3,8 @@ import json { Json }
 import storage
 import ../rules/crops { Crop }
 
-// The scores are kept by the name of their crop.
-data Records { best_scores: Map<Text, Int> = Map() }
+// The scores are kept by the name of their crop, and the solutions by the title of their puzzle.
+data Records { best_scores: Map<Text, Int> = Map(), solutions: Map<Text, Int> = Map() }
 Records is Json
 
 live saved = storage.slot("leaning-number-tree", Records {})
@@ -16,4 +16,12 @@ pub fn note_score(crop: Crop, score: Int) {
 
   // Another tab may have just saved a better one.
   @saved.change(it => it.best_scores[crop.name] = max(score, it.best_scores.get(crop.name) else 0))
+}
+
+pub fn fewest_rotations(puzzle: Str) -> Int? { @saved.value.solutions.get(puzzle) }
+
+pub fn note_solution(puzzle: Str, rotations: Int) {
+  @saved.change(
+    it => it.solutions[puzzle] = min(rotations, it.solutions.get(puzzle) else rotations)
+  )
 }

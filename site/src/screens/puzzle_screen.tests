@@ -1,0 +1,89 @@
+import test_tabs { BrowserTab, css, open_tab, wait }
+import ../reading { drawn_levels, hanging, make_moves, text_of }
+
+with test_tabs
+
+fn opened(number: Int) -> BrowserTab {
+  tab = open_tab("/")
+  tab.set_frame_rate(10)
+  tab.click("Puzzles")
+  tab.click(css("#puzzle-{number}"))
+  wait(1.5s)
+  tab
+}
+
+// The numbers of the hanging fruit that have this mark centered on them.
+fn marked(tab: BrowserTab, mark: Str) -> List<Int> {
+  if tab.count(css(mark)) == 0 { return [] }
+  (marks, numbers) = (tab.bounding_boxes(css(mark)), hanging(tab))
+  var found = List<Int>()
+  for i, fruit in tab.bounding_boxes(css(".hanging .skin")) {
+    middle = fruit.x + fruit.width / 2.0
+    if marks.any(box => box.overlaps(fruit) and (box.x + box.width / 2.0 - middle).abs() < 2.0) {
+      found.push(numbers[i])
+    }
+  }
+
+  found
+}
+
+test "the kink is straightened by one fruit and lifted by the next" {
+  tab = opened(3)
+  expect hanging(tab) == [30, 50, 70] and drawn_levels(tab) == [2, 3, 1]
+  expect marked(tab, ".spotlight") == [70] and marked(tab, ".ring.elbow") == [30]
+  expect tab.count(css(".route.doomed .trail")) == 4
+
+  make_moves(tab, ".R")
+  expect drawn_levels(tab) == [3, 2, 1] and marked(tab, ".spotlight") == [50]
+  expect marked(tab, ".ring") == [70] and tab.count(css(".route.doomed")) == 0
+  expect text_of(tab, "#event") == "60 is more than 50, so it goes right."
+
+  make_moves(tab, ". .")
+  expect text_of(tab, "#advice") == "Rotate 70 to save this fruit!"
+    and text_of(tab, ".depth") == "2↑|0"
+  make_moves(tab, "R..")
+  expect hanging(tab) == [10, 30, 50, 60, 70] and drawn_levels(tab) == [3, 2, 1, 3, 2]
+  expect tab.is_visible("Solved in par! ★") and text_of(tab, "#puzzle-3 .record") == "★ Par"
+  tab.click("Next puzzle")
+  expect text_of(tab, "#puzzle, #rotations, #par") == "4|0|3"
+}
+
+test "an even fork stays as it is" {
+  tab = opened(2)
+  make_moves(tab, "R")
+  expect drawn_levels(tab) == [3, 2, 1, 2, 3] and text_of(tab, "#rotations") == "0"
+}
+
+test "a failed puzzle isn't recorded, and the best solution is the one that's kept" {
+  set_time_limit(120s)
+  tab = opened(1)
+  make_moves(tab, "...")
+  expect text_of(tab, "#event") == "80 touched the floor." and tab.count(css(".record")) == 0
+  tab.click("Try again")
+  expect hanging(tab) == [20, 40, 60]
+
+  for (moves, title, record) in [
+    (". RR.R. .R..", "Solved, 2 over par", "Solved"),
+    (". .R. .R..", "Solved in par! ★", "★ Par"),
+    (". RR.R. .R..", "Solved, 2 over par", "★ Par"),
+  ] {
+    tab.click(css("#puzzle-3"))
+    make_moves(tab, moves)
+    expect tab.is_visible(title) and text_of(tab, ".record") == record
+  }
+}
+
+test "a game waits, untouched, while its player visits the puzzles" {
+  tab = open_tab("/")
+  tab.set_frame_rate(10)
+  tab.click("Start")
+  make_moves(tab, ". .. .")
+  before = (hanging(tab), drawn_levels(tab))
+  tab.click("Puzzles")
+  wait(3s)
+  make_moves(tab, "R.")
+  expect text_of(tab, "#rotations") == "1"
+  tab.click("Play")
+  wait(1s)
+  expect tab.is_visible("Paused") and (hanging(tab), drawn_levels(tab)) == before
+}

@@ -1,0 +1,33 @@
+// The state of the puzzle that's open.
+import ../rules/puzzles
+import ../rules/round { Round }
+import ./records
+
+pub var index = 0
+pub var round = Round(puzzles.all[0].game(), false)
+pub var round_number = 0
+
+pub live puzzle = puzzles.all[@index]
+pub live is_active = @round.game.ending() is none
+
+pub fn open(chosen: Int) {
+  @index = chosen
+  try_again()
+}
+
+pub fn try_again() {
+  @round = Round(@puzzle.game(), false)
+  @round_number += 1
+  Window.focus("rotate")
+}
+
+pub fn press() { _ = @round.press() }
+
+pub fn roll_on() {
+  @round.roll_on()
+  if @round.game.ending() == some(:basket_empty) {
+    records.note_solution(@puzzle.title, @round.game.rotations)
+  }
+}
+
+pub fn pass_time(seconds: F64) { @round.pass_time(seconds) }
