@@ -1,10 +1,12 @@
 // The frame of the page, with its clock.
+import icons { Icon }
 import widgets/tabs
 import widgets/tooltips { Tooltips }
 import ./screens/play { Play }
 import ./screens/puzzle_screen { Puzzles }
 import ./state/keys
 import ./state/mode { Mode }
+import ./state/records
 
 task keep_time {
   var last_frame = await Window.next_frame()
@@ -30,6 +32,15 @@ view Page() {
       >
         view label(item) { {item.title} }
       </tabs.Tabs>
+      <button
+        class="ghost icon end"
+        aria-label="Mute"
+        data-tip="Mute"
+        aria-pressed={records.is_muted}
+        on.click={records.toggle_sound()}
+      >
+        <Icon name={if records.is_muted { icons.volume_x } else { icons.volume_2 }}/>
+      </button>
     </header>
     <main>
       <tabs.Panel id="modes" class="screen">

@@ -108,3 +108,11 @@ test "the first screen plays itself, sets no record, and starts a game at a pres
   tab.press("space")
   expect hanging(tab).is_empty() and text_of(tab, "#score") == "0"
 }
+
+test "muting is remembered" {
+  tab = open_tab("/")
+  expect tab.attribute("Mute", "aria-pressed") == "false"
+  tab.click("Mute")
+  tab.reload()
+  expect tab.attribute("Mute", "aria-pressed") == "true"
+}

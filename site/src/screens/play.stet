@@ -1,6 +1,7 @@
 // The screen of the main game.
 import icons { Icon }
 import ../state/arcade
+import ../state/sound { Soundtrack }
 import ./board { Board, Figure, Notice }
 import ./panel { Legend, Rival, Setup }
 import ./results { Results }
@@ -37,6 +38,7 @@ pub view Play() {
     }
     view notice() { <PlayNotice/> }
   </Board>
+  if arcade.phase != :demo { <Soundtrack key={arcade.round_number} game={@game}/> }
   <aside>
     <section class="tile">
       <h2>"Press as it passes"</h2>

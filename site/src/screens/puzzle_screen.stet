@@ -3,6 +3,7 @@ import icons { Icon }
 import ../rules/puzzles
 import ../state/records
 import ../state/solving
+import ../state/sound { Soundtrack }
 import ./board { Board, Figure, Notice }
 
 pub view Puzzles() {
@@ -31,6 +32,7 @@ pub view Puzzles() {
     }
     view notice() { <Outcome/> }
   </Board>
+  <Soundtrack key={solving.round_number} game={solving.round.game}/>
   <aside><PuzzleList/></aside>
 }
 

@@ -4,10 +4,19 @@ import storage
 import ../rules/crops { Crop }
 
 // The scores are kept by the name of their crop, and the solutions by the title of their puzzle.
-data Records { best_scores: Map<Text, Int> = Map(), solutions: Map<Text, Int> = Map() }
+data Records {
+  best_scores: Map<Text, Int> = Map(),
+  solutions: Map<Text, Int> = Map(),
+  is_muted: Bool = false,
+}
+
 Records is Json
 
 live saved = storage.slot("leaning-number-tree", Records {})
+
+pub live is_muted = @saved.value.is_muted
+
+pub fn toggle_sound() { @saved.change(it => it.is_muted = not it.is_muted) }
 
 pub fn best_score(crop: Crop) -> Int { @saved.value.best_scores.get(crop.name) else 0 }
 

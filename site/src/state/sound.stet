@@ -1,0 +1,59 @@
+// The sounds of a game. Larger numbers have higher notes, so a fruit's route plays a tune.
+import browser
+import ../rules/game { Game }
+import ./records
+
+const pentatonic = [0, 2, 4, 7, 9]
+
+// A browser allows sound only after a click or a key press, so this is made for the first note.
+var audio: AudioContext? = none
+
+// Plays whatever happened between two moments of one game.
+pub fn play_change(before: Game, after: Game) {
+  if records.is_muted { return }
+  fruit = before.falling() else return
+  match after.ending() {
+    some(:touched_floor) => play([196.0, 155.6, 130.8, 98.0], 0.14)
+    some(:basket_empty) => play([523.3, 659.3, 784.0, 1046.5], 0.1)
+    none if after.attached > before.attached => play([pitch(fruit), pitch(fruit) / 2.0], 0.0)
+    none => if after.passing() is :fork(_, number, _) {
+      note = pitch(number)
+      if after.rotations > before.rotations { play([note, note * 1.5, note * 2.0], 0.05) }
+      if after.level > before.level { play([note], 0.0) }
+    }
+  }
+}
+
+fn pitch(number: Int) -> F64 {
+  step = number / 8
+  semitones = 12 * (step / 5) + pentatonic[step % 5]
+  196.0 * 2.0.pow(F64(semitones) / 12.0)
+}
+
+fn play(frequencies: [F64], seconds_apart: F64) {
+  if @audio is none and window.supports("AudioContext") { @audio = AudioContext() }
+  context = @audio else return
+  for i, frequency in frequencies {
+    start = context.current_time + F64(i) * seconds_apart
+    tone = OscillatorNode(context, frequency: frequency, type: :triangle)
+    volume = GainNode(context)
+    volume.gain.set_value_at_time(0.08, start)
+    volume.gain.exponential_ramp_to_value_at_time(0.001, start + 0.4)
+    tone.connect(volume)
+    volume.connect(context.destination)
+    tone.start(start)
+    tone.stop(start + 0.4)
+  }
+}
+
+// This draws nothing. The game is heard for as long as this is on the page.
+pub view Soundtrack(game: Game) {
+  var heard = game
+
+  task listen {
+    restart on game
+
+    play_change(@heard, game)
+    @heard = game
+  }
+}
