@@ -2,11 +2,20 @@
 import icons { Icon }
 import widgets/tabs
 import widgets/tooltips { Tooltips }
+import ./screens/help { Help }
 import ./screens/play { Play }
 import ./screens/puzzle_screen { Puzzles }
 import ./state/keys
 import ./state/mode { Mode }
 import ./state/records
+import ./state/arcade
+
+var shows_help = false
+
+fn open_help() {
+  arcade.pause()
+  @shows_help = true
+}
 
 task keep_time {
   var last_frame = await Window.next_frame()
@@ -41,6 +50,14 @@ view Page() {
       >
         <Icon name={if records.is_muted { icons.volume_x } else { icons.volume_2 }}/>
       </button>
+      <button
+        class="ghost icon"
+        aria-label="How to play"
+        data-tip="How to play"
+        on.click={open_help()}
+      >
+        <Icon name={icons.info}/>
+      </button>
     </header>
     <main>
       <tabs.Panel id="modes" class="screen">
@@ -50,6 +67,7 @@ view Page() {
         }
       </tabs.Panel>
     </main>
+    if @shows_help { <Help on.close={@shows_help = false}/> }
     <Tooltips/>
   </div>
 }

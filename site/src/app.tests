@@ -116,3 +116,15 @@ test "muting is remembered" {
   tab.reload()
   expect tab.attribute("Mute", "aria-pressed") == "true"
 }
+
+test "the help pauses the game, and keeps its keys from it" {
+  tab = started()
+  tab.click("How to play")
+  expect drawn_levels(tab, picture: "figure:nth-child(1)") == [2, 3, 1]
+  expect drawn_levels(tab, picture: "figure:nth-child(2)") == [3, 2, 1]
+  expect drawn_levels(tab, picture: "figure:nth-child(3)") == [2, 1, 2]
+  make_moves(tab, "R..")
+  wait(3s)
+  tab.click("Got it")
+  expect tab.is_visible("Paused") and text_of(tab, "#score") == "0"
+}
