@@ -16,7 +16,7 @@
   --font-heading: "Iowan Old Style", "Palatino Linotype", Palatino, Georgia, serif;
 }
 
-html, body, .app { background: #0b1a18 }
+html, body, .app, dialog { background: #0b1a18 }
 
 .app {
   display: grid;
@@ -28,7 +28,8 @@ html, body, .app { background: #0b1a18 }
   padding: 12px 20px 20px;
 }
 
-h1 { margin-right: 20px; font-size: 1.75rem; white-space: nowrap }
+h1 { margin: 0 20px 0 0; font-size: 1.75rem; white-space: nowrap }
+h2, h3 { font-family: var(--font-heading) }
 h1 em { display: inline-block; rotate: 5deg; color: var(--gold) }
 
 header { display: flex; flex-wrap: wrap; align-items: center; gap: 0 8px; min-height: 44px }
@@ -37,10 +38,10 @@ header { display: flex; flex-wrap: wrap; align-items: center; gap: 0 8px; min-he
 aside { display: grid; align-content: start; gap: 12px }
 
 .tile { display: grid; align-content: start; gap: 8px; padding: 16px; border-radius: 18px; background: var(--foliage) }
-.tile h2 { font-size: 1.25rem }
+.tile h2 { margin: 0; font-size: 1.25rem }
 .tile p { font-size: 0.9rem }
 
-.choice { display: grid; grid-template-columns: 1fr auto; padding: 7px 12px; border-radius: 10px; background: #ffffff0a; text-align: left }
+.choice { display: grid; gap: 0 8px; grid-template-columns: 1fr auto; padding: 7px 12px; border-radius: 10px; background: #ffffff0a; text-align: left }
 .choice:hover { background: #ffffff18 }
 .choice[aria-pressed="true"] { box-shadow: inset 0 0 0 2px var(--gold) }
 .choice small { grid-column: 1 / 3; color: var(--muted-foreground); font-size: 0.8rem }
@@ -49,4 +50,9 @@ aside { display: grid; align-content: start; gap: 12px }
 @media (width < 960px) {
   .screen { grid-template-columns: minmax(0, 1fr) }
   aside { grid-template-columns: repeat(auto-fit, minmax(280px, 1fr)) }
+}
+
+@media (width < 700px) {
+  .app { gap: 8px; padding: 8px }
+  h1 { flex-basis: 100%; margin: 0 4px; font-size: 1.45rem }
 }

@@ -128,3 +128,10 @@ test "the help pauses the game, and keeps its keys from it" {
   tab.click("Got it")
   expect tab.is_visible("Paused") and text_of(tab, "#score") == "0"
 }
+
+test "random use never breaks the page" {
+  set_time_limit(120s)
+  tab = open_tab("/")
+  tab.set_frame_rate(10)
+  tab.run_random_steps(60)
+}

@@ -1,12 +1,14 @@
 // The picture of a round, which fills whatever room it's given.
 import page
 import ../rules/round { Round }
+import ../rules/tree { Tree }
 import ./branches { Branches }
 import ./fruit { Fruit, hue }
-import ./layout { Bead, Grid }
+import ./layout { Bead, Grid, spots }
 import ./marks { Depths, Rings, Route, Spotlight }
 import ./pose { Pose }
 import ./scenery { Backdrop, Canopy }
+import ./rustle { Rustle }
 
 const ground_height = 44.0
 
@@ -46,14 +48,14 @@ pub view Stage(round: Round) {
     })
   }
 
-  <svg id="stage" viewBox="0 0 {@width} {@height}" role="img" aria-label="The tree">
+  <svg id="stage" viewBox="0 0 {@width} {@height}" role="img" aria-label={description(@game.tree)}>
     <Backdrop width={@width} height={@height} ground={@grid.ground}/>
     <Levels grid={@grid} is_touched={@game.ending() == some(:touched_floor)}/>
     <NumberLine beads={@hanging} grid={@grid}/>
     <Branches beads={@hanging} radius={@pose.radius}/>
     <Route game={@game} pose={@pose}/>
     <Spotlight passing={@passing} pose={@pose} progress={round.progress}/>
-    <Rings game={@game} pose={@pose}/>
+    if @game.ending() is none { <Rings game={@game} pose={@pose}/> }
     <g class="hanging">
       for bead in @hanging key bead.spot.number {
         <Fruit number={bead.spot.number} at={bead.at} radius={@pose.radius}/>
@@ -65,8 +67,16 @@ pub view Stage(round: Round) {
         <Fruit number={tumbler.number} at={tumbler.at} radius={@pose.radius} spin={tumbler.spin}/>
       </g>
     }
+    if @game.rotations > 0 {
+      <Rustle key={@game.rotations} at={@pose.tumbler?.at} radius={@pose.radius}/>
+    }
     <Canopy width={@width}/>
   </svg>
+}
+
+fn description(tree: Tree) -> Text {
+  if tree == :bare { return "An empty tree" }
+  "A tree with " + spots(tree).map(spot => "{spot.number} at level {spot.level}").join(", ")
 }
 
 fn share_of_the_way(milliseconds: F64) -> F64 {

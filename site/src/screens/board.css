@@ -14,14 +14,14 @@ dt { color: var(--muted-foreground); font-size: 0.8rem }
 dd { margin: 0; font-size: 1.35rem; font-weight: 700; font-variant-numeric: tabular-nums; white-space: nowrap }
 .figures > .waiting { align-items: center; gap: 4px; margin-left: auto }
 .waiting svg { display: block; width: 32px }
-.hint { padding: 0 18px 8px; color: #ffe9bd; line-height: 1.35 }
+.hint { margin: 0; padding: 0 18px 8px; color: #ffe9bd; line-height: 1.35 }
 
 .window { position: relative; flex: 1 }
 .window.active { cursor: pointer; touch-action: none; -webkit-tap-highlight-color: transparent }
 
 .controls { display: flex; align-items: center; gap: 10px; padding: 10px 18px }
 .controls :global(button) { min-width: 48px; height: 48px; font-size: 1rem; touch-action: manipulation }
-.caption { display: grid; flex: 1; align-content: start; height: 2.7em; line-height: 1.35 }
+.caption { margin: 0; display: grid; flex: 1; align-content: start; height: 2.7em; line-height: 1.35 }
 .caption span { overflow: hidden; text-overflow: ellipsis; white-space: nowrap }
 #advice { color: var(--muted-foreground) }
 #advice.trap { color: var(--alarm) }
@@ -46,15 +46,17 @@ dd { margin: 0; font-size: 1.35rem; font-weight: 700; font-variant-numeric: tabu
 }
 
 .notice.high { inset: 8px 12px auto }
-.notice h2 { font-size: 1.25rem; text-align: center }
+.notice p { margin: 0; font-size: 0.9rem; text-align: center }
+.notice h2 { margin: 0; font-size: 1.25rem; text-align: center }
 
 @media (width < 700px) {
   .board { height: calc(100dvh - 112px) }
-  .figures { gap: 16px; padding-inline: 12px }
+  .figures { gap: 3vw; padding-inline: 12px }
   .figures > div:not(.waiting) { flex-direction: column; gap: 0; line-height: 1.2 }
   dd { font-size: 1.1rem }
-  .waiting svg { width: 26px }
+  .waiting svg { width: min(26px, 6vw) }
+  .hint { padding-inline: 12px; font-size: 0.9rem }
   .controls { flex-wrap: wrap; padding: 8px 12px 12px }
   .controls button { flex: 1 }
-  .caption { flex-basis: 100% }
+  .caption { flex-basis: 100%; font-size: min(1rem, 4vw) }
 }

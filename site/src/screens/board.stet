@@ -22,7 +22,7 @@ pub view Board(
   live game = round.game
   live words = caption(@game)
 
-  <section class="board" aria-label="Board">
+  <section id="board" class="board" aria-label="Board">
     <dl class="figures">
       figures()
       <Waiting numbers={@game.waiting()}/>
@@ -63,9 +63,13 @@ pub view Figure(id: HtmlName, label: Str, children: view()) {
 
 view Waiting(numbers: List<Int>) {
   if numbers.is_empty() { return }
+
+  // A puzzle's few numbers all show, since it can't be planned without them.
+  shown = if numbers.size <= 5 { numbers.size } else { 3 }
+
   <div class="waiting">
     <dt>"Next"</dt>
-    for number in numbers[..min(numbers.size, 3)] {
+    for number in numbers[..shown] {
       <dd>
         <svg viewBox="-22 -30 44 54">
           <Fruit number={number} at={Point { x: 0.0, y: 0.0 }} radius={20.0}/>
@@ -76,9 +80,12 @@ view Waiting(numbers: List<Int>) {
 }
 
 // A card over the stage. It's low down, unless there's a fruit on the floor to be seen.
-pub view Notice(title: Str, is_high: Bool = false, children: view()) {
+pub view Notice(title: Str, detail: Str? = none, is_high: Bool = false, children: view()) {
   <div class="notice" class.high={is_high}>
-    <h2>{title}</h2>
+    <div>
+      <h2>{title}</h2>
+      if detail is some(text) { <p class="muted">{text}</p> }
+    </div>
     <div class="row">children()</div>
   </div>
 }

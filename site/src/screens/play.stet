@@ -22,7 +22,9 @@ pub view Play() {
         return
       }
       <Figure id="score" label="Fruit">"{@game.score()}"</Figure>
-      <Figure id="depth" label="Depth">"{@game.tree.depth()} of {@game.floor - 1}"</Figure>
+      <Figure id="depth" label="Depth">
+        if arcade.phase == :over { "Floor!" } else { "{@game.tree.depth()} of {@game.floor - 1}" }
+      </Figure>
       <Figure id="speed" label="Speed">"{arcade.round.speed().to_fixed(1)}×"</Figure>
     }
     view extra_button() {
@@ -54,7 +56,10 @@ pub view Play() {
 
 view PlayNotice() {
   match arcade.phase {
-    :demo => <Notice title="Keep the branches off the floor">
+    :demo => <Notice
+      title="Keep the branches off the floor"
+      detail="Press as a fruit passes a fork, to rotate it."
+    >
       <button id="start" class="primary" on.click={arcade.start()}>
         <Icon name={icons.play}/>"Start"
       </button>

@@ -34,7 +34,7 @@ test "a short climbing game, read back from the board, the rival and the results
   roll_to_the_floor(tab)
   wait(2s)
   expect text_of(tab, "#score") == "7" and text_of(tab, "#speed") == "1.3×"
-  expect text_of(tab, ".results .score") == "7 fruit|63 fruit|6 fruit"
+  expect text_of(tab, ".results .score") == "Lasts for 7 fruit|Lasts for 63 fruit|Lasts for 6 fruit"
   expect text_of(tab, "#yours .detail") == "7 deep, after 1 rotation"
   expect text_of(tab, "#balanced .detail") == "4 deep, after 4 rotations"
   expect text_of(tab, "#untouched .detail") == "8 deep, after 0 rotations"

@@ -87,3 +87,13 @@ test "a game waits, untouched, while its player visits the puzzles" {
   wait(1s)
   expect tab.is_visible("Paused") and (hanging(tab), drawn_levels(tab)) == before
 }
+
+test "on a small phone, a chosen puzzle comes into view with all of its numbers" {
+  tab = opened(1)
+  tab.resize(320, 640)
+  tab.click(css("#puzzle-8"))
+  wait(1s)
+  expect tab.bounding_box(css("#board")).y > -1.0
+  expect text_of(tab, ".waiting .fruit") == "31|91|35|43|95"
+  expect not tab.overflows_horizontally(css("html, .figures, .controls, .caption span"))
+}

@@ -13,7 +13,7 @@ pub view Results() {
     // The focus starts here, so that one last press of Space doesn't start another game.
     <h2 tabindex="-1" autofocus>{@compared.verdict()}</h2>
     <p class="muted">
-      "Each picture has the same {@game.attached} numbers. Each score is how many fruit of this crop that tree can hold before it touches the floor."
+      "Each picture has the same {@game.attached} numbers. Below each is how much of this crop that tree can take before it touches the floor."
     </p>
     <div class="trees">
       <Card id="yours" title="Your tree" result={@compared.yours}/>
@@ -31,10 +31,10 @@ pub view Results() {
 view Card(id: HtmlName, title: Str, result: Result) {
   <article id={id}>
     <h3>{title}</h3>
-    <p class="score"><strong>"{result.score}"</strong>" fruit"</p>
     <div class="portrait"><Portrait tree={result.tree} floor={crops.floor}/></div>
     <p class="detail muted">
       "{result.tree.depth()} deep, after {result.rotations.with_noun("rotation", "rotations")}"
     </p>
+    <p class="score">"Lasts for "<strong>"{result.score}"</strong>" fruit"</p>
   </article>
 }

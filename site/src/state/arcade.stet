@@ -47,6 +47,7 @@ pub fn pause() {
 pub fn resume() {
   @is_paused = false
   Window.focus("rotate")
+  Window.scroll_into_view("board")
 }
 
 pub fn quit() {

@@ -19,6 +19,7 @@ pub fn try_again() {
   @round = Round(@puzzle.game(), false)
   @round_number += 1
   Window.focus("rotate")
+  Window.scroll_into_view("board")
 }
 
 pub fn press() { _ = @round.press() }
