@@ -62,6 +62,7 @@ pub fn Game.passing(self) -> Tree {
 pub fn Game.press(edit self) -> Bool {
   claim is_rotation(old @passing(), @passing())
   claim result == not is_even(old @passing())
+  claim identical(self, Game { ..old self, tree: @tree, rotations: @rotations })
   claim if not result { identical(self, old self) }
 
   // A press never loses the game, or changes how the numbers read.
@@ -78,6 +79,8 @@ pub fn Game.press(edit self) -> Bool {
 pub fn Game.advance(edit self) {
   claim if old @ending() is not none { identical(self, old self) }
   claim @numbers == old @numbers and old @attached <= @attached <= old @attached + 1
+  claim if @attached == old @attached { @tree == old @tree }
+  claim if old @ending() is none { @attached > old @attached or @level == old @level + 1 }
 
   fruit = @falling() else return
   if @level < @tree.route(fruit).size { @level += 1 } else { @attach() }

@@ -97,3 +97,16 @@ test "on a small phone, a chosen puzzle comes into view with all of its numbers"
   expect text_of(tab, ".waiting .fruit") == "31|91|35|43|95"
   expect not tab.overflows_horizontally(css("html, .figures, .controls, .caption span"))
 }
+
+test "each branch runs from a fruit's parent down to that fruit" {
+  tab = opened(3)
+  fruit = tab.bounding_boxes(css(".hanging .skin"))
+  branches = tab.bounding_boxes(css(".branch"))
+
+  // 30 hangs from 70, and 50 hangs from 30. A branch's box may include its thickness.
+  for (child, parent) in [(0, 2), (1, 0)] {
+    (from, to, branch) = (fruit[parent], fruit[child], branches[child])
+    expect (branch.x + branch.width / 2.0 - (from.x + to.x + to.width) / 2.0).abs() < 4.0
+    expect (branch.y + branch.height / 2.0 - (from.y + to.y + to.height) / 2.0).abs() < 4.0
+  }
+}
