@@ -51,10 +51,12 @@ pub view Spotlight(passing: Tree, pose: Pose, progress: F64) {
 pub view Depths(passing: Tree, pose: Pose, width: F64) {
   :fork(left, number, right) = passing else return
   at = position(pose.beads, number) else return
-  reach = pose.radius * 1.6 + 19.0
 
-  <Depth x={max(at.x - reach, 17.0)} y={at.y} depth={left.depth()} other={right.depth()}/>
-  <Depth x={min(at.x + reach, width - 17.0)} y={at.y} depth={right.depth()} other={left.depth()}/>
+  // They go between two levels, where they don't hide a neighbor's number.
+  (reach, y) = (pose.radius + 19.0, at.y + pose.radius + 12.0)
+
+  <Depth x={max(at.x - reach, 17.0)} y={y} depth={left.depth()} other={right.depth()}/>
+  <Depth x={min(at.x + reach, width - 17.0)} y={y} depth={right.depth()} other={left.depth()}/>
 }
 
 view Depth(x: F64, y: F64, depth: Int, other: Int) {
