@@ -135,3 +135,14 @@ test "random use never breaks the page" {
   tab.set_frame_rate(10)
   tab.run_random_steps(60)
 }
+
+test "the second fruit has 1.21 seconds at its fork, and the rim counts them down" {
+  tab = started()
+  tab.set_frame_rate(60)
+  make_moves(tab, ". .")
+  wait(500ms)
+  rim = tab.attribute(css(".timer"), "stroke-dasharray") else ""
+  expect rim.cut(' ').0.to_float() is some(remaining) and 0.15 < remaining < 0.3
+  wait(400ms)
+  expect hanging(tab).size == 2
+}
