@@ -21,4 +21,4 @@
   .doomed .bud { animation: throb 0.45s infinite alternate }
 }
 
-@keyframes throb { to { fill-opacity: 0.1 } }
+@keyframes throb { to { opacity: 0.35 } }
