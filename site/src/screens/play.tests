@@ -74,3 +74,32 @@ test "choosing another crop as a game ends brings up no results" {
   wait(3s)
   expect tab.count(css(".results")) == 0 and tab.is_visible("Start")
 }
+
+// Pause is the page's last control, so the Tab key takes the focus from there out of the window.
+// The page stays in view, and hears only a blur.
+fn tab_out_of_the_window(tab: BrowserTab) {
+  tab.focus("Pause")
+  expect not tab.is_visible("Paused")
+  tab.press("tab")
+}
+
+test "a timed game pauses each time its window loses the focus, though it's still in view" {
+  tab = started("climbing", false)
+  for moves in [". ..", "..."] {
+    make_moves(tab, moves)
+    before = (hanging(tab), text_of(tab, "#event"))
+    tab_out_of_the_window(tab)
+    wait(3s)
+    expect tab.is_visible("Paused") and (hanging(tab), text_of(tab, "#event")) == before
+    tab.click("Resume")
+  }
+}
+
+test "practice has no clock to stop, so it doesn't pause when its player looks away" {
+  tab = started("climbing", true)
+  tab_out_of_the_window(tab)
+  tab.hide()
+  tab.show()
+  wait(1s)
+  expect not tab.is_visible("Paused") and tab.is_enabled("Rotate")
+}
