@@ -1,6 +1,6 @@
 // A game, one move at a time. Nothing here knows about time or the screen.
 import ./rotation { branch_on_route, deeper_side, is_even, is_rotation, rotated_on_route }
-import ./tree { Tree, depth_of, is_ascending, reading }
+import ./tree { Tree, depth_of, is_ascending, reached, reading, route_of, side_taken }
 
 pub type Ending = touched_floor | basket_empty
 
@@ -20,6 +20,18 @@ pub type Game {
   claim is_ascending(reading(@tree))
   // The tree holds every number that has fallen, and no others.
   claim every n: Int { reading(@tree).has(n) == @numbers[..@attached].has(n) }
+  // The falling fruit is never past the last fork of its route.
+  claim @level == 0 or (is_under_way(self) and @level <= route_of(@tree, @numbers[@attached]).size)
+
+pub spec fn is_under_way(game: Game) -> Bool {
+  depth_of(game.tree) < game.floor and game.attached < game.numbers.size
+}
+
+// The branch whose top fork the falling fruit is passing. It's bare if there's none.
+pub spec fn lit_branch(game: Game) -> Tree {
+  if game.level == 0 or not is_under_way(game) { return :bare }
+  reached(game.tree, game.numbers[game.attached], game.level - 1)
+}
 
 // The first `planted` numbers are already hanging when the game begins.
 pub fn Game.new(numbers: [Int], floor: Int, planted: Size = 0) -> Game {
@@ -38,6 +50,8 @@ pub fn Game.ending(self) -> Ending? {
 }
 
 pub fn Game.falling(self) -> Int? {
+  claim result == if is_under_way(self) { some(@numbers[@attached]) } else { none }
+
   if @ending() is none { @numbers[@attached] } else { none }
 }
 
@@ -54,14 +68,17 @@ pub fn Game.score(self) -> Int {
 // The fork that the falling fruit is passing, with all that hangs from it. It's bare if there's
 // none.
 pub fn Game.passing(self) -> Tree {
+  claim result == lit_branch(self)
+  claim (result is :bare) == (@level == 0)
+
   fruit = @falling() else return :bare
   if @level == 0 { :bare } else { branch_on_route(@tree, fruit, @level - 1) }
 }
 
 // Rotates the fork that's being passed, and returns whether anything moved.
 pub fn Game.press(edit self) -> Bool {
-  claim is_rotation(old @passing(), @passing())
-  claim result == not is_even(old @passing())
+  claim is_rotation(lit_branch(old self), lit_branch(self))
+  claim result == not is_even(lit_branch(old self))
   claim identical(self, Game { ..old self, tree: @tree, rotations: @rotations })
   claim if not result { identical(self, old self) }
 
@@ -71,18 +88,36 @@ pub fn Game.press(edit self) -> Bool {
 
   if deeper_side(@passing()) is none { return false }
   @tree = rotated_on_route(@tree, @numbers[@attached], @level - 1)
+  proof tree.route_ends_where_bare(@tree, @numbers[@attached], @level - 1)
   @rotations += 1
   true
 }
 
+// Where the falling fruit goes next: onto the top fork, and then down one side of each that it
+// passes.
+spec fn next_branch(game: Game) -> Tree {
+  if game.level == 0 or not is_under_way(game) { return game.tree }
+  side_taken(lit_branch(game), game.numbers[game.attached])
+}
+
 // Moves the falling fruit on to its next fork, or attaches it if there are no more.
 pub fn Game.advance(edit self) {
-  claim if old @ending() is not none { identical(self, old self) }
-  claim @numbers == old @numbers and old @attached <= @attached <= old @attached + 1
-  claim if @attached == old @attached { @tree == old @tree }
-  claim if old @ending() is none { @attached > old @attached or @level == old @level + 1 }
+  claim if not is_under_way(old self) { identical(self, old self) }
+
+  // The fruit stops at every fork in its way, and attaches only when it comes to a bare side.
+  claim if is_under_way(old self) and next_branch(old self) is not :bare {
+    lit_branch(self) == next_branch(old self)
+      and @level == old @level + 1
+      and identical(self, Game { ..old self, level: @level })
+  }
+
+  claim if is_under_way(old self) and next_branch(old self) is :bare {
+    @attached == old @attached + 1
+      and identical(self, Game { ..old self, tree: @tree, attached: @attached, level: 0 })
+  }
 
   fruit = @falling() else return
+  proof if @level > 0 { tree.one_step_further(@tree, fruit, @level - 1) }
   if @level < @tree.route(fruit).size { @level += 1 } else { @attach() }
 }
 

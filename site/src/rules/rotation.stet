@@ -1,5 +1,5 @@
 // What a press does to a fork.
-import ./tree { Tree, depth_of, reading }
+import ./tree { Tree, depth_of, reached, reading }
 
 pub type Side = left | right
 
@@ -32,8 +32,8 @@ pub fn rotated(take branch: Tree) -> Tree {
 
 // Rotates the fork that `fruit` comes to after it has passed `passed` others.
 pub fn rotated_on_route(take branch: Tree, fruit: Int, passed: Size) -> Tree {
-  claim is_rotation(branch_on_route(branch, fruit, passed), branch_on_route(result, fruit, passed))
-  claim if is_even(branch_on_route(branch, fruit, passed)) { result == branch }
+  claim is_rotation(reached(branch, fruit, passed), reached(result, fruit, passed))
+  claim if is_even(reached(branch, fruit, passed)) { result == branch }
   claim reading(result) == reading(branch)
   claim depth_of(result) <= depth_of(branch)
 
@@ -48,6 +48,8 @@ pub fn rotated_on_route(take branch: Tree, fruit: Int, passed: Size) -> Tree {
 
 // All that hangs from the fork that `fruit` comes to after it has passed `passed` others.
 pub fn branch_on_route(branch: Tree, fruit: Int, passed: Size) -> Tree {
+  claim result == reached(branch, fruit, passed)
+
   if passed == 0 { return branch }
   match branch {
     :bare => :bare

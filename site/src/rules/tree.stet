@@ -35,9 +35,51 @@ pub fn Tree.depth(self) -> Int {
   }
 }
 
-// The forks that `fruit` passes as it falls, from the top. It goes left at a larger number, and
-// right at a smaller one.
+// The rule for one step of a fall, to which all the code that follows a fruit is held. The fruit
+// goes left at a larger number, and right at a smaller one.
+pub spec fn side_taken(branch: Tree, fruit: Int) -> Tree {
+  :fork(left, number, right) = branch else return :bare
+  if number > fruit { left } else { right }
+}
+
+// The branch that `fruit` has come to after this many steps.
+pub spec fn reached(tree: Tree, fruit: Int, steps: Int) -> Tree {
+  if steps <= 0 or tree is :bare { return tree }
+  reached(side_taken(tree, fruit), fruit, steps - 1)
+}
+
+pub proof fn one_step_further(tree: Tree, fruit: Int, steps: Int) {
+  require steps >= 0
+  claim reached(tree, fruit, steps + 1) == side_taken(reached(tree, fruit, steps), fruit)
+
+  if steps > 0 { one_step_further(side_taken(tree, fruit), fruit, steps - 1) }
+}
+
+// The forks that `fruit` passes as it falls, from the top. They're all those that it reaches.
+pub spec fn route_of(tree: Tree, fruit: Int) -> [Int] {
+  decreases depth_of(tree)
+  claim every steps in 0..result.size {
+    reached(tree, fruit, steps) is :fork(_, number, _) and number == result[steps]
+  }
+
+  claim reached(tree, fruit, result.size) is :bare
+
+  :fork(_, top, _) = tree else return []
+  [top] + route_of(side_taken(tree, fruit), fruit)
+}
+
+pub proof fn route_ends_where_bare(tree: Tree, fruit: Int, steps: Int) {
+  require steps >= 0
+  claim (reached(tree, fruit, steps) is :bare) == (steps >= route_of(tree, fruit).size)
+
+  if steps > 0 {
+    route_ends_where_bare(side_taken(tree, fruit), fruit, steps - 1)
+  }
+}
+
 pub fn Tree.route(self, fruit: Int) -> List<Int> {
+  claim result == route_of(self, fruit)
+
   match self {
     :bare => []
     :fork(left, number, _) if fruit < number => [number] + left.route(fruit)
