@@ -1,6 +1,8 @@
 // A game, one move at a time. Nothing here knows about time or the screen.
 import ./rotation { branch_on_route, deeper_side, is_even, is_rotation, rotated_on_route }
-import ./tree { Tree, depth_of, is_ascending, reached, reading, route_of, side_taken }
+import ./tree {
+  Tree, depth_of, is_ascending, is_attachment, reached, reading, route_of, side_taken,
+}
 
 pub type Ending = touched_floor | basket_empty
 
@@ -112,7 +114,9 @@ pub fn Game.advance(edit self) {
   }
 
   claim if is_under_way(old self) and next_branch(old self) is :bare {
-    @attached == old @attached + 1
+    is_attachment(old @tree, old @numbers[@attached], @tree)
+      and route_of(old @tree, old @numbers[@attached]).size == old @level
+      and @attached == old @attached + 1
       and identical(self, Game { ..old self, tree: @tree, attached: @attached, level: 0 })
   }
 

@@ -26,6 +26,16 @@ pub spec fn depth_of(tree: Tree) -> Int {
   }
 }
 
+// The forks that a fruit hangs from, from the top down to its parent, so its level is one more than
+// their count. This finds the fruit by looking for it, and doesn't rely on the numbers' order.
+pub spec fn forks_above(tree: Tree, fruit: Int) -> [Int] {
+  match tree {
+    :fork(left, number, _) if reading(left).has(fruit) => [number] + forks_above(left, fruit)
+    :fork(_, number, right) if reading(right).has(fruit) => [number] + forks_above(right, fruit)
+    else => []
+  }
+}
+
 pub fn Tree.depth(self) -> Int {
   claim result == depth_of(self)
 
@@ -88,11 +98,28 @@ pub fn Tree.route(self, fruit: Int) -> List<Int> {
 }
 
 // Whether `fruit` would attach at this level or lower.
-pub fn Tree.would_reach(self, fruit: Int, level: Int) -> Bool { @route(fruit).size + 1 >= level }
+pub fn Tree.would_reach(self, fruit: Int, level: Int) -> Bool {
+  claim result == (route_of(self, fruit).size + 1 >= level)
+
+  @route(fruit).size + 1 >= level
+}
+
+// The fruit hangs just below the last fork of its route, and every other hangs where it did. A
+// number that's already there changes nothing.
+pub spec fn is_attachment(before: Tree, fruit: Int, after: Tree) -> Bool {
+  if reading(before).has(fruit) { return after == before }
+  route = route_of(before, fruit)
+  forks_above(after, fruit) == route
+    and depth_of(after) == max(depth_of(before), route.size + 1)
+    and every n: Int {
+      n == fruit or forks_above(after, n) == forks_above(before, n)
+    }
+}
 
 // The tree once `fruit` has fallen through it and attached.
 pub fn Tree.with_fruit(take self, fruit: Int) -> Tree {
   claim if is_ascending(reading(self)) { is_ascending(reading(result)) }
+  claim if is_ascending(reading(self)) { is_attachment(self, fruit, result) }
   claim every n: Int {
     reading(result).has(n) == (n == fruit or reading(self).has(n))
   }
