@@ -1,5 +1,7 @@
 // A game, one move at a time. Nothing here knows about time or the screen.
-import ./rotation { branch_on_route, deeper_side, is_even, is_rotation, rotated_on_route }
+import ./rotation {
+  branch_on_route, deeper_side, is_even, is_rotation, moves_only, rotated_on_route,
+}
 import ./tree {
   Tree, depth_of, is_ascending, is_attachment, reached, reading, route_of, side_taken,
 }
@@ -80,7 +82,9 @@ pub fn Game.passing(self) -> Tree {
 // Rotates the fork that's being passed, and returns whether anything moved.
 pub fn Game.press(edit self) -> Bool {
   claim is_rotation(lit_branch(old self), lit_branch(self))
+  claim moves_only(lit_branch(old self), old @tree, @tree)
   claim result == not is_even(lit_branch(old self))
+  claim if result { @rotations == old @rotations + 1 }
   claim identical(self, Game { ..old self, tree: @tree, rotations: @rotations })
   claim if not result { identical(self, old self) }
 

@@ -1,5 +1,5 @@
 // What a press does to a fork.
-import ./tree { Tree, depth_of, reached, reading }
+import ./tree { Tree, depth_of, forks_above, reached, reading }
 
 pub type Side = left | right
 
@@ -34,6 +34,7 @@ pub fn rotated(take branch: Tree) -> Tree {
 pub fn rotated_on_route(take branch: Tree, fruit: Int, passed: Size) -> Tree {
   claim is_rotation(reached(branch, fruit, passed), reached(result, fruit, passed))
   claim if is_even(reached(branch, fruit, passed)) { result == branch }
+  claim moves_only(reached(branch, fruit, passed), branch, result)
   claim reading(result) == reading(branch)
   claim depth_of(result) <= depth_of(branch)
 
@@ -72,6 +73,13 @@ pub spec fn is_rotation(before: Tree, after: Tree) -> Bool {
     :fork(left, _, right) if depth_of(left) < depth_of(right) => right is :fork(middle, _, outer)
       and levels(after, 1) == levels(left, 3) + [2] + levels(middle, 3) + [1] + levels(outer, 2)
     else => after == before
+  }
+}
+
+// Every fruit outside `part` hangs from the same forks as before, and so at the same level.
+pub spec fn moves_only(part: Tree, before: Tree, after: Tree) -> Bool {
+  every n: Int {
+    reading(part).has(n) or forks_above(after, n) == forks_above(before, n)
   }
 }
 
