@@ -23,6 +23,25 @@ pub fn drawn_levels(tab: BrowserTab, picture: Str = ".hanging") -> List<Int> {
   boxes.map(box => rows.count(y => y < box.y + 4.0))
 }
 
+// What each fruit hangs from, from left to right, going by where its branch is on the screen. A
+// branch's box may include its thickness, so this looks for the fruit that it's halfway to.
+pub fn drawn_parents(tab: BrowserTab, picture: Str = "#stage") -> List<Int?> {
+  selector = "{picture} :not(.falling) > .fruit"
+  (numbers, fruit) = (numbers_in(tab, selector), middles(tab, "{selector} .skin"))
+  var parents = List<Int?>()
+  for child, (x, y) in middles(tab, "{picture} .branch") {
+    (far_x, far_y) = (2.0 * x - fruit[child].0, 2.0 * y - fruit[child].1)
+    parent = fruit.find_where(at => (at.0 - far_x).hypot(at.1 - far_y) < 4.0)
+    parents.push(parent.map(column => numbers[column]))
+  }
+
+  parents
+}
+
+fn middles(tab: BrowserTab, selector: Str) -> List<(F64, F64)> {
+  tab.bounding_boxes(css(selector)).map(box => (box.x + box.width / 2.0, box.y + box.height / 2.0))
+}
+
 // Rolls every fruit on until the game is over.
 pub fn roll_to_the_floor(tab: BrowserTab) {
   while tab.is_enabled("Roll on") { tab.press("down") }

@@ -1,7 +1,7 @@
 // Where each fruit hangs. Every number has a column of its own, so the picture reads in order from
 // left to right, and a rotation only moves fruit up and down.
 import ../rules/rotation { levels }
-import ../rules/tree { Tree, reading }
+import ../rules/tree { Tree, forks_above, is_ascending, reading }
 
 pub data Point { x: F64, y: F64 }
 
@@ -12,11 +12,22 @@ pub data Spot { key number: Int, level: Int, parent: Int?, load: Int }
 pub fn spots(branch: Tree, level: Int = 1, parent: Int? = none) -> List<Spot> {
   claim result.map(spot => spot.number) == reading(branch)
   claim result.map(spot => spot.level) == levels(branch, level)
+  claim if is_ascending(reading(branch)) {
+    every spot in result {
+      is_true_to(spot, forks_above(branch, spot.number), level, parent)
+    }
+  }
 
   :fork(left, number, right) = branch else return []
   before = spots(left, level + 1, number)
   after = spots(right, level + 1, number)
   before + [Spot { number, level, parent, load: before.size + 1 + after.size }] + after
+}
+
+// A spot's parent is the last of the forks above it, and it's one level lower for each of them.
+pub spec fn is_true_to(spot: Spot, above: [Int], top_level: Int, top_parent: Int?) -> Bool {
+  spot.level == top_level + above.size
+    and spot.parent == if above.is_empty() { top_parent } else { above.last() }
 }
 
 // The columns and levels of a picture, in pixels. `top` is the middle of the top fruit, and a fruit
@@ -44,7 +55,19 @@ pub fn Grid.y(self, level: Int) -> F64 {
 // A fruit as it's drawn.
 pub data Bead { spot: Spot, at: Point }
 
+// The beads have the tree's numbers from left to right, each with its true level and parent.
+pub spec fn is_picture_of(beads: [Bead], tree: Tree) -> Bool {
+  beads.map(bead => bead.spot.number) == reading(tree) and every bead in beads {
+    is_true_to(bead.spot, forks_above(tree, bead.spot.number), 1, none)
+  }
+}
+
 pub fn Grid.beads(self, tree: Tree) -> List<Bead> {
+  claim if is_ascending(reading(tree)) { is_picture_of(result, tree) }
+  claim every column, bead in result {
+    identical(bead.at, Point { x: @x(column), y: @y(bead.spot.level) })
+  }
+
   var beads = List<Bead>()
   for column, spot in spots(tree) {
     beads.push(Bead { spot, at: Point { x: @x(column), y: @y(spot.level) } })
@@ -54,5 +77,10 @@ pub fn Grid.beads(self, tree: Tree) -> List<Bead> {
 }
 
 pub fn position(beads: [Bead], number: Int?) -> Point? {
+  claim (result is none) == beads.all(bead => bead.spot.number != number)
+  claim if result is some(at) {
+    any bead in beads { bead.spot.number == number and identical(bead.at, at) }
+  }
+
   beads.first_where(bead => bead.spot.number == number)?.at
 }

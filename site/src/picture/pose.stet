@@ -1,7 +1,8 @@
 // Where everything is at one moment. The game moves in jumps, and the pose that's drawn glides
 // after it.
 import ../rules/round { Round }
-import ./layout { Bead, Grid, Point, position }
+import ../rules/tree { forks_above, is_ascending, reading, route_of }
+import ./layout { Bead, Grid, Point, is_true_to, position }
 
 pub data Tumbler { number: Int, at: Point, spin: F64 = 0.0 }
 
@@ -11,6 +12,20 @@ pub data Pose { beads: List<Bead>, radius: F64, tumbler: Tumbler? }
 const above_the_leaves = -30.0
 
 pub fn Pose.new(round: Round, grid: Grid) -> Pose {
+  spec hanging = round.game.tree
+  spec shown = result.beads.map(bead => bead.spot.number)
+  claim is_ascending(shown)
+  claim every n: Int {
+    shown.has(n) == (reading(hanging).has(n) or round.game.falling() == n)
+  }
+
+  // Making room for the bud moves no fruit, and the bud is at the end of the falling fruit's route.
+  claim every bead in result.beads {
+    n = bead.spot.number
+    above = if reading(hanging).has(n) { forks_above(hanging, n) } else { route_of(hanging, n) }
+    is_true_to(bead.spot, above, 1, none)
+  }
+
   radius = grid.radius()
   fruit = round.game.falling()
     else return Pose { beads: grid.beads(round.game.tree), radius, tumbler: none }
@@ -38,6 +53,9 @@ fn tumbler(round: Round, fruit: Int, beads: [Bead], radius: F64) -> Tumbler? {
 // Goes `share` of the way to the target, where 1 is all of it. What's drawn is always the target's
 // fruit and branches, and only their positions lag.
 pub fn Pose.glided(self, target: Pose, share: F64) -> Pose {
+  claim result.beads.map(bead => bead.spot) == target.beads.map(bead => bead.spot)
+  claim result.tumbler?.number == target.tumbler?.number
+
   Pose {
     beads: target.beads.map(bead => Bead {
       ..bead,

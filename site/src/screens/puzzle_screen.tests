@@ -1,5 +1,5 @@
 import test_tabs { BrowserTab, css, open_tab, wait }
-import ../reading { drawn_levels, hanging, make_moves, text_of }
+import ../reading { drawn_levels, drawn_parents, hanging, make_moves, text_of }
 
 with test_tabs
 
@@ -109,4 +109,17 @@ test "each branch runs from a fruit's parent down to that fruit" {
     expect (branch.x + branch.width / 2.0 - (from.x + to.x + to.width) / 2.0).abs() < 4.0
     expect (branch.y + branch.height / 2.0 - (from.y + to.y + to.height) / 2.0).abs() < 4.0
   }
+}
+
+test "the branches change hands in a rotation low in the tree, and a new one grows" {
+  tab = opened(7)
+  expect hanging(tab) == [15, 25, 31, 45, 51, 55, 69, 87]
+  expect drawn_parents(tab) == [31, 15, 45, none, 55, 45, 87, 55]
+
+  // 59 rotates 55, which takes 69 from 87. Then it passes 55 and 69, and attaches.
+  make_moves(tab, ".R")
+  expect drawn_parents(tab) == [31, 15, 45, none, 55, 87, 55, 45]
+  make_moves(tab, "...")
+  expect hanging(tab) == [15, 25, 31, 45, 51, 55, 59, 69, 87]
+  expect drawn_parents(tab) == [31, 15, 45, none, 55, 87, 69, 55, 45]
 }
