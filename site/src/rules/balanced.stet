@@ -1,5 +1,6 @@
 // The tree that balances itself. It's an AVL tree, and it uses the same rotation as the player.
-import ./rotation { Side, deeper_side, rotated }
+import ./rotation { Side, deeper_side, is_even, rotated }
+import ./textbook { avl_of, inserted, rebalanced }
 import ./tree { Tree, depth_of, is_ascending, reading }
 
 pub type Balanced { pub readonly tree: Tree = :bare, pub readonly rotations: Int = 0 }
@@ -17,6 +18,7 @@ spec fn is_balanced(branch: Tree) -> Bool {
 
 pub fn Balanced.new(numbers: [Int]) -> Balanced {
   claim every n: Int { reading(result.tree).has(n) == numbers.has(n) }
+  claim result.tree == avl_of(numbers).tree and result.rotations == avl_of(numbers).rotations
 
   var balanced = Balanced {}
   for number in numbers { balanced.add(number) }
@@ -27,6 +29,12 @@ pub fn Balanced.add(edit self, fruit: Int) {
   claim every n: Int {
     reading(@tree).has(n) == (n == fruit or reading(old @tree).has(n))
   }
+
+  claim @tree == inserted(old @tree, fruit).tree
+  claim @rotations == old @rotations + inserted(old @tree, fruit).rotations
+
+  // No fruit costs more than the two rotations that mend one kink.
+  claim 0 <= @rotations - old @rotations <= 2
 
   @tree = with_fruit(@tree, fruit, edit @rotations)
 }
@@ -39,6 +47,12 @@ fn with_fruit(take branch: Tree, fruit: Int, edit rotations: Int) -> Tree {
   claim every n: Int {
     reading(result).has(n) == (n == fruit or reading(branch).has(n))
   }
+
+  claim result == inserted(branch, fruit).tree
+  claim rotations == old rotations + inserted(branch, fruit).rotations
+  claim 0 <= rotations - old rotations <= 2
+  claim if rotations > old rotations { depth_of(result) == depth_of(branch) }
+  claim if depth_of(result) > depth_of(branch) > 0 { not is_even(result) }
 
   match take branch {
     :bare => :fork(:bare, fruit, :bare)
@@ -60,6 +74,8 @@ fn mended(take left: Tree, number: Int, take right: Tree, edit rotations: Int) -
   claim deepest <= depth_of(result) <= deepest + 1
   claim if -1 <= lean <= 1 { depth_of(result) == deepest + 1 }
   claim reading(result) == reading(left) + [number] + reading(right)
+  claim result == rebalanced(left, number, right).tree
+  claim rotations == old rotations + rebalanced(left, number, right).rotations
 
   if (left.depth() - right.depth()).abs() <= 1 { return :fork(left, number, right) }
   rotations += 1
