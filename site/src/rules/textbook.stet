@@ -1,6 +1,20 @@
-// AVL insertion as a textbook gives it, with its four cases written out. The self-balancing tree is
-// proved to match this, so nothing here may use that tree's code or the player's rotation.
+// A plain search tree and an AVL tree, as a textbook gives them. The two trees in the comparison
+// are proved to match these, so nothing here may use their code or the player's rotation.
 import ./tree { Tree, depth_of }
+
+pub spec fn plain_of(numbers: [Int]) -> Tree {
+  last = numbers.last() else return :bare
+  with_leaf(plain_of(numbers[..numbers.size - 1]), last)
+}
+
+pub spec fn with_leaf(branch: Tree, leaf: Int) -> Tree {
+  :fork(left, number, right) = branch else return :fork(:bare, leaf, :bare)
+  :fork(
+    if number > leaf { with_leaf(left, leaf) } else { left },
+    number,
+    if number < leaf { with_leaf(right, leaf) } else { right },
+  )
+}
 
 // A tree, and how many rotations went into it. A double rotation counts as two.
 pub spec data Outcome { tree: Tree, rotations: Int }

@@ -1,4 +1,6 @@
 // A search tree that hangs from its root. Each number in it is a fork, whose two sides may be bare.
+import ./textbook { plain_of, with_leaf }
+
 pub type Tree = bare | fork(left: Tree, number: Int, right: Tree)
 
 // The numbers as they're read from left to right.
@@ -118,6 +120,7 @@ pub spec fn is_attachment(before: Tree, fruit: Int, after: Tree) -> Bool {
 
 // The tree once `fruit` has fallen through it and attached.
 pub fn Tree.with_fruit(take self, fruit: Int) -> Tree {
+  claim result == with_leaf(self, fruit)
   claim if is_ascending(reading(self)) { is_ascending(reading(result)) }
   claim if is_ascending(reading(self)) { is_attachment(self, fruit, result) }
   claim every n: Int {
@@ -134,6 +137,8 @@ pub fn Tree.with_fruit(take self, fruit: Int) -> Tree {
 
 // The tree that these numbers make if nobody rotates it.
 pub fn grown_from(numbers: [Int]) -> Tree {
+  claim result == plain_of(numbers)
+
   var tree = Tree.bare
   for number in numbers { tree = tree.with_fruit(number) }
   tree
