@@ -1,4 +1,6 @@
-import ./sketch { sketch }
+import ./crops { Crop }
+import ./model { stages }
+import ./sketch { seen, sketch }
 
 // Plays to the end, with a press at the top fork for each of these fruit.
 fn played(numbers: [Int], pressed: [Int]) -> Comparison {
@@ -20,6 +22,40 @@ test "the three trees hold the same fruit, and each has its own score" {
   expect untouched.tree.depth() == 5
   expect (yours.score, balanced.score, untouched.score) == (4, 7, 3)
   expect (yours.rotations, balanced.rotations, untouched.rotations) == (1, 2, 0)
+}
+
+test "a tree that never touches the floor lasts for the whole crop" {
+  Comparison { yours, balanced, untouched } = played([4, 2, 6, 1, 3, 5, 7], [])
+  expect (yours.score, balanced.score, untouched.score) == (7, 7, 7)
+}
+
+const whole_mixed_crop = [
+  70, 53, 58, 41, 71, 19, 13, 43, 87, 59, 93, 96, 94, 5, 65, 90, 23, 3, 22, 25, 57, 60, 1, 50, 55,
+  4, 20, 89, 82, 98, 31, 91, 61, 6, 77, 51, 52, 28, 62, 68, 45, 8, 14, 79, 33, 69, 73, 74, 97, 17,
+  26, 29, 95, 30, 2, 66, 86, 56, 80, 32, 85, 88, 35, 54,
+]
+
+// How long the rival and the untouched tree last, and the rival's rotations over the whole crop.
+fn figures(numbers: [Int]) -> (Int, Int, Int) {
+  compared = Comparison(Game(numbers, crops.floor))
+  (compared.balanced.score, compared.untouched.score, Balanced(numbers).rotations)
+}
+
+// These figures came from a separate AVL program. Only a mixed crop's depend on its numbers.
+expect figures(whole_mixed_crop) == (44, 17, 48)
+expect figures(Crop.zigzag.numbers(each(1, 2))) == (39, 6, 92)
+expect figures(Crop.climbing.numbers(each(1, 2))) == (63, 6, 57)
+
+test "both other trees agree with the model on a whole crop" (crop: Crop, seed: Int) {
+  game = Game(crop.numbers(seed), 7, planted: 64)
+  compared = Comparison(game)
+  for (found, is_balanced) in [(compared.balanced, true), (compared.untouched, false)] {
+    expected = stages(game.numbers, is_balanced)
+    expect seen(found.tree, found.rotations) == expected[game.attached]
+    expect found.score == expected[1..].count(stage => stage.depth() < 7)
+  }
+
+  expect compared.yours == compared.untouched
 }
 
 fn verdict_for(score: Int) -> Text {

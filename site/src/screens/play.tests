@@ -2,6 +2,7 @@ import test_tabs { BrowserTab, css, open_tab, wait }
 import ../reading {
   drawn_levels, falling, hanging, make_moves, numbers_in, roll_to_the_floor, text_of,
 }
+import ../rules/model { stages }
 
 with test_tabs
 
@@ -44,6 +45,44 @@ test "a short climbing game, read back from the board, the rival and the results
 
   // Practice sets no record.
   expect tab.count(css(".record")) == 0
+}
+
+test "a zigzag's results show the rival's double rotations, and how long it lasts" {
+  set_time_limit(120s)
+  tab = started("zigzag", true)
+  roll_to_the_floor(tab)
+  wait(2s)
+  expect text_of(tab, ".results .score") == "Lasts for 6 fruit|Lasts for 39 fruit|Lasts for 6 fruit"
+  expect text_of(tab, "#balanced .detail") == "4 deep, after 5 rotations"
+  expect drawn_levels(tab, picture: "#balanced") == [3, 2, 1, 4, 3, 2, 3]
+  expect drawn_levels(tab, picture: "#untouched") == [1, 3, 5, 7, 6, 4, 2]
+}
+
+test "the other trees get a mixed crop's numbers in the order that they fell" {
+  set_time_limit(120s)
+  tab = started("mixed", true)
+  var fallen = List<Int>()
+  while tab.is_enabled("Roll on") {
+    if not fallen.is_empty() {
+      expect drawn_levels(tab, picture: "#rival") == stages(fallen, true)[fallen.size].levels
+    }
+
+    fallen.push(falling(tab))
+    while text_of(tab, "#score") != "{fallen.size}" and tab.is_enabled("Roll on") {
+      tab.press("down")
+    }
+
+    wait(200ms)
+  }
+
+  wait(2s)
+  for (card, is_balanced) in [("#balanced", true), ("#untouched", false)] {
+    expected = stages(fallen, is_balanced)[fallen.size]
+    expect numbers_in(tab, "{card} .fruit") == expected.numbers
+    expect drawn_levels(tab, picture: card) == expected.levels
+    expect text_of(tab, "{card} .detail")
+      == "{expected.depth()} deep, after {expected.rotations} rotations"
+  }
 }
 
 test "each crop keeps its best score, through a worse game and a reload" {

@@ -1,0 +1,71 @@
+// A slow model for tests, which shares no code with the game. It has no tree, but only what a
+// player sees: the numbers from left to right, and the level of each. A fork is known by its
+// column.
+pub data Model { numbers: List<Int> = [], levels: List<Int> = [], rotations: Int = 0 }
+
+pub fn Model.depth(self) -> Int { @levels.max() else 0 }
+
+// The columns that hang below a fork, going left if `step` is -1 and right if it's 1.
+fn Model.side(self, fork: Int, step: Int) -> List<Int> {
+  var columns = List<Int>(), column = fork + step
+  while 0 <= column < @levels.size and @levels[column] > @levels[fork] {
+    columns.push(column)
+    column += step
+  }
+
+  columns
+}
+
+fn Model.side_depth(self, fork: Int, step: Int) -> Int {
+  @side(fork, step).map(column => @levels[column] - @levels[fork]).max() else 0
+}
+
+fn Model.lean(self, fork: Int) -> Int { @side_depth(fork, 1) - @side_depth(fork, -1) }
+
+fn Model.deeper_step(self, fork: Int) -> Int {
+  if @lean(fork) < 0 { -1 } else { 1 }
+}
+
+fn Model.deeper_child(self, fork: Int) -> Int {
+  @side(fork, @deeper_step(fork)).min_by(column => @levels[column]) else panic("that's a leaf")
+}
+
+// Returns whether anything moved.
+pub fn Model.rotate(edit self, fork: Int) -> Bool {
+  if @lean(fork) == 0 { return false }
+  (step, child) = (@deeper_step(fork), @deeper_child(fork))
+  (lifted, lowered) = ([child] + @side(child, step), [fork] + @side(fork, -step))
+  for column in lifted { @levels[column] -= 1 }
+  for column in lowered { @levels[column] += 1 }
+  @rotations += 1
+  true
+}
+
+// A new fruit hangs just below the lower of its two neighbors.
+pub fn Model.attach(edit self, fruit: Int) {
+  column = @numbers.count(number => number < fruit)
+  level = 1 + max(@levels[..column].last() else 0, @levels[column..].first() else 0)
+  @numbers.insert(column, fruit)
+  @levels.insert(column, level)
+}
+
+// Mends the lowest fork that leans by two levels, as an AVL tree does after each fruit.
+pub fn Model.balance(edit self) {
+  lopsided = List.filled_by(@levels.size, i => i).filter(column => @lean(column).abs() > 1)
+  fork = lopsided.max_by(column => @levels[column]) else return
+  child = @deeper_child(fork)
+  if @lean(fork) * @lean(child) < 0 { _ = @rotate(child) }
+  _ = @rotate(fork)
+}
+
+// The model after each number of fruit, from none to all of them.
+pub fn stages(numbers: [Int], is_balanced: Bool) -> List<Model> {
+  var model = Model {}, found: List<Model> = [model]
+  for number in numbers {
+    model.attach(number)
+    if is_balanced { model.balance() }
+    found.push(model)
+  }
+
+  found
+}
