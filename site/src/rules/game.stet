@@ -2,6 +2,7 @@
 import ./rotation {
   branch_on_route, deeper_side, is_even, is_rotation, moves_only, rotated_on_route,
 }
+import ./textbook { plain_of }
 import ./tree {
   Tree, depth_of, is_ascending, is_attachment, reached, reading, route_of, side_taken,
 }
@@ -24,6 +25,8 @@ pub type Game {
   claim is_ascending(reading(@tree))
   // The tree holds every number that has fallen, and no others.
   claim every n: Int { reading(@tree).has(n) == @numbers[..@attached].has(n) }
+  // No branch goes through the floor.
+  claim depth_of(@tree) <= max(@floor, 0)
   // The falling fruit is never past the last fork of its route.
   claim @level == 0 or (is_under_way(self) and @level <= route_of(@tree, @numbers[@attached]).size)
 
@@ -39,6 +42,11 @@ pub spec fn lit_branch(game: Game) -> Tree {
 
 // The first `planted` numbers are already hanging when the game begins.
 pub fn Game.new(numbers: [Int], floor: Int, planted: Size = 0) -> Game {
+  claim result.numbers == numbers and result.floor == floor
+  claim result.level == 0 and result.rotations == 0
+  claim result.attached == planted or (result.attached < planted and not is_under_way(result))
+  claim result.tree == plain_of(numbers[..result.attached])
+
   var game = Game { numbers, floor }
   for _ in 0..planted { game.attach() }
   game
@@ -61,11 +69,19 @@ pub fn Game.falling(self) -> Int? {
 
 // The numbers that are waiting behind the one that's falling.
 pub fn Game.waiting(self) -> List<Int> {
+  claim if is_under_way(self) {
+    @numbers[..@attached + 1] + result == @numbers
+  } else {
+    result.is_empty()
+  }
+
   if @ending() is none { @numbers[@attached + 1..] } else { [] }
 }
 
 // The fruit that touches the floor doesn't count.
 pub fn Game.score(self) -> Int {
+  claim result == if depth_of(@tree) < @floor { @attached } else { @attached - 1 }
+
   if @ending() == Ending.touched_floor { @attached - 1 } else { @attached }
 }
 

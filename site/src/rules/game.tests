@@ -1,4 +1,7 @@
-import ./sketch { sketch }
+import random
+import ./crops { Crop }
+import ./model { Model }
+import ./sketch { seen, sketch }
 
 // Lets one fruit fall all the way, with a press at each of these levels.
 fn drop(edit game: Game, presses: [Int]) {
@@ -50,4 +53,33 @@ test "the game ends when a branch touches the floor, and that fruit doesn't coun
   expect game.ending() == Ending.touched_floor and game.score() == 2
   expect game.falling() is none and game.waiting().is_empty()
   expect not game.press()
+}
+
+test "a whole game of random presses agrees with the model at every move" (crop: Crop, seed: Int) {
+  numbers = crop.numbers(seed)
+
+  // The lower floor lets the whole crop fall, so that large trees are rotated too.
+  floor = each(7, 65)
+  var game = Game(numbers, floor), model = Model {}, level = 0, player = random.new(seed)
+  while model.depth() < floor and numbers.get(model.numbers.size) is some(fruit) {
+    fork = model.fork_above(fruit, level)
+    lit = if game.passing() is :fork(_, number, _) { some(number) } else { none }
+    expect game.falling() == fruit and lit == fork.map(column => model.numbers[column])
+    if player.below(3) == 0 {
+      did_move = fork is some(column) and model.rotate(column)
+      expect game.press() == did_move
+    } else {
+      game.advance()
+      level += 1
+      if model.fork_above(fruit, level) is none {
+        model.attach(fruit)
+        level = 0
+      }
+    }
+
+    expect seen(game.tree, game.rotations) == model
+  }
+
+  expect game.ending() == if floor == 7 { Ending.touched_floor } else { Ending.basket_empty }
+  expect game.score() == model.levels.count(hung => hung < floor)
 }

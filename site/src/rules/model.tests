@@ -49,6 +49,14 @@ pub fn Model.attach(edit self, fruit: Int) {
   @levels.insert(column, level)
 }
 
+// The fork at this level that a falling fruit would hang below, or none if it attaches any higher.
+pub fn Model.fork_above(self, fruit: Int, level: Int) -> Int? {
+  gap = @numbers.count(number => number < fruit)
+  left = @levels[..gap].find_last_where(other => other <= level)
+  right = @levels[gap..].find_where(other => other <= level).map(offset => gap + offset)
+  [left, right].filter_map(column => column).first_where(column => @levels[column] == level)
+}
+
 // Mends the lowest fork that leans by two levels, as an AVL tree does after each fruit.
 pub fn Model.balance(edit self) {
   lopsided = List.filled_by(@levels.size, i => i).filter(column => @lean(column).abs() > 1)

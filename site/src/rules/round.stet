@@ -18,6 +18,12 @@ pub fn seconds_per_fork(attached: Int) -> F64 { 0.25 + 0.96.pow(F64(attached)) }
 pub fn Round.speed(self) -> F64 { seconds_per_fork(0) / seconds_per_fork(@game.attached) }
 
 pub fn Round.pass_time(edit self, seconds: F64) {
+  // However long a frame is, the clock skips no fork. Without a clock, a fruit never leaves one.
+  claim Game.advance.calls.size <= 1 and Game.press never called
+  claim if not old @is_timed and old @game.level > 0 { identical(self, old self) }
+  claim @is_timed == old @is_timed
+  claim @game == old @game or @progress == 0.0
+
   if @game.ending() is not none or (@game.level > 0 and not @is_timed) { return }
 
   // There's nothing to decide above the tree, so the fruit doesn't stay there as long.
@@ -29,8 +35,17 @@ pub fn Round.pass_time(edit self, seconds: F64) {
 }
 
 pub fn Round.roll_on(edit self) {
+  claim Game.advance.calls.size == 1 and Game.press never called
+  claim @progress == 0.0 and @is_timed == old @is_timed
+
   @game.advance()
   @progress = 0.0
 }
 
-pub fn Round.press(edit self) -> Bool { @game.press() }
+pub fn Round.press(edit self) -> Bool {
+  // A press buys no time, and costs none.
+  claim identical(self, Round { ..old self, game: @game })
+  claim Game.press.calls.size == 1 and Game.advance never called
+
+  @game.press()
+}

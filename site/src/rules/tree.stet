@@ -75,6 +75,7 @@ pub spec fn route_of(tree: Tree, fruit: Int) -> [Int] {
   }
 
   claim reached(tree, fruit, result.size) is :bare
+  claim result.size <= depth_of(tree)
 
   :fork(_, top, _) = tree else return []
   [top] + route_of(side_taken(tree, fruit), fruit)
