@@ -1,7 +1,7 @@
 // What a rotation would do for each fork, which the page shows as rings and captions.
-import ./game { Game }
+import ./game { Game, is_under_way }
 import ./rotation { Side, deeper_side, rotated, rotated_on_route }
-import ./tree { Tree, depth_of }
+import ./tree { Tree, depth_of, reading, route_of }
 
 pub type Shape =
   | even     // It can't be rotated.
@@ -12,15 +12,46 @@ pub type Shape =
   | rescue   // The falling fruit is heading for the floor, and a rotation here saves it.
   | trap     // The falling fruit is safe, and a rotation here sends it toward the floor.
 
-pub fn Shape.has_ring(self) -> Bool { self is :leaning | :elbow | :rescue }
+pub fn Shape.has_ring(self) -> Bool {
+  claim if self == :trap { not result }
+
+  self is :leaning | :elbow | :rescue
+}
+
+// What the advice for a fork says about the falling fruit, which comes to it after this many steps.
+spec fn is_sound(advice: Shape?, game: Game, steps: Size) -> Bool {
+  fruit = game.numbers.get(game.attached) else return true
+  is_safe = route_of(game.tree, fruit).size + 1 < game.floor
+  will_be_safe = route_of(rotated_on_route(game.tree, fruit, steps), fruit).size + 1 < game.floor
+  match (is_safe, will_be_safe) {
+    (true, false) => advice == Shape.trap
+    (false, true) => advice == Shape.rescue or advice == Shape.elbow
+    else => advice != Shape.trap and advice != Shape.rescue
+  }
+}
 
 // The shape of each fork, by its number. The fate of the falling fruit outweighs any other advice.
 pub fn shapes(game: Game) -> Map<Int, Shape> {
+  claim every n: Int { result.has(n) == reading(game.tree).has(n) }
+  claim if is_under_way(game) {
+    every steps, fork in route_of(game.tree, game.numbers[game.attached]) {
+      is_sound(result.get(fork), game, steps)
+    }
+  }
+
   var found = Map<Int, Shape>()
   add_shapes(edit found, game.tree, false)
   fruit = game.falling() else return found
   is_doomed = game.tree.would_reach(fruit, game.floor)
+  spec route = route_of(game.tree, fruit)
+  proof tree.route_has_different_forks(game.tree, fruit)
   for passed, number in game.tree.route(fruit) {
+    invariant every n: Int { found.has(n) == reading(game.tree).has(n) }
+    invariant every done in 0..passed { is_sound(found.get(route[done]), game, done) }
+    invariant every later in passed..route.size {
+      found.get(route[later]) is not some(:rescue | :trap)
+    }
+
     // An elbow is worth rotating anyway, and its own ring says more about why.
     if is_doomed and found.get(number) == Shape.elbow { continue }
     if rotated_on_route(copy game.tree, fruit, passed).would_reach(fruit, game.floor) != is_doomed {
@@ -32,6 +63,12 @@ pub fn shapes(game: Game) -> Map<Int, Shape> {
 }
 
 fn add_shapes(edit found: Map<Int, Shape>, branch: Tree, is_below_kink: Bool) {
+  claim every n: Int {
+    found.has(n) == ((old found).has(n) or reading(branch).has(n))
+  }
+
+  claim every n, added in found { added is not :rescue | :trap or (old found).get(n) == added }
+
   :fork(left, number, right) = branch else return
   found[number] = shape(branch, is_below_kink)
   add_shapes(edit found, left, kinked_side(branch) == Side.left)

@@ -1,3 +1,4 @@
+import random
 import ./crops { Crop }
 import ./tree { grown_from }
 
@@ -40,5 +41,26 @@ test "no ring costs a fruit that was safe, and a rescue saves it" (crop: Crop, s
     }
 
     game.advance()
+  }
+}
+
+// A player who ignores the rings grows trees that one who follows them never sees.
+test "after any play, the advice is right about what a press would do" (crop: Crop, seed: Int) {
+  var game = Game(crop.numbers(seed), 6), player = random.new(seed)
+  while game.ending() is none {
+    if game.passing() is :fork(_, number, _) {
+      found = shapes(game).get(number) else panic("every fork has a shape")
+      var pressed = copy game
+      expect pressed.press() == (found != :even)
+      fates = (survives_this_fruit(game), survives_this_fruit(pressed))
+      expect (found == :trap) == (fates == (true, false))
+      if found == :rescue { expect fates == (false, true) }
+      if fates.0 != fates.1 { expect found.has_ring() == fates.1 }
+      if found is not :rescue | :trap {
+        expect (found == :leaning) == (pressed.passing().depth() < game.passing().depth())
+      }
+    }
+
+    if player.below(3) == 0 { _ = game.press() } else { game.advance() }
   }
 }

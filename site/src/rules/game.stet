@@ -104,6 +104,11 @@ pub fn Game.press(edit self) -> Bool {
   claim identical(self, Game { ..old self, tree: @tree, rotations: @rotations })
   claim if not result { identical(self, old self) }
 
+  // This is the rotation that the rings try out beforehand.
+  claim if result {
+    @tree == rotated_on_route(old @tree, @numbers[@attached], @level - 1)
+  }
+
   // A press never loses the game, or changes how the numbers read.
   claim @ending() == old @ending()
   claim reading(@tree) == reading(old @tree)

@@ -90,6 +90,21 @@ pub proof fn route_ends_where_bare(tree: Tree, fruit: Int, steps: Int) {
   }
 }
 
+pub proof fn route_has_different_forks(tree: Tree, fruit: Int) {
+  require is_ascending(reading(tree))
+
+  spec route = route_of(tree, fruit)
+  claim every fork in route { reading(tree).has(fork) }
+  claim every later in 0..route.size {
+    every earlier in 0..later { route[earlier] != route[later] }
+  }
+
+  if tree is :fork(left, _, right) {
+    route_has_different_forks(left, fruit)
+    route_has_different_forks(right, fruit)
+  }
+}
+
 pub fn Tree.route(self, fruit: Int) -> List<Int> {
   claim result == route_of(self, fruit)
 
