@@ -56,11 +56,17 @@ pub fn Pose.glided(self, target: Pose, share: F64) -> Pose {
   claim result.beads.map(bead => bead.spot) == target.beads.map(bead => bead.spot)
   claim result.tumbler?.number == target.tumbler?.number
 
+  var beads = List<Bead>(), previous: Point? = none
+  for bead in target.beads {
+    // Beads that start in order and end in order can't cross on the way.
+    var from = @start(bead, target)
+    if previous is some(neighbor) { from.x = max(from.x, neighbor.x) }
+    beads.push(Bead { ..bead, at: point_toward(from, bead.at, share) })
+    previous = from
+  }
+
   Pose {
-    beads: target.beads.map(bead => Bead {
-      ..bead,
-      at: point_toward(@start(bead, target), bead.at, share),
-    }),
+    beads,
     radius: toward(@radius, target.radius, share),
     tumbler: target.tumbler.map(goal => tumbler_toward(@tumbler, goal, share)),
   }
