@@ -1,4 +1,4 @@
-import test_tabs { BrowserTab, becomes_true, css, open_tab, wait }
+import test_tabs { BrowserTab, becomes_true, css, open_blank_tab, open_tab, wait }
 import ./reading {
   drawn_levels, falling, hanging, make_moves, numbers_in, roll_to_the_floor, text_of,
 }
@@ -44,6 +44,15 @@ test "the key, the button and the picture each rotate the fork once" {
 
   wait(400ms)
   expect before.size == 2 and drawn_levels(tab) == before.reversed()
+}
+
+test "a right click rotates nothing" {
+  tab = started()
+  make_moves(tab, ". .. .")
+  before = drawn_levels(tab)
+  tab.right_click(css("#stage"))
+  wait(300ms)
+  expect drawn_levels(tab) == before
 }
 
 test "a held key rotates just once" {
@@ -99,6 +108,26 @@ test "a pause stops the clock and the presses, until the game is resumed" {
   expect becomes_true(4s, () => hanging(tab).size == 3)
 }
 
+test "P resumes the game that it paused" {
+  tab = started()
+  tab.press("p")
+  expect tab.is_visible("Paused")
+  tab.press("p")
+  expect not tab.is_visible("Paused")
+  expect becomes_true(2s, () => hanging(tab).size == 1)
+}
+
+test "a stalled browser takes only a tenth of a second from the player for each frame" {
+  tab = started()
+  tab.set_frame_rate(1)
+
+  // The first fruit has 0.75 seconds above the tree, which is now eight frames.
+  wait(6s)
+  expect hanging(tab).is_empty()
+  wait(3s)
+  expect hanging(tab).size == 1
+}
+
 test "the first screen plays itself, sets no record, and starts a game at a press of Space" {
   tab = open_tab("/")
   tab.set_frame_rate(10)
@@ -107,6 +136,33 @@ test "the first screen plays itself, sets no record, and starts a game at a pres
   expect hanging(tab).size > 12 and tab.stored_keys(:local).is_empty()
   tab.press("space")
   expect hanging(tab).is_empty() and text_of(tab, "#score") == "0"
+}
+
+test "the first screen starts again when its tree touches the floor" {
+  set_time_limit(120s)
+  tab = open_tab("/")
+  tab.set_frame_rate(10)
+  tab.click(css("#zigzag"))
+  var most = 0
+  for _ in 0..40 {
+    if hanging(tab).size < most { break }
+    most = hanging(tab).size
+    wait(5s)
+  }
+
+  expect hanging(tab).size < most and tab.is_visible("Start")
+}
+
+test "for someone who asks for less motion, the first screen is still, but a game can be played" {
+  tab = open_blank_tab()
+  tab.set_reduced_motion(true)
+  tab.visit("/")
+  tab.set_frame_rate(10)
+  wait(6s)
+  expect hanging(tab).size == 12
+  tab.click("Start")
+  wait(1s)
+  expect hanging(tab).size == 1
 }
 
 test "muting is remembered" {

@@ -98,6 +98,26 @@ test "each crop keeps its best score, through a worse game and a reload" {
   expect text_of(tab, "#zigzag .record") == "Best 6" and tab.count(css(".record")) == 1
 }
 
+test "a score that the clock alone reaches is saved too" {
+  tab = started("climbing", false)
+  wait(3.5s)
+  expect text_of(tab, "#score") == "2"
+  tab.reload()
+  expect text_of(tab, "#climbing .record") == "Best 2"
+}
+
+test "new numbers are different ones, of the same crop" {
+  set_time_limit(120s)
+  tab = started("zigzag", false)
+  roll_to_the_floor(tab)
+  wait(2s)
+  first = hanging(tab)
+  tab.click("New numbers")
+  roll_to_the_floor(tab)
+  wait(1s)
+  expect hanging(tab) != first and drawn_levels(tab) == [1, 3, 5, 7, 6, 4, 2]
+}
+
 test "two tabs that play at once both keep their scores" {
   (first, second) = (started("climbing", false), started("zigzag", false))
   make_moves(first, ". ..")

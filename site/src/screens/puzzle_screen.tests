@@ -54,6 +54,39 @@ test "an even fork stays as it is" {
   expect drawn_levels(tab) == [3, 2, 1, 2, 3] and text_of(tab, "#rotations") == "0"
 }
 
+test "Roll on lights each fork of the marked route in turn, and rotates none" {
+  tab = opened(7)
+
+  // A trail runs along the branch to each of these four forks, and one more goes to the bud.
+  expect tab.count(css(".trail")) == 5
+  for fork in [45, 55, 87, 69] {
+    expect marked(tab, ".spotlight") == [fork]
+    tab.click("Roll on")
+    wait(400ms)
+  }
+
+  expect text_of(tab, "#event") == "59 touched the floor." and text_of(tab, "#rotations") == "0"
+}
+
+test "Start over puts back the puzzle that's open" {
+  tab = opened(3)
+  make_moves(tab, ".R.")
+  expect hanging(tab) == [30, 50, 60, 70]
+  tab.click("Start over")
+  expect hanging(tab) == [30, 50, 70] and drawn_levels(tab) == [2, 3, 1]
+  expect text_of(tab, "#puzzle, #rotations") == "3|0"
+}
+
+test "the last puzzle ends in a full tree, and leads back to the first" {
+  set_time_limit(120s)
+  tab = opened(8)
+  make_moves(tab, "..R. ..R.R. ..R.. ..R.. .... ...R.")
+  expect drawn_levels(tab) == [4, 3, 4, 2, 4, 3, 4, 1, 4, 3, 4, 2, 4, 3, 4]
+  expect tab.is_visible("Solved in par! ★")
+  tab.click("Back to the first")
+  expect text_of(tab, "#puzzle") == "1"
+}
+
 test "a failed puzzle isn't recorded, and the best solution is the one that's kept" {
   set_time_limit(120s)
   tab = opened(1)
