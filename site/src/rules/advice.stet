@@ -14,6 +14,7 @@ pub type Shape =
 
 pub fn Shape.has_ring(self) -> Bool {
   claim if self == :trap { not result }
+  claim if self is :rescue | :elbow { result }
 
   self is :leaning | :elbow | :rescue
 }
