@@ -31,34 +31,65 @@ Node 22.15 or later, and its page tests need Chromium.
 
 ## The rules that it keeps
 
-These are **proved**, for every call that returns:
+These are **proved**, for every call that returns.
+
+The fall:
 
 - Read from left to right, the tree's numbers are in order. Every number that has attached is there
   exactly once, and there are no others.
-- A press at an uneven fork raises the top of its deeper side by one level, with everything beyond
-  that. It lowers the fork and its shallower side by one, and what lies between keeps its level.
-- A press at a fork with equally deep sides changes nothing.
-- A press never makes the tree deeper or ends the game, though it can change where the falling fruit
-  will attach.
-- The game is over exactly when a branch has reached the floor, or the numbers have run out.
-- The self-balancing tree holds just the numbers that it's given, in order, and the sides of each of
-  its forks differ by one level at most.
-- The list that a picture is laid out from has the tree's numbers in order, each at its true level.
+- A fruit starts at the top fork, goes left at a larger number and right at a smaller one, and stops
+  at every fork on its way.
+- It attaches as soon as it comes to a bare side, just below the last fork that it passed. Every other
+  fruit keeps its level and its parent.
+- The game is over exactly when a branch has reached the floor, or the numbers have run out. No branch
+  goes through the floor. The score counts every fruit that has attached, except one that touches it.
 
-These are **only tested**:
+A press:
 
-- Which fork a fruit is passing, and that keys, taps and buttons reach that fork.
-- The clock and its speeding up, pausing, scores, the figures in the comparison, and what's saved.
-- The picture itself: where fruit and branches are drawn, and that they stay in order as they move.
-- The rings and captions, including that no ring sends a safe fruit to the floor.
+- It acts on the fork that the fruit is passing. If that's uneven, it raises the top of the deeper side
+  by one level, with everything beyond that. It lowers the fork and its shallower side by one, and what
+  lies between keeps its level. That counts as one rotation.
+- Every fruit outside that fork's branch keeps its level and its parent.
+- At a fork with equally deep sides, or above the tree, it changes nothing.
+- It never makes the tree deeper, ends the game or changes the time that's left, though it can change
+  where the falling fruit will attach.
+
+The comparison:
+
+- The self-balancing tree is the very tree that a textbook's AVL insertion gives, with the same count
+  of rotations, of which a kink takes two. It holds just the numbers that it's given, in order, the
+  sides of each fork differ by one level at most, and no fruit costs it more than two rotations.
+- In the results, that tree and the never-rotated one are grown from the player's fruit, in the order
+  that it fell. Each "lasts for" exactly as much of the crop as it keeps off the floor.
+
+The other proofs stop short of what a player sees:
+
+| | Proved | Only tested |
+|-|-|-|
+| The picture | The list that it's drawn from has the tree's numbers in order, each with its true level and parent, and the bud at the end of the falling fruit's route. A glide changes none of that. | Turning that list into pixels and branches, and that the fruit stays in order on the screen as it glides. |
+| The rings | On the falling fruit's route, no fork is given a ring if one press there would aim a safe fruit at the floor, and a fork is always given one if a press there would save the fruit. | Which other forks have rings, that they're drawn on the right forks, and the captions. |
+| The clock | A frame moves the fruit on by one fork at most, and rotates nothing. With no clock, time never moves a fruit off a fork. | That it runs at all, its rate and its speeding up, and that a stalled browser costs little time. |
+
+These are **only tested** too:
+
+- That keys, taps and buttons reach the game, and that the page shows the figures that were proved.
+  That includes giving the rival beside the board its numbers.
+- Pausing, whether by a key, a button, the help, a hidden tab or a window that loses the focus.
+- Best scores and what's saved, the verdict on a game, and the first screen's playing itself.
+- That no crop or puzzle has a number twice. The second would score, and leave the tree as it was.
 - That each puzzle can be solved in par and no fewer, by a search of every way to play it.
 
-No test listens to the sounds.
+In case a claim is itself wrong, whole games and whole crops of each kind are compared with a model
+that shares no code with the game (site/src/rules/model.tests).
+
+Indexes and sums are **checked at run time** wherever the compiler can't prove them safe. Nothing
+proves that the page never panics, and no test listens to the sounds.
 
 ## The code
 
 In site/src, `rules/` has the game as plain functions with their claims, `state/` has the vars and
 the keys, `picture/` has the layout and the SVG, and `screens/` has the HTML around it.
+rules/textbook.stet is never run: it defines the trees that the comparison is proved to match.
 
 It uses Stet's look, icons, dialog, tabs, tooltips and shortcuts. It leaves out:
 
