@@ -185,6 +185,19 @@ test "the help pauses the game, and keeps its keys from it" {
   expect tab.is_visible("Paused") and text_of(tab, "#score") == "0"
 }
 
+test "help that's opened as a game ends isn't covered by the results, which come after it" {
+  set_time_limit(120s)
+  tab = started()
+  roll_to_the_floor(tab)
+  tab.click("How to play")
+  wait(2s)
+  expect tab.count(css(".results")) == 0
+  tab.click("Got it")
+  expect tab.is_focused(css(".results h2"))
+  tab.click("New numbers")
+  expect tab.count(css("dialog")) == 0 and tab.is_focused("Rotate")
+}
+
 test "random use never breaks the page" {
   set_time_limit(120s)
   tab = open_tab("/")
