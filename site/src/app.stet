@@ -12,6 +12,9 @@ import ./state/arcade
 
 var shows_help = false
 
+// No game goes on behind a dialog, where its player can't see it or reach it.
+tested claim if arcade.phase == :playing { not @shows_help and arcade.results != :open }
+
 fn open_help() {
   arcade.pause()
   @shows_help = true

@@ -198,6 +198,38 @@ test "help that's opened as a game ends isn't covered by the results, which come
   expect tab.count(css("dialog")) == 0 and tab.is_focused("Rotate")
 }
 
+type Occasion = first_screen | playing | paused | just_ended | ended | in_a_puzzle
+
+fn opened_at(occasion: Occasion) -> BrowserTab {
+  tab = open_tab("/")
+  tab.set_frame_rate(4)
+  tab.click(css("#climbing"))
+  if occasion != :first_screen { tab.click("Start") }
+  match occasion {
+    :first_screen | :playing => {}
+    :paused => tab.click("Pause")
+    :just_ended => roll_to_the_floor(tab)
+    :ended => {
+      roll_to_the_floor(tab)
+      wait(2s)
+      tab.click("Close")
+    }
+    :in_a_puzzle => tab.click("Puzzles")
+  }
+
+  tab
+}
+
+test "whenever the help is opened, it's the only dialog, and the game waits for it" {
+  set_time_limit(120s)
+  tab = opened_at(each(Occasion.all))
+  tab.click("How to play")
+  before = text_of(tab, "#score, #rotations")
+  wait(3s)
+  expect tab.count(css("dialog")) == 1 and tab.is_visible("Got it")
+  expect text_of(tab, "#score, #rotations") == before
+}
+
 test "random use never breaks the page" {
   set_time_limit(120s)
   tab = open_tab("/")
