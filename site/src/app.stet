@@ -5,6 +5,7 @@ import widgets/tooltips { Tooltips }
 import ./screens/help { Help }
 import ./screens/play { Play }
 import ./screens/puzzle_screen { Puzzles }
+import ./screens/results { Results }
 import ./state/keys
 import ./state/mode { Mode }
 import ./state/records
@@ -70,7 +71,12 @@ view Page() {
         }
       </tabs.Panel>
     </main>
-    if @shows_help { <Help on.close={@shows_help = false}/> }
+    // There's one dialog at a time, so the results wait until the help has been read.
+    if @shows_help {
+      <Help on.close={@shows_help = false}/>
+    } else if mode.current == :play and arcade.results == :open {
+      <Results/>
+    }
     <Tooltips/>
   </div>
 }

@@ -230,6 +230,16 @@ test "whenever the help is opened, it's the only dialog, and the game waits for 
   expect text_of(tab, "#score, #rotations") == before
 }
 
+test "the results wait for a player who has gone to the puzzles" {
+  set_time_limit(120s)
+  tab = opened_at(:just_ended)
+  tab.click("Puzzles")
+  wait(2s)
+  expect tab.count(css(".results")) == 0
+  tab.click("Play")
+  expect tab.count(css(".results")) == 1
+}
+
 test "random use never breaks the page" {
   set_time_limit(120s)
   tab = open_tab("/")

@@ -4,7 +4,6 @@ import ../state/arcade
 import ../state/sound { Soundtrack }
 import ./board { Board, Figure, Notice }
 import ./panel { Legend, Rival, Setup }
-import ./results { Results }
 
 pub view Play() {
   live game = arcade.round.game
@@ -51,7 +50,6 @@ pub view Play() {
     </section>
     if arcade.phase is :playing | :paused { <Rival/> } else { <Setup/> }
   </aside>
-  if arcade.results == :open { <Results/> }
 }
 
 view PlayNotice() {
