@@ -117,6 +117,15 @@ test "P resumes the game that it paused" {
   expect becomes_true(2s, () => hanging(tab).size == 1)
 }
 
+test "Space on Quit quits the paused game" {
+  tab = started()
+  tab.press("p")
+  tab.press("tab")
+  expect tab.is_focused("Quit")
+  tab.press("space")
+  expect tab.is_visible("Start")
+}
+
 test "a stalled browser takes only a tenth of a second from the player for each frame" {
   tab = started()
   tab.set_frame_rate(1)
