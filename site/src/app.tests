@@ -126,6 +126,28 @@ test "Space on Quit quits the paused game" {
   expect tab.is_visible("Start")
 }
 
+test "while the game is paused, Space does what Enter does on each button" {
+  set_time_limit(120s)
+  steps_back = each(0..6)
+  var outcomes = List<(List<Text>, Text?)>()
+  for key in ["enter", "space"] {
+    tab = open_tab("/", browser: key)
+    tab.set_frame_rate(4)
+    tab.click("Start")
+    tab.press("p")
+
+    // Quit is the last of the buttons, and these steps reach all the others.
+    tab.focus("Quit")
+    expect tab.count(css("button:enabled:not([tabindex='-1'])")) == 5
+    for _ in 0..steps_back { tab.press("shift+tab") }
+    if tab.count(css("button:focus")) == 0 { return }
+    tab.press(key)
+    outcomes.push((tab.texts(css("h2")), tab.attribute(css("header .end"), "aria-pressed")))
+  }
+
+  expect outcomes[0] == outcomes[1]
+}
+
 test "a stalled browser takes only a tenth of a second from the player for each frame" {
   tab = started()
   tab.set_frame_rate(1)
