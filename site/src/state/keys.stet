@@ -1,4 +1,5 @@
 // The keyboard. A key that has no job just now is left to the browser.
+import browser
 import widgets/shortcuts { Command }
 import ./arcade
 import ./mode
@@ -27,6 +28,10 @@ live commands: List<Command<Move>> = match mode.current {
 }
 
 pub fn hear(event: KeyEvent) {
+  // With no fork to rotate, Space belongs to the button that has the focus, such as Quit.
+  is_on_button = document.query_selector("button:focus") is not none
+  if @commands == paused_keys and event.key == " " and is_on_button { return }
+
   move = @listener.press(event, @commands) else return
 
   // A held key would swing a fork back and forth, or rush the fruit to the floor.
