@@ -156,3 +156,14 @@ test "the branches change hands in a rotation low in the tree, and a new one gro
   expect hanging(tab) == [15, 25, 31, 45, 51, 55, 59, 69, 87]
   expect drawn_parents(tab) == [31, 15, 45, none, 55, 87, 69, 55, 45]
 }
+
+test "on a phone, a swipe toward the list of puzzles costs no rotation" {
+  tab = opened(1)
+  tab.resize(390, 700)
+  wait(400ms)
+  tab.finger_down(css(".window"), 100.0, 300.0)
+  tab.finger_move(css(".window"), 100.0, 30.0)
+  tab.finger_up()
+  expect text_of(tab, "#rotations") == "0"
+  expect tab.bounding_box(css("#puzzle-1")).y < 700.0
+}
