@@ -17,7 +17,8 @@ dd { margin: 0; font-size: 1.35rem; font-weight: 700; font-variant-numeric: tabu
 .hint { margin: 0; padding: 0 18px 8px; color: #ffe9bd; line-height: 1.35 }
 
 .window { position: relative; flex: 1 }
-.window.active { cursor: pointer; touch-action: none; -webkit-tap-highlight-color: transparent }
+.window.active { cursor: pointer; touch-action: manipulation; -webkit-tap-highlight-color: transparent }
+.window.active.timed { touch-action: none }
 
 .controls { display: flex; align-items: center; gap: 10px; padding: 10px 18px }
 .controls :global(button) { min-width: 48px; height: 48px; font-size: 1rem; touch-action: manipulation }

@@ -31,7 +31,9 @@ pub view Board(
     <div
       class="window"
       class.active={is_active}
-      on.pointerdown={if event.button == 0 { on.press() }}
+      class.timed={round.is_timed}
+      on.pointerdown={if event.button == 0 and not may_scroll(event, round) { on.press() }}
+      on.pointerup={if event.button == 0 and may_scroll(event, round) { on.press() }}
     >
       <Stage key={round_number} round={round}/>
       notice()
@@ -55,6 +57,12 @@ pub view Board(
       extra_button()
     </div>
   </section>
+}
+
+// With no clock, a finger may be starting to scroll or zoom, so it doesn't press until it lifts. If
+// the browser takes it over, no pointerup comes.
+fn may_scroll(pointer: PointerEvent, round: Round) -> Bool {
+  (pointer.touch or pointer.pen) and not round.is_timed
 }
 
 pub view Figure(id: HtmlName, label: Str, children: view()) {
