@@ -208,3 +208,12 @@ test "on the clock, a finger rotates as soon as it lands, and can't scroll the b
   tab.finger_up()
   expect tab.bounding_box(css("#board")) == before
 }
+
+test "on a phone that's held sideways, the top fork is in view" {
+  tab = open_tab("/")
+  tab.set_frame_rate(10)
+  tab.resize(667, 320)
+  tab.click("Start")
+  make_moves(tab, ". .")
+  expect tab.bounding_box(css(".hanging .skin")).y >= 0.0
+}
