@@ -288,3 +288,37 @@ test "the second fruit has 1.21 seconds at its fork, and the rim counts them dow
   wait(400ms)
   expect hanging(tab).size == 2
 }
+
+// Each part of the board is whole, inside the window and clear of the others.
+fn expect_board_in_view(tab: BrowserTab, width: Int, height: Int) {
+  board = tab.bounding_box(css("#board"))
+  expect board.x >= 0.0 and board.x + board.width <= F64(width)
+  expect board.y > -1.0 and board.y + board.height < F64(height + 1)
+  parts = tab.bounding_boxes(css(".figures > div, .hint, #stage, .caption span, .controls button"))
+  for i, part in parts {
+    expect part.y >= board.y and part.y + part.height <= board.y + board.height
+    expect not parts[..i].any(other => other.overlaps(part))
+  }
+
+  expect tab.bounding_box(css("#stage")).height >= 240.0
+  expect not tab.overflows_horizontally(css("html, .figures, .controls, .caption span"))
+}
+
+test "the whole board is in view on phones and laptops, upright or sideways" {
+  set_time_limit(120s)
+  (width, height) = each((320, 640), (568, 280), (667, 320), (844, 340), (1024, 440), (1280, 600))
+  tab = open_tab("/")
+  tab.set_frame_rate(4)
+  tab.resize(width, height)
+  tab.click("Start")
+  make_moves(tab, ". .. .")
+  expect_board_in_view(tab, width, height)
+
+  // The third puzzle has the longest hint and caption, and the last has the most numbers waiting.
+  tab.click("Puzzles")
+  for number in [3, 8] {
+    tab.click(css("#puzzle-{number}"))
+    make_moves(tab, ".")
+    expect_board_in_view(tab, width, height)
+  }
+}
