@@ -50,14 +50,32 @@ dd { margin: 0; font-size: 1.35rem; font-weight: 700; font-variant-numeric: tabu
 .notice p { margin: 0; font-size: 0.9rem; text-align: center }
 .notice h2 { margin: 0; font-size: 1.25rem; text-align: center }
 
-@media (width < 700px) {
-  .board { height: calc(100dvh - 112px) }
-  .figures { gap: 3vw; padding-inline: 12px }
+/* On a phone, --unit is about a hundredth of the width that the figures and controls have. */
+@media (width < 700px), (height < 460px) {
+  .board { --unit: 1vw; height: calc(100dvh - 112px) }
+  .figures { gap: calc(3 * var(--unit)); padding-inline: 12px }
   .figures > div:not(.waiting) { flex-direction: column; gap: 0; line-height: 1.2 }
   dd { font-size: 1.1rem }
-  .waiting svg { width: min(26px, 6vw) }
+  .waiting svg { width: min(26px, 6 * var(--unit)) }
   .hint { padding-inline: 12px; font-size: 0.9rem }
   .controls { flex-wrap: wrap; padding: 8px 12px 12px }
   .controls button { flex: 1 }
-  .caption { flex-basis: 100%; font-size: min(1rem, 4vw) }
+  .caption { flex-basis: 100%; font-size: min(1rem, 4 * var(--unit)) }
+}
+
+/* Held sideways, the picture needs all of the height, so the rest goes beside it. */
+@media (height < 460px) and (width >= 560px) {
+  .board {
+    --unit: 3.2px;
+    display: grid;
+    grid-template: "window figures" auto "window hint" 1fr "window controls" auto / 1fr 304px;
+    height: 100dvh;
+    min-height: 260px;
+  }
+
+  .window { grid-area: window }
+  .figures { grid-area: figures }
+  .hint { grid-area: hint }
+  .controls { grid-area: controls }
+  .controls .wide-only { display: none }
 }
