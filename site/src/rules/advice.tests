@@ -64,3 +64,22 @@ test "after any play, the advice is right about what a press would do" (crop: Cr
     if player.below(3) == 0 { _ = game.press() } else { game.advance() }
   }
 }
+
+// Presses for as long as the lit fork has a ring, all the way down.
+fn follow_the_rings(edit game: Game) {
+  attached = game.attached
+  while game.attached == attached {
+    is_at_ring = game.passing() is :fork(_, number, _)
+      and shapes(game).get(number) is some(found)
+      and found.has_ring()
+
+    if is_at_ring { expect game.press() } else { game.advance() }
+  }
+}
+
+test "no ring at 24 throws away the press at 55 that saves 43" {
+  var game = Game([64, 24, 69, 55, 45, 43], 5, planted: 5)
+  expect shapes(game).get(55) is some(found) and found.has_ring()
+  follow_the_rings(edit game)
+  expect game.ending() == game.Ending.basket_empty
+}
