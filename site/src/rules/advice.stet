@@ -19,14 +19,28 @@ pub fn Shape.has_ring(self) -> Bool {
   self is :leaning | :elbow | :rescue
 }
 
+// Whether one press keeps the fruit off the floor, at a fork that's this many steps down or more.
+spec fn has_rescue(branch: Tree, fruit: Int, floor: Int, from: Size) -> Bool {
+  any steps: Size {
+    from <= steps < route_of(branch, fruit).size
+      and route_of(rotated_on_route(branch, fruit, steps), fruit).size + 1 < floor
+  }
+}
+
 // What the advice for a fork says about the falling fruit, which comes to it after this many steps.
 spec fn is_sound(advice: Shape?, game: Game, steps: Size) -> Bool {
   fruit = game.numbers.get(game.attached) else return true
   is_safe = route_of(game.tree, fruit).size + 1 < game.floor
-  will_be_safe = route_of(rotated_on_route(game.tree, fruit, steps), fruit).size + 1 < game.floor
+  pressed = rotated_on_route(game.tree, fruit, steps)
+  will_be_safe = route_of(pressed, fruit).size + 1 < game.floor
+  loses_rescue = has_rescue(game.tree, fruit, game.floor, steps)
+    and not has_rescue(pressed, fruit, game.floor, steps)
+
   match (is_safe, will_be_safe) {
     (true, false) => advice == Shape.trap
     (false, true) => advice == Shape.rescue or advice == Shape.elbow
+    (false, false) if loses_rescue =>
+      advice is some(given) and not given.has_ring() and given != :trap
     else => advice != Shape.trap and advice != Shape.rescue
   }
 }

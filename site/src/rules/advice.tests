@@ -83,3 +83,23 @@ test "no ring at 24 throws away the press at 55 that saves 43" {
   follow_the_rings(edit game)
   expect game.ending() == game.Ending.basket_empty
 }
+
+fn one_press_is_enough(take game: Game) -> Bool {
+  attached = game.attached
+  while game.attached == attached {
+    var pressed = copy game
+    if pressed.press() and survives_this_fruit(pressed) { return true }
+    game.advance()
+  }
+
+  game.ending() != some(:touched_floor)
+}
+
+test "following the rings never loses a fruit that one press would save" (crop: Crop, seed: Int) {
+  var game = Game(crop.numbers(seed), each(5, 7))
+  while game.ending() is none {
+    before = copy game
+    follow_the_rings(edit game)
+    if game.ending() == some(:touched_floor) { expect not one_press_is_enough(before) }
+  }
+}
