@@ -11,6 +11,7 @@ pub type Shape =
   | tilted   // It's uneven, but a rotation leaves it just as long.
   | rescue   // The falling fruit is heading for the floor, and a rotation here saves it.
   | trap     // The falling fruit is safe, and a rotation here sends it toward the floor.
+  | spoiler  // A rotation further down would save the falling fruit, but not after one here.
 
 pub fn Shape.has_ring(self) -> Bool {
   claim if self == :trap { not result }
@@ -57,7 +58,6 @@ pub fn shapes(game: Game) -> Map<Int, Shape> {
   var found = Map<Int, Shape>()
   add_shapes(edit found, game.tree, false)
   fruit = game.falling() else return found
-  is_doomed = game.tree.would_reach(fruit, game.floor)
   spec route = route_of(game.tree, fruit)
   proof tree.route_has_different_forks(game.tree, fruit)
   for passed, number in game.tree.route(fruit) {
@@ -67,14 +67,37 @@ pub fn shapes(game: Game) -> Map<Int, Shape> {
       found.get(route[later]) is not some(:rescue | :trap)
     }
 
-    // An elbow is worth rotating anyway, and its own ring says more about why.
-    if is_doomed and found.get(number) == Shape.elbow { continue }
-    if rotated_on_route(copy game.tree, fruit, passed).would_reach(fruit, game.floor) != is_doomed {
-      found[number] = if is_doomed { :rescue } else { :trap }
-    }
+    usual = found.get(number) else panic("every fork has a shape")
+    found[number] = shape_on_route(game, passed, usual)
   }
 
   found
+}
+
+fn shape_on_route(game: Game, passed: Size, usual: Shape) -> Shape {
+  claim if usual is not :rescue | :trap { is_sound(result, game, passed) }
+
+  fruit = game.numbers[game.attached]
+  pressed = rotated_on_route(copy game.tree, fruit, passed)
+  match (game.tree.would_reach(fruit, game.floor), pressed.would_reach(fruit, game.floor)) {
+    (false, true) => :trap
+    // An elbow is worth rotating anyway, and its own ring says more about why.
+    (true, false) if usual != :elbow => :rescue
+    (true, true)
+      if can_save(game.tree, fruit, game.floor, passed)
+        and not can_save(pressed, fruit, game.floor, passed) => :spoiler
+    else => usual
+  }
+}
+
+fn can_save(branch: Tree, fruit: Int, floor: Int, from: Size) -> Bool {
+  claim result == has_rescue(branch, fruit, floor, from)
+
+  for passed in from..branch.route(fruit).size {
+    if not rotated_on_route(copy branch, fruit, passed).would_reach(fruit, floor) { return true }
+  }
+
+  false
 }
 
 fn add_shapes(edit found: Map<Int, Shape>, branch: Tree, is_below_kink: Bool) {

@@ -56,7 +56,9 @@ test "after any play, the advice is right about what a press would do" (crop: Cr
       expect (found == :trap) == (fates == (true, false))
       if found == :rescue { expect fates == (false, true) }
       if fates.0 != fates.1 { expect found.has_ring() == fates.1 }
-      if found is not :rescue | :trap {
+      loses_rescue = not fates.0 and one_press_is_enough(game) and not one_press_is_enough(pressed)
+      expect (found == :spoiler) == loses_rescue
+      if found is not :rescue | :trap | :spoiler {
         expect (found == :leaning) == (pressed.passing().depth() < game.passing().depth())
       }
     }

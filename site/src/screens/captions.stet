@@ -25,6 +25,7 @@ fn advice_words(shape: Shape, fork: Int, deeper: Str) -> Text {
     :kinked => "A kink. Start with the fork below, on the {deeper}."
     :rescue => "Rotate {fork} to save this fruit!"
     :trap => "Rotating {fork} would aim it at the floor."
+    :spoiler => "Wait! A lower fork can save this fruit."
     :tilted => "Rotating {fork} would tip it the other way."
   }
 }

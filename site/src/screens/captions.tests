@@ -27,3 +27,6 @@ expect words([1, 5, 3], 1)
 
 expect words([1, 2, 3, 4], 2, floor: 4).ends_with("Rotate 2 to save this fruit!")
 expect words([7, 3, 5, 1], 2, floor: 4).ends_with("Rotating 3 would aim it at the floor.")
+
+expect words([64, 24, 69, 55, 45, 43], 2, floor: 5)
+  == "43 is more than 24, so it goes right. Wait! A lower fork can save this fruit."
