@@ -21,14 +21,27 @@ pub type Game {
   pub readonly rotations: Int = 0,
 }
   claim @attached <= @numbers.size
+  claim are_different(@numbers)
   // Read from left to right, the numbers are in order, and none is doubled.
   claim is_ascending(reading(@tree))
   // The tree holds every number that has fallen, and no others.
   claim every n: Int { reading(@tree).has(n) == @numbers[..@attached].has(n) }
+  // So each fruit that's counted is hanging there.
+  claim reading(@tree).size == @attached
   // No branch goes through the floor.
   claim depth_of(@tree) <= max(@floor, 0)
   // The falling fruit is never past the last fork of its route.
   claim @level == 0 or (is_under_way(self) and @level <= route_of(@tree, @numbers[@attached]).size)
+
+fn are_different(numbers: [Int]) -> Bool {
+  claim result == every i in 0..numbers.size { not numbers[..i].has(numbers[i]) }
+
+  for i, number in numbers {
+    if numbers[..i].has(number) { return false }
+  }
+
+  true
+}
 
 pub spec fn is_under_way(game: Game) -> Bool {
   depth_of(game.tree) < game.floor and game.attached < game.numbers.size
@@ -42,6 +55,7 @@ pub spec fn lit_branch(game: Game) -> Tree {
 
 // The first `planted` numbers are already hanging when the game begins.
 pub fn Game.new(numbers: [Int], floor: Int, planted: Size = 0) -> Game {
+  require are_different(numbers)
   claim result.numbers == numbers and result.floor == floor
   claim result.level == 0 and result.rotations == 0
   claim result.attached == planted or (result.attached < planted and not is_under_way(result))

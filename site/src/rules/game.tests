@@ -83,3 +83,6 @@ test "a whole game of random presses agrees with the model at every move" (crop:
   expect game.ending() == if floor == 7 { Ending.touched_floor } else { Ending.basket_empty }
   expect game.score() == model.levels.count(hung => hung < floor)
 }
+
+expect are_different([]) and are_different([5, 3, 8])
+expect not are_different([5, 5]) and not are_different([5, 3, 8, 5])

@@ -143,6 +143,8 @@ pub fn Tree.with_fruit(take self, fruit: Int) -> Tree {
     reading(result).has(n) == (n == fruit or reading(self).has(n))
   }
 
+  claim if not reading(self).has(fruit) { reading(result).size == reading(self).size + 1 }
+
   match take self {
     :bare => :fork(:bare, fruit, :bare)
     :fork(left, number, right) if fruit < number => :fork(left.with_fruit(fruit), number, right)
