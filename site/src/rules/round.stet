@@ -11,6 +11,19 @@ pub type Round {
 
 pub fn Round.new(take game: Game, is_timed: Bool) -> Round { Round { game, is_timed } }
 
+// A round's game changes only by these two moves, so all that's proved of them holds for it too.
+spec fn after_advance(game: Game) -> Game {
+  var next = copy game
+  next.advance()
+  next
+}
+
+spec fn after_press(game: Game) -> Game {
+  var next = copy game
+  _ = next.press()
+  next
+}
+
 // Each fruit spends less time at a fork than the one before it did.
 pub fn seconds_per_fork(attached: Int) -> F64 { 0.25 + 0.96.pow(F64(attached)) }
 
@@ -22,7 +35,7 @@ pub fn Round.pass_time(edit self, seconds: F64) {
   claim Game.advance.calls.size <= 1 and Game.press never called
   claim if not old @is_timed and old @game.level > 0 { identical(self, old self) }
   claim @is_timed == old @is_timed
-  claim @game == old @game or @progress == 0.0
+  claim @game == old @game or (@game == after_advance(old @game) and @progress == 0.0)
 
   if @game.ending() is not none or (@game.level > 0 and not @is_timed) { return }
 
@@ -36,6 +49,7 @@ pub fn Round.pass_time(edit self, seconds: F64) {
 
 pub fn Round.roll_on(edit self) {
   claim Game.advance.calls.size == 1 and Game.press never called
+  claim @game == after_advance(old @game)
   claim @progress == 0.0 and @is_timed == old @is_timed
 
   @game.advance()
@@ -46,6 +60,7 @@ pub fn Round.press(edit self) -> Bool {
   // A press buys no time, and costs none.
   claim identical(self, Round { ..old self, game: @game })
   claim Game.press.calls.size == 1 and Game.advance never called
+  claim @game == after_press(old @game)
 
   @game.press()
 }
