@@ -21,6 +21,18 @@ Node 22.15 or later, and its page tests need Chromium.
     stet prove          # proves the claims
     stet release        # writes the site to site/dist
 
+## Questions for the owner
+
+- **Should the rival lose as the player does?** It's measured once it has balanced itself, so it
+  survives a fruit that attaches on the floor. By the player's rule it would last for 32 climbing
+  fruit and not 63, 23 zigzag and not 39, and about 30 mixed and not 43.
+- **Should a double click on Resume rotate?** The second click lands on the picture, and counts.
+  Ignoring it would also drop a quick press that was meant.
+- **Should a ring stay on a fork that the fruit has passed?** One that would have saved the fruit
+  does, so it shows what was missed, though it can't be used.
+- **Should a large tree scroll or zoom on a phone?** It shrinks to fit, and past about 55 fruit the
+  numbers on the ground run together.
+
 ## How the brief was read
 
 - In a kink, the lowest fruit hangs in the middle, where no single rotation can raise it. A press
@@ -28,6 +40,11 @@ Node 22.15 or later, and its page tests need Chromium.
 - Every press counts, so a second one rotates whichever fork has just been lifted into the fruit's way.
 - The floor is at the seventh level, or higher in a puzzle. The fruit that touches it doesn't score.
 - Practice sets no best score. A timed game pauses when its window loses the focus.
+- While a fruit is falling, Space always rotates, and Enter presses the button that has the focus.
+  In a pause, Space presses that button too, or resumes the game if there's none.
+- On the clock, a finger rotates as it lands on the picture. With no clock, it rotates as it lifts, and
+  a swipe scrolls the page.
+- The board needs a window 460 pixels high, or 260 if it's at least 560 wide. In a smaller one it scrolls.
 
 ## The rules that it keeps
 
@@ -42,7 +59,7 @@ The fall:
 - It attaches as soon as it comes to a bare side, just below the last fork that it passed. Every other
   fruit keeps its level and its parent.
 - The game is over exactly when a branch has reached the floor, or the numbers have run out. No branch
-  goes through the floor. The score counts every fruit that has attached, except one that touches it.
+  goes through the floor. The score counts every fruit on the tree, except one that touches it.
 
 A press:
 
@@ -60,23 +77,26 @@ The comparison:
   of rotations, of which a kink takes two. It holds just the numbers that it's given, in order, the
   sides of each fork differ by one level at most, and no fruit costs it more than two rotations.
 - In the results, that tree and the never-rotated one are grown from the player's fruit, in the order
-  that it fell. Each "lasts for" exactly as much of the crop as it keeps off the floor.
+  that it fell. Each "lasts for" exactly as much of the crop as it keeps off the floor, once any
+  balancing is done.
 
 The other proofs stop short of what a player sees:
 
 | | Proved | Only tested |
 |-|-|-|
 | The picture | The list that it's drawn from has the tree's numbers in order, each with its true level and parent, and the bud at the end of the falling fruit's route. A glide changes none of that. | Turning that list into pixels and branches, and that the fruit stays in order on the screen as it glides. |
-| The rings | On the falling fruit's route, no fork is given a ring if one press there would aim a safe fruit at the floor, and a fork is always given one if a press there would save the fruit. | Which other forks have rings, that they're drawn on the right forks, and the captions. |
-| The clock | A frame moves the fruit on by one fork at most, and rotates nothing. With no clock, time never moves a fruit off a fork. | That it runs at all, its rate and its speeding up, and that a stalled browser costs little time. |
+| The rings | On the falling fruit's route, no fork is given a ring if one press there would aim a safe fruit at the floor, or leave a fruit that one press could save needing more. A fork is always given one if a press there would save the fruit. | Which other forks have rings, that they're drawn on the right forks, and the captions. |
+| The clock | A frame moves the fruit on by one fork at most, and does nothing else to the game. With no clock, time never moves a fruit off a fork. | That it runs at all, its rate and its speeding up, and that a stalled browser costs little time. |
 
 These are **only tested** too:
 
 - That keys, taps and buttons reach the game, and that the page shows the figures that were proved.
   That includes giving the rival beside the board its numbers.
-- Pausing, whether by a key, a button, the help, a hidden tab or a window that loses the focus.
+- Pausing, whether by a key, a button, the help, a hidden tab or a window that loses the focus, and
+  that no game goes on behind a dialog.
+- That the whole board is in view, in windows of six shapes.
 - Best scores and what's saved, the verdict on a game, and the first screen's playing itself.
-- That no crop or puzzle has a number twice. The second would score, and leave the tree as it was.
+- That no crop or puzzle has a number twice. That's also checked as each game is made.
 - That each puzzle can be solved in par and no fewer, by a search of every way to play it.
 
 In case a claim is itself wrong, whole games and whole crops of each kind are compared with a model
