@@ -21,25 +21,19 @@ Node 22.15 or later, and its page tests need Chromium.
     stet prove          # proves the claims
     stet release        # writes the site to site/dist
 
-## Questions for the owner
-
-- **Should the rival lose as the player does?** It's measured once it has balanced itself, so it
-  survives a fruit that attaches on the floor. By the player's rule it would last for 32 climbing
-  fruit and not 63, 23 zigzag and not 39, and about 30 mixed and not 43.
-- **Should a double click on Resume rotate?** The second click lands on the picture, and counts.
-  Ignoring it would also drop a quick press that was meant.
-- **Should a ring stay on a fork that the fruit has passed?** One that would have saved the fruit
-  does, so it shows what was missed, though it can't be used.
-- **Should a large tree scroll or zoom on a phone?** It shrinks to fit, and past about 55 fruit the
-  numbers on the ground run together.
-
 ## How the brief was read
 
 - In a kink, the lowest fruit hangs in the middle, where no single rotation can raise it. A press
   there still lifts the top of the deeper side, and the kink swings across.
 - Every press counts, so a second one rotates whichever fork has just been lifted into the fruit's way.
 - The floor is at the seventh level, or higher in a puzzle. The fruit that touches it doesn't score.
-- Practice sets no best score. A timed game pauses when its window loses the focus.
+- All three trees are scored by one rule: each counts the fruit that attached before the first to
+  attach on the floor. So such a fruit puts the rival out before it can balance.
+- The rival's card says when it's out, and the game goes on. Its picture, depth and rotations are still
+  those of all the player's fruit.
+- A player who does no better than the never-rotated tree is told so, whatever the rival did.
+- The results say how many of the never-rotated tree's fruit are below the floor, if any are.
+- Practice sets no best score, and shows no speed. A timed game pauses when its window loses the focus.
 - While a fruit is falling, Space always rotates, and Enter presses the button that has the focus.
   In a pause, Space presses that button too, or resumes the game if there's none.
 - On the clock, a finger rotates as it lands on the picture. With no clock, it rotates as it lifts, and
