@@ -2,27 +2,28 @@
 import ./balanced { Balanced }
 import ./game { Game }
 import ./textbook { avl_of, plain_of }
-import ./tree { Tree, depth_of, grown_from }
+import ./tree { Tree, grown_from, route_of }
 
-// `tree` and `rotations` are as of the player's last fruit. `score` is how many fruit it keeps off
-// the floor if the rest of the crop goes on falling.
+// `tree` and `rotations` are as of the player's last fruit. `score` is how many fruit attach before
+// the first to attach on the floor, if the rest of the crop goes on falling.
 pub data Result { tree: Tree, rotations: Int, score: Int }
 
 pub data Comparison { yours: Result, balanced: Result, untouched: Result }
 
 type Rival = balanced | untouched
 
-// The rival stays off the floor for this many fruit, and touches it with the next, if there is one.
-spec fn lasts_for(count: Int, rival: Rival, game: Game) -> Bool {
-  0 <= count <= game.numbers.size
-    and (count == game.numbers.size or depth_with(rival, game.numbers[..count + 1]) >= game.floor)
-    and every held in 1..=count { depth_with(rival, game.numbers[..held]) < game.floor }
+// This many fruit attach above the floor, and the next attaches on it, if there is one.
+spec fn lasts_for(count: Int, rival: Rival, numbers: [Int], floor: Int) -> Bool {
+  0 <= count <= numbers.size
+    and (count == numbers.size or landing_level(rival, numbers[..count], numbers[count]) >= floor)
+    and every i in 0..count { landing_level(rival, numbers[..i], numbers[i]) < floor }
 }
 
-spec fn depth_with(rival: Rival, numbers: [Int]) -> Int {
+// The level at which a fruit attaches, before any balancing that it sets off.
+spec fn landing_level(rival: Rival, earlier: [Int], fruit: Int) -> Int {
   match rival {
-    :balanced => depth_of(avl_of(numbers).tree)
-    :untouched => depth_of(plain_of(numbers))
+    :balanced => route_of(avl_of(earlier).tree, fruit).size + 1
+    :untouched => route_of(plain_of(earlier), fruit).size + 1
   }
 }
 
@@ -32,8 +33,8 @@ pub fn Comparison.new(game: Game) -> Comparison {
   claim result.balanced.tree == avl_of(hung).tree
   claim result.balanced.rotations == avl_of(hung).rotations
   claim result.untouched.tree == plain_of(hung) and result.untouched.rotations == 0
-  claim lasts_for(result.balanced.score, :balanced, game)
-  claim lasts_for(result.untouched.score, :untouched, game)
+  claim lasts_for(result.balanced.score, :balanced, game.numbers, game.floor)
+  claim lasts_for(result.untouched.score, :untouched, game.numbers, game.floor)
 
   fallen = game.numbers[..game.attached]
   balanced = Balanced(fallen)
@@ -42,26 +43,37 @@ pub fn Comparison.new(game: Game) -> Comparison {
     balanced: Result {
       tree: balanced.tree,
       rotations: balanced.rotations,
-      score: score(game, numbers => Balanced(numbers).tree),
+      score: rival_score(game.numbers, game.floor),
     },
-    untouched: Result { tree: grown_from(fallen), rotations: 0, score: score(game, grown_from) },
+    untouched: Result {
+      tree: grown_from(fallen),
+      rotations: 0,
+      score: score(game.numbers, game.floor, grown_from),
+    },
   }
 }
 
-fn score(game: Game, grow: fn([Int]) -> Tree) -> Int {
-  for count in 1..=game.numbers.size {
-    if grow(game.numbers[..count]).depth() >= game.floor { return count - 1 }
+// How many of these fruit the self-balancing tree lasts for. It's out if that isn't all of them.
+pub fn rival_score(numbers: [Int], floor: Int) -> Int {
+  claim lasts_for(result, :balanced, numbers, floor)
+
+  score(numbers, floor, earlier => Balanced(earlier).tree)
+}
+
+fn score(numbers: [Int], floor: Int, grow: fn([Int]) -> Tree) -> Int {
+  for count, fruit in numbers {
+    if grow(numbers[..count]).would_reach(fruit, floor) { return count }
   }
 
-  game.numbers.size
+  numbers.size
 }
 
 pub fn Comparison.verdict(self) -> Str {
   gained = @yours.score - @untouched.score
-  if @yours.score > @balanced.score { return "You beat the self-balancing tree!" }
-  if @yours.score == @balanced.score { return "You matched the self-balancing tree!" }
   if gained < 0 { return "It would have done better left alone" }
   if gained == 0 { return "Just as nature would have had it" }
+  if @yours.score > @balanced.score { return "You beat the self-balancing tree!" }
+  if @yours.score == @balanced.score { return "You matched the self-balancing tree!" }
   if gained * 2 >= @balanced.score - @untouched.score {
     "A fine harvest"
   } else {

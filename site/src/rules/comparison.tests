@@ -1,10 +1,10 @@
 import ./crops { Crop }
-import ./model { stages }
+import ./model { lasting, stages }
 import ./sketch { seen, sketch }
 
 // Plays to the end, with a press at the top fork for each of these fruit.
-fn played(numbers: [Int], pressed: [Int]) -> Comparison {
-  var game = Game(numbers, 4)
+fn played(numbers: [Int], pressed: [Int], floor: Int = 4) -> Comparison {
+  var game = Game(numbers, floor)
   while game.falling() is some(fruit) {
     if game.level == 1 and pressed.has(fruit) { _ = game.press() }
     game.advance()
@@ -20,7 +20,7 @@ test "the three trees hold the same fruit, and each has its own score" {
   expect sketch(yours.tree) == "(1 2 (. 3 (. 4 5)))"
   expect sketch(balanced.tree) == "(1 2 (3 4 5))"
   expect untouched.tree.depth() == 5
-  expect (yours.score, balanced.score, untouched.score) == (4, 7, 3)
+  expect (yours.score, balanced.score, untouched.score) == (4, 4, 3)
   expect (yours.rotations, balanced.rotations, untouched.rotations) == (1, 2, 0)
 }
 
@@ -28,6 +28,20 @@ test "a tree that never touches the floor lasts for the whole crop" {
   Comparison { yours, balanced, untouched } = played([4, 2, 6, 1, 3, 5, 7], [])
   expect (yours.score, balanced.score, untouched.score) == (7, 7, 7)
 }
+
+fn outcome(compared: Comparison) -> (Int, Int, Int, Text) {
+  (compared.yours.score, compared.balanced.score, compared.untouched.score, compared.verdict())
+}
+
+test "a fruit on the floor puts the rival out, though balancing would have lifted it" {
+  expect outcome(played([10, 20, 30, 40], [], floor: 3))
+    == (2, 2, 2, "Just as nature would have had it")
+  expect outcome(played([10, 20, 30, 40], [30], floor: 3))
+    == (3, 2, 2, "You beat the self-balancing tree!")
+  expect played([20, 10, 30, 40], [], floor: 3).balanced.score == 3
+}
+
+expect rival_score([], 7) == 0
 
 const whole_mixed_crop = [
   70, 53, 58, 41, 71, 19, 13, 43, 87, 59, 93, 96, 94, 5, 65, 90, 23, 3, 22, 25, 57, 60, 1, 50, 55,
@@ -42,9 +56,9 @@ fn figures(numbers: [Int]) -> (Int, Int, Int) {
 }
 
 // These figures came from a separate AVL program. Only a mixed crop's depend on its numbers.
-expect figures(whole_mixed_crop) == (44, 17, 48)
-expect figures(Crop.zigzag.numbers(each(1, 2))) == (39, 6, 92)
-expect figures(Crop.climbing.numbers(each(1, 2))) == (63, 6, 57)
+expect figures(whole_mixed_crop) == (34, 17, 48)
+expect figures(Crop.zigzag.numbers(each(1, 2))) == (23, 6, 92)
+expect figures(Crop.climbing.numbers(each(1, 2))) == (32, 6, 57)
 
 test "both other trees agree with the model on a whole crop" (crop: Crop, seed: Int) {
   game = Game(crop.numbers(seed), 7, planted: 64)
@@ -52,14 +66,14 @@ test "both other trees agree with the model on a whole crop" (crop: Crop, seed: 
   for (found, is_balanced) in [(compared.balanced, true), (compared.untouched, false)] {
     expected = stages(game.numbers, is_balanced)
     expect seen(found.tree, found.rotations) == expected[game.attached]
-    expect found.score == expected[1..].count(stage => stage.depth() < 7)
+    expect found.score == lasting(game.numbers, is_balanced, 7)
   }
 
   expect compared.yours == compared.untouched
 }
 
-fn verdict_for(score: Int) -> Text {
-  Comparison { yours: scored(score), balanced: scored(40), untouched: scored(10) }.verdict()
+fn verdict_for(score: Int, rival: Int = 40) -> Text {
+  Comparison { yours: scored(score), balanced: scored(rival), untouched: scored(10) }.verdict()
 }
 
 fn scored(score: Int) -> Result { Result { tree: :bare, rotations: 0, score } }
@@ -70,3 +84,8 @@ expect verdict_for(24) == "A promising start"
 expect verdict_for(25) == "A fine harvest"
 expect verdict_for(40) == "You matched the self-balancing tree!"
 expect verdict_for(41) == "You beat the self-balancing tree!"
+
+// Matching or beating the rival earns nothing if the never-rotated tree did as well.
+expect verdict_for(9, rival: each(8, 9)) == "It would have done better left alone"
+expect verdict_for(10, rival: each(9, 10)) == "Just as nature would have had it"
+expect verdict_for(11, rival: each(9, 10)) == "You beat the self-balancing tree!"

@@ -159,6 +159,15 @@ pub fn Game.advance(edit self) {
       and identical(self, Game { ..old self, tree: @tree, attached: @attached, level: 0 })
   }
 
+  // As for the other two trees, a fruit scores unless it attaches on the floor, and then none follows.
+  claim if @attached > old @attached {
+    if route_of(old @tree, old @numbers[@attached]).size + 1 < @floor {
+      @score() == old @score() + 1
+    } else {
+      @score() == old @score() and not is_under_way(self)
+    }
+  }
+
   fruit = @falling() else return
   proof if @level > 0 { tree.one_step_further(@tree, fruit, @level - 1) }
   if @level < @tree.route(fruit).size { @level += 1 } else { @attach() }

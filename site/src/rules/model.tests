@@ -77,3 +77,15 @@ pub fn stages(numbers: [Int], is_balanced: Bool) -> List<Model> {
 
   found
 }
+
+// How many fruit attach before the first to attach on the floor.
+pub fn lasting(numbers: [Int], is_balanced: Bool, floor: Int) -> Int {
+  var model = Model {}
+  for number in numbers {
+    model.attach(number)
+    if model.depth() >= floor { return model.numbers.size - 1 }
+    if is_balanced { model.balance() }
+  }
+
+  numbers.size
+}

@@ -35,7 +35,7 @@ test "a short climbing game, read back from the board, the rival and the results
   roll_to_the_floor(tab)
   wait(2s)
   expect text_of(tab, "#score") == "7" and text_of(tab, "#speed") == "1.3×"
-  expect text_of(tab, ".results .score") == "Lasts for 7 fruit|Lasts for 63 fruit|Lasts for 6 fruit"
+  expect text_of(tab, ".results .score") == "Lasts for 7 fruit|Lasts for 32 fruit|Lasts for 6 fruit"
   expect text_of(tab, "#yours .detail") == "7 deep, after 1 rotation"
   expect text_of(tab, "#balanced .detail") == "4 deep, after 4 rotations"
   expect text_of(tab, "#untouched .detail") == "8 deep, after 0 rotations"
@@ -52,7 +52,7 @@ test "a zigzag's results show the rival's double rotations, and how long it last
   tab = started("zigzag", true)
   roll_to_the_floor(tab)
   wait(2s)
-  expect text_of(tab, ".results .score") == "Lasts for 6 fruit|Lasts for 39 fruit|Lasts for 6 fruit"
+  expect text_of(tab, ".results .score") == "Lasts for 6 fruit|Lasts for 23 fruit|Lasts for 6 fruit"
   expect text_of(tab, "#balanced .detail") == "4 deep, after 5 rotations"
   expect drawn_levels(tab, picture: "#balanced") == [3, 2, 1, 4, 3, 2, 3]
   expect drawn_levels(tab, picture: "#untouched") == [1, 3, 5, 7, 6, 4, 2]
