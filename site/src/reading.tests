@@ -49,10 +49,28 @@ pub fn roll_to_the_floor(tab: BrowserTab) {
 
 // Presses Space for each "R" and the down arrow for each ".", and then lets the picture settle.
 pub fn make_moves(tab: BrowserTab, moves: Str) {
+  press_keys(tab, moves)
+  wait(400ms)
+}
+
+fn press_keys(tab: BrowserTab, moves: Str) {
   for move in moves.chars {
     if move == 'R' { tab.press("space") }
     if move == '.' { tab.press("down") }
   }
+}
 
-  wait(400ms)
+// The moves that hang 63 climbing fruit, with a word for each fruit.
+const perfect_climb = """
+  . .. .R. ... ..R. .R.. ..R. .... .R.R. .R.R.. .R.R. .... ...R. ..R.. ...R. ..... ..R.R. ..R.R..
+  .R..R. .R.R... ....R. ...R.. .R..R. ..... ..R.R. ..R.R.. ..R.R. ..... ....R. ...R.. ....R.
+  ...... ...R.R. ...R.R.. ..R..R. ..R.R... .....R. ....R.. .R...R. .R.R.... ...R.R. ...R.R..
+  ...R.R. ...... .....R. ....R.. .R...R. ...... ...R.R. ...R.R.. ..R..R. ..R.R... .....R. ....R..
+  ..R..R. ...... ...R.R. ...R.R.. ...R.R. ...... .....R. ....R.. .....R.
+  """
+
+// Goes on with that game from `from` fruit hanging, until `to` are. The moves start above the tree,
+// where a fruit doesn't stay for long, so let no time pass before this.
+pub fn climb(tab: BrowserTab, from: Int, to: Int) {
+  press_keys(tab, perfect_climb.words().list()[from..to].join(""))
 }

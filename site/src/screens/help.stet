@@ -18,7 +18,7 @@ pub view Help(on.close) {
       <Step numbers={[50, 30, 70]}>"It's a level shorter, and still reads 30, 50, 70."</Step>
     </div>
     <p>
-      "This is a binary search tree, and the deeper it is, the longer a search can take. Your rival is an AVL tree, which makes these same rotations wherever they're needed, as soon as each fruit has attached."
+      "This is a binary search tree, and the deeper it is, the longer a search can take. Your rival is an AVL tree, which makes these same rotations wherever they're needed, as soon as each fruit has attached. It has the same floor as you, so a fruit on the floor puts the rival out before it can balance."
     </p>
     <shortcuts.Sheet commands={keys.playing_keys}/>
     <footer class="row"><button class="primary" on.click={on.close()}>"Got it"</button></footer>

@@ -1,4 +1,5 @@
 label { margin-top: 6px }
+.out { color: var(--alarm); font-weight: 700 }
 .legend { display: grid; gap: 10px; margin: 0; padding: 0; font-size: 0.9rem }
 li { display: flex; align-items: center; gap: 10px; margin: 0; line-height: 1.25 }
 i { flex: none; width: 22px; height: 22px; border-radius: 50% }

@@ -1,6 +1,7 @@
 // The cards beside the main game.
 import ../picture/portrait { Portrait }
 import ../rules/balanced { Balanced }
+import ../rules/comparison { rival_score }
 import ../rules/crops { Crop }
 import ../state/arcade
 import ../state/records
@@ -36,9 +37,11 @@ pub view Setup() {
 pub view Rival() {
   live fallen: List<Int> = arcade.round.game.numbers[..arcade.round.game.attached]
   live rival = Balanced(@fallen)
+  live lasted = rival_score(@fallen, crops.floor)
 
   <section id="rival" class="tile">
     <h2>"Your rival"</h2>
+    if @lasted < @fallen.size { <p class="out">"It's out! It lasted for {@lasted} fruit."</p> }
     <Portrait tree={@rival.tree} floor={crops.floor}/>
     <p class="muted">
       "This tree gets the same numbers, and balances itself. It's {@rival.tree.depth()} deep."

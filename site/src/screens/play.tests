@@ -1,6 +1,6 @@
 import test_tabs { BrowserTab, css, open_tab, wait }
 import ../reading {
-  drawn_levels, falling, hanging, make_moves, numbers_in, roll_to_the_floor, text_of,
+  climb, drawn_levels, falling, hanging, make_moves, numbers_in, roll_to_the_floor, text_of,
 }
 import ../rules/model { stages }
 
@@ -56,6 +56,38 @@ test "a zigzag's results show the rival's double rotations, and how long it last
   expect text_of(tab, "#balanced .detail") == "4 deep, after 5 rotations"
   expect drawn_levels(tab, picture: "#balanced") == [3, 2, 1, 4, 3, 2, 3]
   expect drawn_levels(tab, picture: "#untouched") == [1, 3, 5, 7, 6, 4, 2]
+}
+
+test "a perfect climbing game puts the rival out at its 33rd fruit, and goes on to beat it" {
+  set_time_limit(10m)
+  tab = started("climbing", true)
+  climb(tab, 0, 32)
+  expect text_of(tab, "#score") == "32" and tab.count(css("#rival .out")) == 0
+  climb(tab, 32, 33)
+  expect text_of(tab, "#score, #rival .out") == "33|It's out! It lasted for 32 fruit."
+  climb(tab, 33, 63)
+  expect text_of(tab, "#score, #rival .out") == "63|It's out! It lasted for 32 fruit."
+  expect numbers_in(tab, "#rival .fruit") == hanging(tab)
+  expect tab.has_text(css("#rival"), "It's 6 deep.")
+
+  roll_to_the_floor(tab)
+  wait(2s)
+  expect text_of(tab, ".results h2") == "You beat the self-balancing tree!"
+  expect numbers_in(tab, ".results strong") == [63, 32, 6]
+  expect text_of(tab, "#balanced .detail") == "7 deep, after 57 rotations"
+}
+
+test "the help and the results each say what puts the rival out" {
+  set_time_limit(120s)
+  rule = "fruit on the floor puts the rival out before it can balance."
+  tab = started("climbing", true)
+  roll_to_the_floor(tab)
+  tab.click("How to play")
+  expect tab.has_text(css(".help"), rule)
+  tab.click("Got it")
+  wait(2s)
+  expect tab.has_text(css(".results"), rule)
+  expect numbers_in(tab, ".results strong") == [6, 32, 6]
 }
 
 test "the other trees get a mixed crop's numbers in the order that they fell" {

@@ -13,7 +13,7 @@ pub view Results() {
     // The focus starts here, so that one last press of Space doesn't start another game.
     <h2 tabindex="-1" autofocus>{@compared.verdict()}</h2>
     <p class="muted">
-      "These trees hold the same {@game.attached} numbers. Below each is how much of this crop that tree can take before it touches the floor."
+      "These trees hold the same {@game.attached} numbers. Below each is how much of this crop that tree can take before it touches the floor. A fruit on the floor puts the rival out before it can balance."
     </p>
     <div class="trees">
       <Card id="yours" title="Your tree" result={@compared.yours}/>
