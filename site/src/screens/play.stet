@@ -24,7 +24,9 @@ pub view Play() {
       <Figure id="depth" label="Depth">
         if arcade.phase == :over { "Floor!" } else { "{@game.tree.depth()} of {@game.floor - 1}" }
       </Figure>
-      <Figure id="speed" label="Speed">"{arcade.round.speed().to_fixed(1)}×"</Figure>
+      if arcade.round.is_timed {
+        <Figure id="speed" label="Speed">"{arcade.round.speed().to_fixed(1)}×"</Figure>
+      }
     }
     view extra_button() {
       <button

@@ -34,7 +34,7 @@ test "a short climbing game, read back from the board, the rival and the results
   make_moves(tab, "R")
   roll_to_the_floor(tab)
   wait(2s)
-  expect text_of(tab, "#score") == "7" and text_of(tab, "#speed") == "1.3×"
+  expect text_of(tab, "#score") == "7"
   expect text_of(tab, ".results .score") == "Lasts for 7 fruit|Lasts for 32 fruit|Lasts for 6 fruit"
   expect text_of(tab, "#yours .detail") == "7 deep, after 1 rotation"
   expect text_of(tab, "#balanced .detail") == "4 deep, after 4 rotations"
@@ -115,6 +115,17 @@ test "the other trees get a mixed crop's numbers in the order that they fell" {
     expect text_of(tab, "{card} .detail")
       == "{expected.depth()} deep, after {expected.rotations} rotations"
   }
+}
+
+test "the speed shows on the clock and not in practice, whatever is chosen for the next game" {
+  set_time_limit(120s)
+  (is_practice, speed) = each((false, "1.3×"), (true, ""))
+  tab = started("climbing", is_practice)
+  expect tab.is_visible("Speed") == not is_practice
+  make_moves(tab, ". .. ... .R")
+  roll_to_the_floor(tab)
+  tab.click("Practice with no clock")
+  expect text_of(tab, "#score") == "7" and text_of(tab, "#speed") == speed
 }
 
 test "each crop keeps its best score, through a worse game and a reload" {
