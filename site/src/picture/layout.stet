@@ -30,6 +30,13 @@ pub spec fn is_true_to(spot: Spot, above: [Int], top_level: Int, top_parent: Int
     and spot.parent == if above.is_empty() { top_parent } else { above.last() }
 }
 
+// How many fruit hang lower than the floor's level, where a picture has no room for them.
+pub fn count_below(tree: Tree, floor: Int) -> Int {
+  claim result == levels(tree, 1).count(level => level > floor)
+
+  spots(tree).count(spot => spot.level > floor)
+}
+
 // The columns and levels of a picture, in pixels. `top` is the middle of the top fruit, and a fruit
 // at the level `floor` rests on `ground`.
 pub data Grid { width: F64, top: F64, ground: F64, floor: Int, columns: Int }

@@ -9,6 +9,9 @@ test "each spot knows its level, its parent and its load" {
   ]
 }
 
+expect count_below(grown_from([1, 2, 3]), each(3, 4)) == 0
+expect count_below(grown_from([1, 2, 5, 4, 6, 3]), 3) == 3
+
 test "a fruit touches the ground at the floor's level, and not before" {
   grid = Grid { width: 900.0, top: 100.0, ground: 500.0, floor: 7, columns: each(7, 30, 64) }
   expect (grid.y(7) + grid.radius() - 500.0).abs() < 0.001

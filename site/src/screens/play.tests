@@ -39,6 +39,7 @@ test "a short climbing game, read back from the board, the rival and the results
   expect text_of(tab, "#yours .detail") == "7 deep, after 1 rotation"
   expect text_of(tab, "#balanced .detail") == "4 deep, after 4 rotations"
   expect text_of(tab, "#untouched .detail") == "8 deep, after 0 rotations"
+  expect text_of(tab, "#untouched .buried") == "1 more below the floor"
   expect drawn_levels(tab, picture: "#yours") == [2, 1, 2, 3, 4, 5, 6, 7]
   expect drawn_levels(tab, picture: "#balanced") == [3, 2, 3, 1, 3, 2, 3, 4]
   expect numbers_in(tab, "#balanced .fruit") == hanging(tab)
@@ -54,6 +55,7 @@ test "a zigzag's results show the rival's double rotations, and how long it last
   wait(2s)
   expect text_of(tab, ".results .score") == "Lasts for 6 fruit|Lasts for 23 fruit|Lasts for 6 fruit"
   expect text_of(tab, "#balanced .detail") == "4 deep, after 5 rotations"
+  expect not tab.has_text(css(".results"), "below the floor")
   expect drawn_levels(tab, picture: "#balanced") == [3, 2, 1, 4, 3, 2, 3]
   expect drawn_levels(tab, picture: "#untouched") == [1, 3, 5, 7, 6, 4, 2]
 }
@@ -75,6 +77,7 @@ test "a perfect climbing game puts the rival out at its 33rd fruit, and goes on 
   expect text_of(tab, ".results h2") == "You beat the self-balancing tree!"
   expect numbers_in(tab, ".results strong") == [63, 32, 6]
   expect text_of(tab, "#balanced .detail") == "7 deep, after 57 rotations"
+  expect text_of(tab, ".buried") == "57 more below the floor"
 }
 
 test "the help and the results each say what puts the rival out" {
@@ -88,6 +91,7 @@ test "the help and the results each say what puts the rival out" {
   wait(2s)
   expect tab.has_text(css(".results"), rule)
   expect numbers_in(tab, ".results strong") == [6, 32, 6]
+  expect not tab.has_text(css(".results"), "below the floor")
 }
 
 test "the other trees get a mixed crop's numbers in the order that they fell" {

@@ -1,5 +1,6 @@
 // The comparison at the end of a game.
 import widgets/dialog { AlertDialog }
+import ../picture/layout { count_below }
 import ../picture/portrait { Portrait }
 import ../rules/comparison { Comparison, Result }
 import ../rules/crops
@@ -29,9 +30,14 @@ pub view Results() {
 }
 
 view Card(id: HtmlName, title: Str, result: Result) {
+  live buried = count_below(result.tree, crops.floor)
+
   <article id={id}>
     <h3>{title}</h3>
-    <div class="portrait"><Portrait tree={result.tree} floor={crops.floor}/></div>
+    <div class="portrait">
+      <Portrait tree={result.tree} floor={crops.floor}/>
+      if @buried > 0 { <p class="buried">"{@buried} more below the floor"</p> }
+    </div>
     <p class="detail muted">
       "{result.tree.depth()} deep, after {result.rotations.with_noun("rotation", "rotations")}"
     </p>
