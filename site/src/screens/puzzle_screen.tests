@@ -54,6 +54,28 @@ test "an even fork stays as it is" {
   expect drawn_levels(tab) == [3, 2, 1, 2, 3] and text_of(tab, "#rotations") == "0"
 }
 
+test "35 loses the ring that would have saved 5, once 5 has passed it" {
+  set_time_limit(120s)
+  tab = opened(2)
+  for fork in [50, 35] {
+    expect marked(tab, ".spotlight") == [fork] and marked(tab, ".ring") == [35]
+    make_moves(tab, ".")
+  }
+
+  expect marked(tab, ".spotlight") == [20] and tab.count(css(".ring")) == 0
+}
+
+test "a fork that has been passed keeps a ring only if a rotation would shorten its branch" {
+  set_time_limit(120s)
+  tab = opened(1)
+  for fork in [20, 40] {
+    expect marked(tab, ".spotlight") == [fork] and marked(tab, ".ring") == [20, 40]
+    make_moves(tab, ".")
+  }
+
+  expect marked(tab, ".spotlight") == [60] and marked(tab, ".ring") == [20]
+}
+
 test "Roll on lights each fork of the marked route in turn, and rotates none" {
   tab = opened(7)
 
