@@ -46,17 +46,33 @@ spec fn is_sound(advice: Shape?, game: Game, steps: Size) -> Bool {
   }
 }
 
-// The shape of each fork, by its number. The fate of the falling fruit outweighs any other advice.
+// The forks where the falling fruit can still be helped, which are the lit one and those below it.
+spec fn is_ahead(fork: Int, game: Game) -> Bool {
+  is_under_way(game) and any steps, number in route_of(game.tree, game.numbers[game.attached]) {
+    number == fork and steps + 1 >= game.level
+  }
+}
+
+// The shape of each fork, by its number. At those that the falling fruit has yet to leave, its fate
+// outweighs any other advice.
 pub fn shapes(game: Game) -> Map<Int, Shape> {
   claim every n: Int { result.has(n) == reading(game.tree).has(n) }
   claim if is_under_way(game) {
     every steps, fork in route_of(game.tree, game.numbers[game.attached]) {
-      is_sound(result.get(fork), game, steps)
+      steps + 1 < game.level or is_sound(result.get(fork), game, steps)
     }
   }
 
-  var found = Map<Int, Shape>()
-  add_shapes(edit found, game.tree, false)
+  // A fork that has been passed is like one off the route, and neither says anything of the fruit.
+  claim every n: Int {
+    is_ahead(n, game) or result.get(n) == usual_shapes(game.tree).get(n)
+  }
+
+  claim every n: Int {
+    is_ahead(n, game) or result.get(n) is not some(:rescue | :trap)
+  }
+
+  var found = usual_shapes(game.tree)
   fruit = game.falling() else return found
   spec route = route_of(game.tree, fruit)
   proof tree.route_has_different_forks(game.tree, fruit)
@@ -98,6 +114,13 @@ fn can_save(branch: Tree, fruit: Int, floor: Int, from: Size) -> Bool {
   }
 
   false
+}
+
+// The shapes that the forks have when no fruit is coming their way.
+fn usual_shapes(branch: Tree) -> Map<Int, Shape> {
+  var found = Map<Int, Shape>()
+  add_shapes(edit found, branch, false)
+  found
 }
 
 fn add_shapes(edit found: Map<Int, Shape>, branch: Tree, is_below_kink: Bool) {

@@ -159,7 +159,8 @@ pub fn Game.advance(edit self) {
       and identical(self, Game { ..old self, tree: @tree, attached: @attached, level: 0 })
   }
 
-  // As for the other two trees, a fruit scores unless it attaches on the floor, and then none follows.
+  // As for the other two trees, a fruit scores unless it attaches on the floor, and then none
+  // follows.
   claim if @attached > old @attached {
     if route_of(old @tree, old @numbers[@attached]).size + 1 < @floor {
       @score() == old @score() + 1

@@ -41,7 +41,9 @@ pub view Rival() {
 
   <section id="rival" class="tile">
     <h2>"Your rival"</h2>
-    if @lasted < @fallen.size { <p class="out">"It's out! It lasted for {@lasted} fruit."</p> }
+    if @lasted < @fallen.size {
+      <p class="out">"It's out! It lasted for {@lasted} fruit."</p>
+    }
     <Portrait tree={@rival.tree} floor={crops.floor}/>
     <p class="muted">
       "This tree gets the same numbers, and balances itself. It's {@rival.tree.depth()} deep."
