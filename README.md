@@ -79,7 +79,7 @@ The other proofs stop short of what a player sees:
 | | Proved | Only tested |
 |-|-|-|
 | The picture | The list that it's drawn from has the tree's numbers in order, each with its true level and parent, and the bud at the end of the falling fruit's route. A glide changes none of that. | Turning that list into pixels and branches, and that the fruit stays in order on the screen as it glides. |
-| The rings | On the falling fruit's route, no fork is given a ring if one press there would aim a safe fruit at the floor, or leave a fruit that one press could save needing more. A fork is always given one if a press there would save the fruit. | Which other forks have rings, that they're drawn on the right forks, and the captions. |
+| The rings | From the lit fork down the falling fruit's route, no fork is given a ring if one press there would aim a safe fruit at the floor, or leave a fruit that one press could save needing more. A fork is always given one if a press there would save the fruit. One that the fruit has passed is ringed as it would be off the route, and never as a rescue. | Which forks are ringed for a lean or a kink, that they're drawn on the right forks, and the captions. |
 | The clock | A frame moves the fruit on by one fork at most, and does nothing else to the game. With no clock, time never moves a fruit off a fork. | That it runs at all, its rate and its speeding up, and that a stalled browser costs little time. |
 
 These are **only tested** too:
