@@ -53,7 +53,7 @@ pub fn make_moves(tab: BrowserTab, moves: Str) {
   wait(400ms)
 }
 
-fn press_keys(tab: BrowserTab, moves: Str) {
+pub fn press_keys(tab: BrowserTab, moves: Str) {
   for move in moves.chars {
     if move == 'R' { tab.press("space") }
     if move == '.' { tab.press("down") }

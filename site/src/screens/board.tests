@@ -1,5 +1,5 @@
-import test_tabs { BrowserTab, css, open_tab, wait }
-import ../reading { drawn_levels, make_moves }
+import test_tabs { BoundingBox, BrowserTab, css, open_tab, wait }
+import ../reading { drawn_levels, make_moves, press_keys, roll_to_the_floor }
 
 with test_tabs
 
@@ -40,4 +40,95 @@ test "a double click or tap on Resume resumes the game, and rotates nothing" {
   resume = tab.bounding_box("Resume")
   press_twice(tab, each(Device.all), resume.x + 20.0, resume.y + 20.0)
   expect not tab.is_visible("Paused") and drawn_levels(tab) == [1, 2]
+}
+
+// Stet itself drops a second click that lands on another button.
+test "a double click or tap rotates nothing when the board scrolls Rotate under it" {
+  set_time_limit(120s)
+  tab = paused()
+  tab.resize(520, 380)
+  tab.hover(css("h1"))
+  resume = tab.bounding_box("Resume")
+  (x, y) = (resume.x + 1.0, resume.y + 23.0)
+  press_twice(tab, each(Device.all), x, y)
+  expect tab.bounding_box("Rotate").overlaps(BoundingBox { x, y, width: 0.1, height: 0.1 })
+  expect not tab.is_visible("Paused") and drawn_levels(tab) == [1, 2]
+}
+
+fn press_with(tab: BrowserTab, device: Device, target: Str) {
+  if device == :mouse { tab.click(target) } else { tab.tap(target) }
+}
+
+fn picture_rotates(tab: BrowserTab, device: Device) -> Bool {
+  before = tab.name_of(css("#stage"))
+  press_with(tab, device, css("#stage"))
+  tab.name_of(css("#stage")) != before
+}
+
+type Place = card_on_the_clock | card_in_practice | card_beside_the_board | help | results
+
+// Presses a button there, and brings a fruit to an uneven fork before any time has passed.
+fn just_pressed(place: Place, device: Device) -> BrowserTab {
+  tab = paused(is_practice: place == :card_in_practice)
+  match place {
+    :card_on_the_clock | :card_in_practice => press_with(tab, device, "Resume")
+    :card_beside_the_board => {
+      tab.click("Puzzles")
+      press_with(tab, device, css("#puzzle-3 span"))
+      press_keys(tab, ".")
+    }
+    :help => {
+      tab.click("Puzzles")
+      wait(1s)
+      tab.click("How to play")
+      press_with(tab, device, "Got it")
+    }
+    :results => {
+      tab.press("p")
+      roll_to_the_floor(tab)
+      wait(2s)
+      press_with(tab, device, "New numbers")
+      press_keys(tab, ". .. .")
+    }
+  }
+
+  tab
+}
+
+test "the picture does nothing for 0.4 seconds after a button in any card or dialog" {
+  set_time_limit(120s)
+  device = each(Device.all)
+  tab = just_pressed(each(Place.all), device)
+  wait(350ms)
+  expect not picture_rotates(tab, device)
+  wait(100ms)
+  expect picture_rotates(tab, device)
+}
+
+test "with no clock, a second tap rotates nothing even if it lifts after the 0.4 seconds" {
+  set_time_limit(120s)
+  tab = just_pressed(:card_in_practice, :finger)
+  wait(300ms)
+  tab.finger_down(css(".window"), 150.0, 150.0)
+  wait(200ms)
+  tab.finger_up()
+  wait(400ms)
+  expect drawn_levels(tab) == [1, 2]
+}
+
+test "Space and Rotate work at once after a click on Resume" {
+  set_time_limit(120s)
+  tab = just_pressed(:card_on_the_clock, :mouse)
+  if each(true, false) { tab.press("space") } else { tab.click("Rotate") }
+  wait(400ms)
+  expect drawn_levels(tab) == [2, 1]
+}
+
+test "the picture works at once after a key on Resume, or a click on Rotate" {
+  set_time_limit(120s)
+  tab = paused()
+  tab.press_in("Resume", "enter")
+  expect picture_rotates(tab, :mouse)
+  tab.click("Rotate")
+  expect picture_rotates(tab, :mouse)
 }
