@@ -38,6 +38,8 @@ Node 22.15 or later, and its page tests need Chromium.
   In a pause, Space presses that button too, or resumes the game if there's none.
 - On the clock, a finger rotates as it lands on the picture. With no clock, it rotates as it lifts, and
   a swipe scrolls the page.
+- For 0.4 seconds after a click or tap on a button in any card or dialog, a click or tap that lands on
+  the picture does nothing, so a double click rotates no fork. Space and Rotate work at once.
 - The board needs a window 460 pixels high, or 260 if it's at least 560 wide. In a smaller one it scrolls.
 
 ## The rules that it keeps

@@ -5,6 +5,7 @@ import ../picture/fruit { Fruit }
 import ../picture/layout { Point }
 import ../picture/stage { Stage }
 import ../rules/round { Round }
+import ../state/clicks
 import ./captions { caption }
 
 // `notice` is drawn over the stage, which starts afresh when `round_number` changes.
@@ -22,6 +23,14 @@ pub view Board(
   live game = round.game
   live words = caption(@game)
 
+  // A tap is judged as it lands, even where it doesn't press until it lifts.
+  var is_meant = false
+
+  fn land(pointer: PointerEvent) {
+    @is_meant = pointer.button == 0 and not clicks.is_too_soon(pointer.time_stamp)
+    if @is_meant and not may_scroll(pointer, round) { on.press() }
+  }
+
   <section id="board" class="board" aria-label="Board">
     <dl class="figures">
       figures()
@@ -32,8 +41,8 @@ pub view Board(
       class="window"
       class.active={is_active}
       class.timed={round.is_timed}
-      on.pointerdown={if event.button == 0 and not may_scroll(event, round) { on.press() }}
-      on.pointerup={if event.button == 0 and may_scroll(event, round) { on.press() }}
+      on.pointerdown={land(event)}
+      on.pointerup={if @is_meant and may_scroll(event, round) { on.press() }}
     >
       <Stage key={round_number} round={round}/>
       notice()
