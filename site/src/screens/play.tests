@@ -1,4 +1,4 @@
-import test_tabs { BrowserTab, css, open_tab, wait }
+import test_tabs { BoundingBox, BrowserTab, css, open_tab, wait }
 import ../reading {
   climb, drawn_levels, falling, hanging, make_moves, numbers_in, roll_to_the_floor, text_of,
 }
@@ -60,6 +60,24 @@ test "a zigzag's results show the rival's double rotations, and how long it last
   expect drawn_levels(tab, picture: "#untouched") == [1, 3, 5, 7, 6, 4, 2]
 }
 
+// All the numbers are on the ground and in order, with a space between any two in a row.
+fn expect_clear_numbers(tab: BrowserTab) {
+  expect numbers_in(tab, ".number-line text") == hanging(tab)
+  ground = tab.bounding_box(css(".ground"))
+  boxes = tab.bounding_boxes(css(".number-line text"))
+  for i, box in boxes {
+    expect box.y >= ground.y and box.y + box.height <= ground.y + ground.height
+    expect box.x >= ground.x and box.x + box.width <= ground.x + ground.width
+    padded = BoundingBox { ..box, x: box.x - 2.0, width: box.width + 4.0 }
+    for other in boxes[..i] { expect other.x < box.x and not other.overlaps(padded) }
+
+    // That's the height of a line of type at 11 pixels.
+    expect box.height >= 12.0
+  }
+
+  expect not tab.overflows_horizontally(css("html, #board"))
+}
+
 test "a perfect climbing game puts the rival out at its 33rd fruit, and goes on to beat it" {
   set_time_limit(10m)
   tab = started("climbing", true)
@@ -71,6 +89,11 @@ test "a perfect climbing game puts the rival out at its 33rd fruit, and goes on 
   expect text_of(tab, "#score, #rival .out") == "63|It's out! It lasted for 32 fruit."
   expect numbers_in(tab, "#rival .fruit") == hanging(tab)
   expect tab.has_text(css("#rival"), "It's 6 deep.")
+  for width in [390, 360] {
+    tab.resize(width, 800)
+    wait(1s)
+    expect_clear_numbers(tab)
+  }
 
   roll_to_the_floor(tab)
   wait(2s)
