@@ -59,6 +59,27 @@ pub fn Grid.y(self, level: Int) -> F64 {
   @top + (@ground - @radius() - @top) * F64(level - 1) / F64(@floor - 1)
 }
 
+const least_ground_height = 44.0
+const row_height = 15.0
+
+// The grid for a stage of this size, with room on the ground for its numbers.
+pub fn stage_grid(width: F64, height: F64, floor: Int, columns: Int) -> Grid {
+  Grid { width, top: 44.0 + height * 0.13, ground: height - least_ground_height, floor, columns }
+}
+
+// The numbers on the ground take turns among this many rows. With more than one, their type is
+// smaller.
+pub fn Grid.number_rows(self) -> Int {
+  if @column_width() >= 22.0 { return 1 }
+  2
+}
+
+// The baseline of a column's number on the ground.
+pub fn Grid.number_y(self, column: Int) -> F64 {
+  rows = @number_rows()
+  if rows == 1 { @ground + 28.0 } else { @ground + 19.0 + F64(column % rows) * row_height }
+}
+
 // A fruit as it's drawn.
 pub data Bead { spot: Spot, at: Point }
 

@@ -30,3 +30,23 @@ test "fruit stays in order, inside the picture and clear of other fruit" {
     }
   }
 }
+
+// The narrowest stage is on a phone that's held sideways, with the controls beside it.
+test "on any stage, each number is on the ground and clear of all the others" {
+  height = each(260.0, 512.0, 900.0)
+  count = each(1..=64)
+  for width in 240..1400 by 26 {
+    grid = stage_grid(F64(width), height, 7, count)
+
+    // Two bold digits in a wide font, with a space after them.
+    type_size = if grid.number_rows() == 1 { 14.0 } else { 11.0 }
+    room = type_size * 1.4 + 2.0
+    places = List.filled_by(count, column => Point { x: grid.x(column), y: grid.number_y(column) })
+    for i, at in places {
+      expect grid.ground + type_size < at.y < height
+      expect places[..i].all(
+        other => at.x - other.x >= room or (at.y - other.y).abs() >= type_size + 2.0
+      )
+    }
+  }
+}

@@ -4,13 +4,11 @@ import ../rules/round { Round }
 import ../rules/tree { Tree }
 import ./branches { Branches }
 import ./fruit { Fruit, hue }
-import ./layout { Bead, Grid, spots }
+import ./layout { Bead, Grid, spots, stage_grid }
 import ./marks { Depths, Rings, Route, Spotlight }
 import ./pose { Pose }
 import ./scenery { Backdrop, Canopy }
 import ./rustle { Rustle }
-
-const ground_height = 44.0
 
 pub view Stage(round: Round) {
   var width = 900.0
@@ -18,14 +16,8 @@ pub view Stage(round: Round) {
 
   live game = round.game
   live passing = @game.passing()
-  live grid = Grid {
-    width: @width,
-    top: 44.0 + @height * 0.13,
-    ground: @height - ground_height,
-    floor: @game.floor,
-    columns: @game.attached + (if @game.falling() is none { 0 } else { 1 }),
-  }
-
+  live columns = @game.attached + (if @game.falling() is none { 0 } else { 1 })
+  live grid = stage_grid(@width, @height, @game.floor, @columns)
   live target = Pose(round, @grid)
   var pose = @target
   live hanging = @pose.beads.filter(bead => not @pose.is_bud(bead))
@@ -94,13 +86,10 @@ view Levels(grid: Grid, is_touched: Bool) {
 
 // Each number is written on the ground, straight below its fruit.
 view NumberLine(beads: List<Bead>, grid: Grid) {
-  live is_crowded = grid.column_width() < 22.0
-
-  <g class="number-line" class.crowded={@is_crowded}>
+  <g class="number-line" class.crowded={grid.number_rows() > 1}>
     for column, bead in beads key bead.spot.number {
-      below = if not @is_crowded { 28.0 } else if column % 2 == 0 { 19.0 } else { 34.0 }
       <path class="plumb-line" d="M {bead.at.x} {bead.at.y} V {grid.ground}"/>
-      <text x={bead.at.x} y={grid.ground + below} fill="oklch(0.83 0.13 {hue(bead.spot.number)})">
+      <text x={bead.at.x} y={grid.number_y(column)} fill="oklch(0.83 0.13 {hue(bead.spot.number)})">
         "{bead.spot.number}"
       </text>
     }
