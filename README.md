@@ -40,6 +40,8 @@ Node 22.15 or later, and its page tests need Chromium.
   a swipe scrolls the page.
 - For 0.4 seconds after a click or tap on a button in any card or dialog, a click or tap that lands on
   the picture does nothing, so a double click rotates no fork. Space and Rotate work at once.
+- The numbers on the ground take as many rows as they need to stand clear, and the ground rises to
+  hold them. The tree always fits the board, with no scrolling or zooming.
 - The board needs a window 460 pixels high, or 260 if it's at least 560 wide. In a smaller one it scrolls.
 
 ## The rules that it keeps

@@ -62,16 +62,23 @@ pub fn Grid.y(self, level: Int) -> F64 {
 const least_ground_height = 44.0
 const row_height = 15.0
 
+// Two digits in the smaller type, and a space.
+const number_width = 18.0
+
 // The grid for a stage of this size, with room on the ground for its numbers.
 pub fn stage_grid(width: F64, height: F64, floor: Int, columns: Int) -> Grid {
-  Grid { width, top: 44.0 + height * 0.13, ground: height - least_ground_height, floor, columns }
+  top = 44.0 + height * 0.13
+  grid = Grid { width, top, ground: height - least_ground_height, floor, columns }
+
+  // The ground has room for two rows, and rises for each one more.
+  Grid { ..grid, ground: grid.ground - F64(max(grid.number_rows() - 2, 0)) * row_height }
 }
 
 // The numbers on the ground take turns among this many rows. With more than one, their type is
 // smaller.
 pub fn Grid.number_rows(self) -> Int {
   if @column_width() >= 22.0 { return 1 }
-  2
+  max(2, (number_width / @column_width()).ceil().to_int() else panic("a column has a width"))
 }
 
 // The baseline of a column's number on the ground.
