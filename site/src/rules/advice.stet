@@ -78,8 +78,14 @@ pub fn shapes(game: Game) -> Map<Int, Shape> {
   proof tree.route_has_different_forks(game.tree, fruit)
   for passed, number in game.tree.route(fruit) {
     invariant every n: Int { found.has(n) == reading(game.tree).has(n) }
-    invariant every done in 0..passed { done + 1 < game.level or is_sound(found.get(route[done]), game, done) }
-    invariant every n: Int { is_ahead(n, game) or found.get(n) == usual_shapes(game.tree).get(n) }
+    invariant every done in 0..passed {
+      done + 1 < game.level or is_sound(found.get(route[done]), game, done)
+    }
+
+    invariant every n: Int {
+      is_ahead(n, game) or found.get(n) == usual_shapes(game.tree).get(n)
+    }
+
     invariant every later in passed..route.size {
       found.get(route[later]) is not some(:rescue | :trap)
     }

@@ -9,15 +9,12 @@ var last_card_click: F64? = none
 
 // This hears each click before its button does, while the card is still there.
 task listen {
-  document.on_click(
-    click => {
-      is_on_card = click.target?.as<Element>()?.closest(card_buttons) is not none
+  document.on_click(click => {
+    is_on_card = click.target?.as<Element>()?.closest(card_buttons) is not none
 
-      // A key that presses a button sends a click too, but with a count of 0.
-      if is_on_card and click.detail > 0 { @last_card_click = window.performance.now() }
-    },
-    capture: true,
-  )
+    // A key that presses a button sends a click too, but with a count of 0.
+    if is_on_card and click.detail > 0 { @last_card_click = window.performance.now() }
+  }, capture: true)
 }
 
 pub fn is_too_soon(time_stamp: F64) -> Bool {
