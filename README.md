@@ -42,6 +42,8 @@ Node 22.15 or later, and its page tests need Chromium.
   the picture does nothing, so a double click rotates no fork. Space and Rotate work at once.
 - The numbers on the ground take as many rows as they need to stand clear, and the ground rises to
   hold them. The tree always fits the board, with no scrolling or zooming.
+- At 390 pixels wide, with up to 31 fruit, the numbers in the results' trees are in type of at least
+  8 pixels. The results scroll up and down, and open at the verdict.
 - The board needs a window 460 pixels high, or 260 if it's at least 560 wide. In a smaller one it scrolls.
 
 ## The rules that it keeps

@@ -103,6 +103,32 @@ test "a perfect climbing game puts the rival out at its 33rd fruit, and goes on 
   expect text_of(tab, ".buried") == "57 more below the floor"
 }
 
+test "on a phone, the results open at the verdict, and their numbers can be read" {
+  set_time_limit(5m)
+  tab = started("climbing", true)
+  tab.resize(390, 800)
+  (tended, last_moves, count) = each((27, "..R", 29), (29, "", 31))
+
+  // Once it's left alone, the tree takes two more fruit to reach the floor.
+  climb(tab, 0, tended)
+  make_moves(tab, last_moves)
+  roll_to_the_floor(tab)
+  wait(2s)
+  expect 0.0 <= tab.bounding_box(css(".results h2")).y < 100.0
+  expect not tab.overflows_horizontally(css("html, .results, .results article"))
+
+  // A fruit that's 40 pixels across has type of 19.
+  fruit = tab.bounding_boxes(css(".results .skin"))
+  expect fruit.size == 3 * count and fruit.all(box => box.width * 19.0 / 40.0 >= 8.0)
+  expect tab.bounding_boxes(css(".results .fruit text")).all(box => box.height >= 9.0)
+
+  tab.scroll_by(css(".results"), 0.0, 2000.0)
+  for button in ["Close", "Same numbers again", "New numbers"] {
+    box = tab.bounding_box(button)
+    expect box.y >= 0.0 and box.y + box.height <= 800.0
+  }
+}
+
 test "the help and the results each say what puts the rival out" {
   set_time_limit(120s)
   rule = "fruit on the floor puts the rival out before it can balance."

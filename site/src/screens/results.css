@@ -10,10 +10,12 @@ strong { font-size: 2.4rem; line-height: 1 }
 .detail { font-size: 0.9rem }
 .score { padding-top: 10px; border-top: 1px solid #fff2 }
 
+/* On a phone, each picture takes all the width that it can, so that its numbers can be read. */
 @media (width < 700px) {
+  .results { padding-inline: 12px }
   h2 { font-size: 1.4rem }
   .trees { grid-template-columns: 1fr; gap: 8px }
-  article { grid-template-columns: 1fr 1.2fr; gap: 2px 8px; padding: 10px }
+  article { gap: 4px; padding: 8px }
   strong { font-size: 1.5rem }
-  .portrait { grid-area: 1 / 2 / 4 }
+  .detail, .score { margin: 0 }
 }
