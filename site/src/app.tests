@@ -184,6 +184,26 @@ test "the first screen starts again when its tree touches the floor" {
   expect hanging(tab).size < most and tab.is_visible("Start")
 }
 
+test "the Start card covers no fruit when the demo is 6 deep, in a window of any shape" {
+  set_time_limit(120s)
+  tab = open_tab("/")
+  tab.set_frame_rate(10)
+  tab.click(css("#zigzag"))
+  while not tab.name_of(css("#stage")).contains("level 6") { wait(2s) }
+
+  // At this rate the demo hardly moves while it's measured.
+  tab.set_frame_rate(1)
+  for (width, height) in [(390, 800), (360, 640), (320, 568), (568, 280), (667, 320), (1280, 800)] {
+    tab.resize(width, height)
+    wait(2s)
+    tab.hover("Start")
+    card = tab.bounding_box(css(".notice"))
+    expect drawn_levels(tab).max() == 6
+    expect not tab.bounding_boxes(css("#stage, .hanging .skin")).any(box => box.overlaps(card))
+    expect not tab.overflows_horizontally(css("html, #board, .notice"))
+  }
+}
+
 test "for someone who asks for less motion, the first screen is still, but a game can be played" {
   tab = open_blank_tab()
   tab.set_reduced_motion(true)

@@ -31,9 +31,9 @@ test "fruit stays in order, inside the picture and clear of other fruit" {
   }
 }
 
-// The narrowest stage is on a phone that's held sideways, with the controls beside it.
+// The narrowest stage is on a phone that's held sideways, and the lowest is above the Start card.
 test "on any stage, each number is on the ground and clear of all the others" {
-  height = each(260.0, 512.0, 900.0)
+  height = each(190.0, 260.0, 512.0, 900.0)
   count = each(1..=64)
   for width in 240..1400 by 26 {
     grid = stage_grid(F64(width), height, 7, count)

@@ -16,7 +16,8 @@ dd { margin: 0; font-size: 1.35rem; font-weight: 700; font-variant-numeric: tabu
 .waiting svg { display: block; width: 32px }
 .hint { margin: 0; padding: 0 18px 8px; color: #ffe9bd; line-height: 1.35 }
 
-.window { position: relative; flex: 1 }
+.window { position: relative; display: grid; flex: 1; grid-template: 1fr / minmax(0, 1fr) }
+.picture { position: relative }
 .window.active { cursor: pointer; touch-action: manipulation; -webkit-tap-highlight-color: transparent }
 .window.active.timed { touch-action: none }
 
@@ -47,6 +48,7 @@ dd { margin: 0; font-size: 1.35rem; font-weight: 700; font-variant-numeric: tabu
 }
 
 .notice.high { inset: 8px 12px auto }
+.notice.below { position: static; flex-wrap: nowrap; max-width: calc(100% - 16px); margin-top: 8px; box-shadow: none }
 .notice p { margin: 0; font-size: 0.9rem; text-align: center }
 .notice h2 { margin: 0; font-size: 1.25rem; text-align: center }
 
@@ -58,9 +60,17 @@ dd { margin: 0; font-size: 1.35rem; font-weight: 700; font-variant-numeric: tabu
   dd { font-size: 1.1rem }
   .waiting svg { width: min(26px, 6 * var(--unit)) }
   .hint { padding-inline: 12px; font-size: 0.9rem }
+  .notice.below { gap: 10px; padding: 8px 12px }
+  .notice.below h2 { font-size: 1rem; text-align: left }
+  .notice.below p { font-size: 0.8rem; line-height: 1.3; text-align: left }
   .controls { flex-wrap: wrap; padding: 8px 12px 12px }
   .controls button { flex: 1 }
   .caption { flex-basis: 100%; font-size: min(1rem, 4 * var(--unit)) }
+}
+
+/* On a short phone, the Start card makes the board taller, or it would squash the demo. */
+@media (width < 700px) and (height >= 460px) {
+  .board:has(.below) { min-height: 560px }
 }
 
 /* Held sideways, the picture needs all of the height, so the rest goes beside it. */
@@ -78,4 +88,7 @@ dd { margin: 0; font-size: 1.35rem; font-weight: 700; font-variant-numeric: tabu
   .hint { grid-area: hint }
   .controls { grid-area: controls }
   .controls .wide-only { display: none }
+
+  /* There's no room below the picture, so this goes where a puzzle has its hint. */
+  .notice.below { position: absolute; inset: 56px auto auto calc(100% + 8px); width: 288px; max-width: none }
 }

@@ -8,7 +8,7 @@ import ../rules/round { Round }
 import ../state/clicks
 import ./captions { caption }
 
-// `notice` is drawn over the stage, which starts afresh when `round_number` changes.
+// `notice` is drawn with the stage, which starts afresh when `round_number` changes.
 pub view Board(
   round: Round,
   round_number: Int,
@@ -44,7 +44,7 @@ pub view Board(
       on.pointerdown={land(event)}
       on.pointerup={if @is_meant and may_scroll(event, round) { on.press() }}
     >
-      <Stage key={round_number} round={round}/>
+      <div class="picture"><Stage key={round_number} round={round}/></div>
       notice()
     </div>
     <div class="controls">
@@ -96,9 +96,12 @@ view Waiting(numbers: List<Int>) {
   </div>
 }
 
-// A card over the stage. It's low down, unless there's a fruit on the floor to be seen.
-pub view Notice(title: Str, detail: Str? = none, is_high: Bool = false, children: view()) {
-  <div class="notice" class.high={is_high}>
+// A card is low over the stage, or high if there's a fruit on the floor to be seen. One that's
+// below the stage hides nothing.
+pub type Placing = low | high | below
+
+pub view Notice(title: Str, detail: Str? = none, placing: Placing = :low, children: view()) {
+  <div class="notice {placing.name}">
     <div>
       <h2>{title}</h2>
       if detail is some(text) { <p class="muted">{text}</p> }

@@ -59,6 +59,7 @@ view PlayNotice() {
     :demo => <Notice
       title="Keep the branches off the floor"
       detail="Press as a fruit passes a fork, to rotate it."
+      placing={:below}
     >
       <button id="start" class="primary" on.click={arcade.start()}>
         <Icon name={icons.play}/>"Start"
@@ -68,7 +69,10 @@ view PlayNotice() {
       <button class="primary" autofocus on.click={arcade.resume()}>"Resume"</button>
       <button on.click={arcade.quit()}>"Quit"</button>
     </Notice>
-    :over if arcade.results == :closed => <Notice title="A branch touched the floor" is_high={true}>
+    :over if arcade.results == :closed => <Notice
+      title="A branch touched the floor"
+      placing={:high}
+    >
       <button on.click={arcade.open_results()}>"Compare"</button>
       <button class="primary" autofocus on.click={arcade.start()}>"Play again"</button>
     </Notice>

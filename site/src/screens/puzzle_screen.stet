@@ -43,7 +43,7 @@ view Outcome() {
 
   match @game.ending() {
     none => {}
-    some(:touched_floor) => <Notice title="A branch touched the floor" is_high={true}>
+    some(:touched_floor) => <Notice title="A branch touched the floor" placing={:high}>
       <button class="primary" autofocus on.click={solving.try_again()}>"Try again"</button>
     </Notice>
     some(:basket_empty) => <Notice
