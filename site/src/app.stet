@@ -10,6 +10,9 @@ import ./state/keys
 import ./state/mode { Mode }
 import ./state/records
 import ./state/arcade
+import ./state/speaker { Speaker, WebAudio }
+
+with Speaker = WebAudio {}
 
 var shows_help = false
 

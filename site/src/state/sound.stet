@@ -1,12 +1,9 @@
 // The sounds of a game. Larger numbers have higher notes, so a fruit's route plays a tune.
-import browser
 import ../rules/game { Game }
 import ./records
+import ./speaker { Speaker }
 
 const pentatonic = [0, 2, 4, 7, 9]
-
-// A browser allows sound only after a click or a key press, so this is made for the first note.
-var audio: AudioContext? = none
 
 // Plays whatever happened between two moments of one game.
 pub fn play_change(before: Game, after: Game) {
@@ -31,19 +28,7 @@ fn pitch(number: Int) -> F64 {
 }
 
 fn play(frequencies: [F64], seconds_apart: F64) {
-  if @audio is none and window.supports("AudioContext") { @audio = AudioContext() }
-  context = @audio else return
-  for i, frequency in frequencies {
-    start = context.current_time + F64(i) * seconds_apart
-    tone = OscillatorNode(context, frequency: frequency, type: :triangle)
-    volume = GainNode(context)
-    volume.gain.set_value_at_time(0.08, start)
-    volume.gain.exponential_ramp_to_value_at_time(0.001, start + 0.4)
-    tone.connect(volume)
-    volume.connect(context.destination)
-    tone.start(start)
-    tone.stop(start + 0.4)
-  }
+  for i, frequency in frequencies { Speaker.start_note(frequency, F64(i) * seconds_apart) }
 }
 
 // This draws nothing. The game is heard for as long as this is on the page.

@@ -1,0 +1,50 @@
+import test_tabs { BrowserTab, css, open_tab, wait }
+import ../reading { make_moves, roll_to_the_floor }
+
+with test_tabs, Speaker = FakeSpeaker {}
+
+type FakeSpeaker {}
+
+FakeSpeaker is Speaker {
+  fn start_note(self, _frequency: F64, _seconds_from_now: F64) {}
+}
+
+fn opened(is_muted: Bool) -> BrowserTab {
+  tab = open_tab("/")
+  tab.set_frame_rate(10)
+  if is_muted { tab.click("Mute") }
+  tab
+}
+
+test "solving a puzzle starts notes, unless it's muted" {
+  set_time_limit(120s)
+  is_muted = each(true, false)
+  tab = opened(is_muted)
+  tab.click("Puzzles")
+  wait(1.5s)
+  make_moves(tab, "R..")
+  expect tab.is_visible("Solved in par! ★")
+
+  // There's one for each of two forks, three for the rotation and four for the ending.
+  expect Speaker.start_note.calls.size == if is_muted { 0 } else { 9 }
+}
+
+test "Mute silences a game that's under way, to its end, and the sound can be turned back on" {
+  set_time_limit(120s)
+  tab = opened(false)
+  tab.click(css("#climbing"))
+  tab.click("Start")
+  make_moves(tab, ".")
+  expect Speaker.start_note.calls.size == 2
+
+  tab.click("Mute")
+  make_moves(tab, ".. .R")
+  roll_to_the_floor(tab)
+  tab.click("Mute")
+  wait(2s)
+  expect Speaker.start_note.calls.size == 2
+
+  tab.click("New numbers")
+  make_moves(tab, ".")
+  expect Speaker.start_note.calls.size == 4
+}

@@ -1,0 +1,31 @@
+// Where the notes go. It's a port so that a test can listen.
+import browser
+
+pub port Speaker {
+  start_note(frequency: F64, seconds_from_now: F64)
+}
+
+// A browser allows sound only after a click or a key press, so this is made for the first note.
+var audio: AudioContext? = none
+
+fn opened_audio() -> AudioContext? {
+  if @audio is none and window.supports("AudioContext") { @audio = AudioContext() }
+  @audio
+}
+
+pub data WebAudio {}
+
+pub WebAudio is Speaker {
+  fn start_note(self, frequency: F64, seconds_from_now: F64) {
+    context = opened_audio() else return
+    start = context.current_time + seconds_from_now
+    tone = OscillatorNode(context, frequency: frequency, type: :triangle)
+    volume = GainNode(context)
+    volume.gain.set_value_at_time(0.08, start)
+    volume.gain.exponential_ramp_to_value_at_time(0.001, start + 0.4)
+    tone.connect(volume)
+    volume.connect(context.destination)
+    tone.start(start)
+    tone.stop(start + 0.4)
+  }
+}
