@@ -7,6 +7,7 @@ type FakeSpeaker {}
 
 FakeSpeaker is Speaker {
   fn start_note(self, _frequency: F64, _seconds_from_now: F64) {}
+  fn silence(self) {}
 }
 
 fn opened(is_muted: Bool) -> BrowserTab {
@@ -47,4 +48,21 @@ test "Mute silences a game that's under way, to its end, and the sound can be tu
   tab.click("New numbers")
   make_moves(tab, ".")
   expect Speaker.start_note.calls.size == 4
+}
+
+test "Mute cuts off the rest of a tune, whether it's pressed in this tab or another" {
+  set_time_limit(120s)
+  tab = opened(false)
+  is_elsewhere = each(false, true)
+  muter = if is_elsewhere { opened(false) } else { tab }
+  tab.click("Puzzles")
+  wait(1.5s)
+  roll_to_the_floor(tab)
+  expect Speaker.start_note.calls.any(call => call.args.seconds_from_now > 0.4)
+  expect Speaker.silence.calls.size == 0
+  muter.click("Mute")
+  wait(10ms)
+
+  // Each tab silences its own notes.
+  expect Speaker.silence.calls.size == if is_elsewhere { 2 } else { 1 }
 }
