@@ -45,6 +45,7 @@ Node 22.15 or later, and its page tests need Chromium.
 - At 390 pixels wide, with up to 31 fruit, the numbers in the results' trees are in type of at least
   8 pixels. The results scroll up and down, and open at the verdict.
 - The Start card is outside the picture, where it covers no fruit.
+- No note starts while the game is muted, and Mute cuts off a tune that has begun.
 - The board needs a window 460 pixels high, or 260 if it's at least 560 wide. In a smaller one it scrolls.
 
 ## The rules that it keeps

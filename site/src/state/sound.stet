@@ -31,6 +31,13 @@ fn play(frequencies: [F64], seconds_apart: F64) {
   for i, frequency in frequencies { Speaker.start_note(frequency, F64(i) * seconds_apart) }
 }
 
+// A tune's notes are handed over all at once, so some may still be to come.
+task cut_off_when_muted {
+  run while records.is_muted
+
+  Speaker.silence()
+}
+
 // This draws nothing. The game is heard for as long as this is on the page.
 pub view Soundtrack(game: Game) {
   var heard = game
