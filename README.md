@@ -79,8 +79,8 @@ The comparison:
   of rotations, of which a kink takes two. It holds just the numbers that it's given, in order, the
   sides of each fork differ by one level at most, and no fruit costs it more than two rotations.
 - In the results, that tree and the never-rotated one are grown from the player's fruit, in the order
-  that it fell. Each "lasts for" exactly as much of the crop as it keeps off the floor, once any
-  balancing is done.
+  that it fell. Each "lasts for" exactly the fruit that attach before the first to attach on the floor,
+  before any balancing. The player's score follows the same rule.
 
 The other proofs stop short of what a player sees:
 
@@ -93,10 +93,14 @@ The other proofs stop short of what a player sees:
 These are **only tested** too:
 
 - That keys, taps and buttons reach the game, and that the page shows the figures that were proved.
-  That includes giving the rival beside the board its numbers.
+  That includes giving the rival beside the board its numbers, saying when it's out, and the count of
+  fruit below the floor.
+- That a double click or tap on a button in a card or dialog rotates nothing.
 - Pausing, whether by a key, a button, the help, a hidden tab or a window that loses the focus, and
   that no game goes on behind a dialog.
-- That the whole board is in view, in windows of six shapes.
+- That the whole board is in view, in windows of six shapes, that the numbers on the ground stand clear,
+  the size of those in the results, and that the Start card covers no fruit.
+- That Mute silences the game. The tests listen through a fake speaker.
 - Best scores and what's saved, the verdict on a game, and the first screen's playing itself.
 - That no crop or puzzle has a number twice. That's also checked as each game is made.
 - That each puzzle can be solved in par and no fewer, by a search of every way to play it.
@@ -105,7 +109,7 @@ In case a claim is itself wrong, whole games and whole crops of each kind are co
 that shares no code with the game (site/src/rules/model.tests).
 
 Indexes and sums are **checked at run time** wherever the compiler can't prove them safe. Nothing
-proves that the page never panics, and no test listens to the sounds.
+proves that the page never panics, and no test hears what the browser's own audio plays.
 
 ## The code
 

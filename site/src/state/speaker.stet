@@ -3,6 +3,7 @@ import browser
 
 pub port Speaker {
   start_note(frequency: F64, seconds_from_now: F64)
+
   // Cuts off every note so far, including those that have yet to sound.
   silence()
 }
