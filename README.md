@@ -9,9 +9,11 @@ tree is set beside one that balances itself (an AVL tree) and one that was never
 | Rotate the lit fork | Press Space, tap the picture, or use Rotate |
 | Send the fruit on | Press ↓, or use Roll on |
 | Pause | Press P |
+| Take back a move, with no clock | Press U, or use Undo |
 
-**Play** has three crops of numbers, and can be practiced with no clock. **Puzzles** has eight small
-trees to mend in the fewest rotations. Best scores and solutions are kept in the browser.
+**Play** has three crops of numbers and a fourth for your own, and can be practiced with no clock.
+**Puzzles** has eight small trees to mend in the fewest rotations. Best scores and solutions are kept
+in the browser.
 
 It's written in Stet, whose web pages are experimental, and has been tried only in Chromium. It needs
 Node 22.15 or later, and its page tests need Chromium.
@@ -31,7 +33,8 @@ Node 22.15 or later, and its page tests need Chromium.
   attach on the floor. So such a fruit puts the rival out before it can balance.
 - The rival's card says when it's out, and the game goes on. Its picture, depth and rotations are still
   those of all the player's fruit.
-- A player who does no better than the never-rotated tree is told so, whatever the rival did.
+- A player who does no better than the never-rotated tree is told so, unless they and the rival both
+  hung every fruit.
 - The results say how many of the never-rotated tree's fruit are below the floor, if any are.
 - Practice sets no best score, and shows no speed. A timed game pauses when its window loses the focus.
 - While a fruit is falling, Space always rotates, and Enter presses the button that has the focus.
@@ -47,6 +50,53 @@ Node 22.15 or later, and its page tests need Chromium.
 - The Start card is outside the picture, where it covers no fruit.
 - No note starts while the game is muted, and Mute cuts off a tune that has begun.
 - The board needs a window 460 pixels high, or 260 if it's at least 560 wide. In a smaller one it scrolls.
+
+## Working through an exercise
+
+**Your numbers**
+
+- The box takes 2 to 64 different whole numbers from 0 to 999, separated by any run of commas, spaces
+  or line breaks. A tab or a no-break space counts as a space. A number is digits alone: "07" is 7,
+  and "+7" is refused.
+- They fall in that order, on the clock or in practice, with the usual floor. They set no best score,
+  and the demo plays a mixed crop in their place. Typing in the box never works the game.
+- A list is taken whole or refused. The message quotes the first item that isn't such a number or is a
+  repeat, or else gives the count and the limits. Start, Play again and Copy link are then disabled.
+  "Same numbers again" replays the game that has just ended, whatever is in the box.
+- Three digits are narrowed to fit their fruit, in type of the usual size. If a list goes above 99, its
+  colors and notes are spread evenly over the usual range, from its smallest number to its largest.
+- "Copy link" copies the page's address, ending like `?numbers=10,20,30`, and says whether it worked.
+  Opening that chooses Your numbers, fills the box, turns practice on and waits for Start. A bad list in
+  a link is shown and refused likewise.
+
+**The rival's working**
+
+- In every crop, the rival's card says what it did with the last fruit to attach, even once it's out:
+  "40 needed no rotation", or "25 unbalanced 20: rotated 40 right, then 20 left". The unbalanced fork is
+  the lowest whose sides differ by two. Rotating a fork left lifts its right side.
+- The card stays when the game ends, so that the last fruit's line can be read. On a phone, it comes
+  straight after the board.
+- The results list every line that has a rotation, in order, for the player's fruit.
+
+**Hanging them all**
+
+- When the last number attaches above the floor, the game ends and the results open. Nothing says or
+  sounds as if the player touched the floor.
+- If the rival lasted for the whole list too, the verdict is the first of these that's true, whatever
+  the never-rotated tree did: "You grew the very same tree!", "Shallower than the rival!", "As shallow as
+  the rival!" and "All hung, but the rival is shallower". Under the last two, the results explain that
+  the rival rotates after a fruit attaches, so it can't always be matched.
+- For your numbers, the results offer "Change numbers", which leads to the box, still filled.
+
+**Undo**
+
+- In practice and in puzzles, Undo takes back the last rotation, or the last roll from a fork, and can
+  be repeated back to the start. A press that moved nothing isn't a move, and neither is a fruit's coming
+  down from above the tree. The game is exactly as it was before that move. Undo makes no sound.
+- It also takes back a move that ended the game, and the next ending gets fresh results. A saved
+  solution stays saved.
+- It does nothing behind a dialog or in a pause, and never reaches into an earlier game. A game begun
+  on the clock has none.
 
 ## The rules that it keeps
 
