@@ -30,7 +30,7 @@ test "it agrees with the model after every fruit of a whole crop" (crop: Crop, s
   expected = stages(numbers, true)
   var balanced = Balanced([])
   for i, number in numbers {
-    balanced.add(number)
+    _ = balanced.add(number)
     expect seen(balanced.tree, balanced.rotations) == expected[i + 1]
   }
 }

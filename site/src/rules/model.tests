@@ -57,13 +57,22 @@ pub fn Model.fork_above(self, fruit: Int, level: Int) -> Int? {
   [left, right].filter_map(column => column).first_where(column => @levels[column] == level)
 }
 
-// Mends the lowest fork that leans by two levels, as an AVL tree does after each fruit.
-pub fn Model.balance(edit self) {
+// Mends the lowest fork that leans by two levels, as an AVL tree does after each fruit, and says
+// how.
+pub fn Model.balance(edit self) -> Text {
   lopsided = List.filled_by(@levels.size, i => i).filter(column => @lean(column).abs() > 1)
-  fork = lopsided.max_by(column => @levels[column]) else return
+  fork = lopsided.max_by(column => @levels[column]) else return "needed no rotation"
   child = @deeper_child(fork)
-  if @lean(fork) * @lean(child) < 0 { _ = @rotate(child) }
+  first = if @lean(fork) * @lean(child) < 0 { "{@rotate_aloud(child)}, then " } else { "" }
+  last = @rotate_aloud(fork)
+  "unbalanced {@numbers[fork]}: rotated {first}{last}"
+}
+
+// Rotating a fork left lifts its right side.
+fn Model.rotate_aloud(edit self, fork: Int) -> Text {
+  lifts_right = @deeper_child(fork) > fork
   _ = @rotate(fork)
+  "{@numbers[fork]} {if lifts_right { "left" } else { "right" }}"
 }
 
 // The model after each number of fruit, from none to all of them.
@@ -71,7 +80,7 @@ pub fn stages(numbers: [Int], is_balanced: Bool) -> List<Model> {
   var model = Model {}, found: List<Model> = [model]
   for number in numbers {
     model.attach(number)
-    if is_balanced { model.balance() }
+    if is_balanced { _ = model.balance() }
     found.push(model)
   }
 
@@ -84,7 +93,7 @@ pub fn lasting(numbers: [Int], is_balanced: Bool, floor: Int) -> Int {
   for number in numbers {
     model.attach(number)
     if model.depth() >= floor { return model.numbers.size - 1 }
-    if is_balanced { model.balance() }
+    if is_balanced { _ = model.balance() }
   }
 
   numbers.size
