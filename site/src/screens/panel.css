@@ -1,5 +1,7 @@
 label { margin-top: 6px }
 .out { color: var(--alarm); font-weight: 700 }
+/* This has room for two lines, so that the picture below it keeps still. */
+.working { min-height: 2lh; color: #ffe9bd }
 .legend { display: grid; gap: 10px; margin: 0; padding: 0; font-size: 0.9rem }
 li { display: flex; align-items: center; gap: 10px; margin: 0; line-height: 1.25 }
 i { flex: none; width: 22px; height: 22px; border-radius: 50% }

@@ -3,6 +3,7 @@ import ../picture/portrait { Portrait }
 import ../rules/balanced { Balanced }
 import ../rules/comparison { rival_score }
 import ../rules/crops { Crop }
+import ../rules/working
 import ../state/arcade
 import ../state/records
 
@@ -44,6 +45,7 @@ pub view Rival() {
     if @lasted < @fallen.size {
       <p class="out">"It's out! It lasted for {@lasted} fruit."</p>
     }
+    if working.steps(@fallen).last() is some(step) { <p class="working">{step.line()}</p> }
     <Portrait tree={@rival.tree} floor={crops.floor}/>
     <p class="muted">
       "This tree gets the same numbers, and balances itself. It's {@rival.tree.depth()} deep."

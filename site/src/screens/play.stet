@@ -42,15 +42,16 @@ pub view Play() {
     view notice() { <PlayNotice/> }
   </Board>
   if arcade.phase != :demo { <Soundtrack key={arcade.round_number} game={@game}/> }
-  <aside>
-    <section class="tile">
+  <aside class.over={arcade.phase == :over}>
+    if arcade.phase != :demo { <Rival/> }
+    <section id="guide" class="tile">
       <h2>"Press as it passes"</h2>
       <p class="muted">
         "Tap the picture or press Space while a fruit passes a fork. The fork rotates, and its deeper side is lifted."
       </p>
       <Legend/>
     </section>
-    if arcade.phase is :playing | :paused { <Rival/> } else { <Setup/> }
+    if arcade.phase is :demo | :over { <Setup/> }
   </aside>
 }
 

@@ -60,6 +60,37 @@ test "a zigzag's results show the rival's double rotations, and how long it last
   expect drawn_levels(tab, picture: "#untouched") == [1, 3, 5, 7, 6, 4, 2]
 }
 
+test "the rival's card gives its working for the last fruit, and the results give each rotation" {
+  set_time_limit(120s)
+  tab = started("climbing", true)
+  expect tab.count(css("#rival .working")) == 0
+  make_moves(tab, ". .. ...")
+  [a, _, c] = hanging(tab) else panic("three fruit are hanging")
+  expect text_of(tab, "#rival .working") == "{c} unbalanced {a}: rotated {a} left."
+  make_moves(tab, "....")
+  expect text_of(tab, "#rival .working") == "{hanging(tab)[3]} needed no rotation."
+
+  roll_to_the_floor(tab)
+  wait(2s)
+  [_, b, _, _, e, f, g] = hanging(tab) else panic("seven fruit are hanging")
+  expect text_of(tab, "#rival .working") == "{g} unbalanced {e}: rotated {e} left."
+  expect tab.texts(css(".results li")) == [
+    "{c} unbalanced {a}: rotated {a} left.",
+    "{e} unbalanced {c}: rotated {c} left.",
+    "{f} unbalanced {b}: rotated {b} left.",
+    "{g} unbalanced {e}: rotated {e} left.",
+  ]
+}
+
+test "on a phone, the rival's card comes straight after the board" {
+  set_time_limit(120s)
+  tab = started("climbing", true)
+  tab.resize(390, 800)
+  if each(false, true) { roll_to_the_floor(tab) }
+  board = tab.bounding_box(css("#board"))
+  expect 0.0 < tab.bounding_box(css("#rival")).y - (board.y + board.height) < 20.0
+}
+
 // All the numbers are on the ground and in order, with a space between any two in a row.
 fn expect_clear_numbers(tab: BrowserTab) {
   expect numbers_in(tab, ".number-line text") == hanging(tab)

@@ -4,6 +4,7 @@ import ../picture/layout { count_below }
 import ../picture/portrait { Portrait }
 import ../rules/comparison { Comparison, Result }
 import ../rules/crops
+import ../rules/working
 import ../state/arcade
 
 pub view Results() {
@@ -21,6 +22,7 @@ pub view Results() {
       <Card id="balanced" title="Self-balancing" result={@compared.balanced}/>
       <Card id="untouched" title="Never rotated" result={@compared.untouched}/>
     </div>
+    <Working fallen={@game.numbers[..@game.attached]}/>
     <footer class="row">
       <button class="ghost" on.click={arcade.close_results()}>"Close"</button>
       <button on.click={arcade.replay()}>"Same numbers again"</button>
@@ -43,4 +45,19 @@ view Card(id: HtmlName, title: Str, result: Result) {
     </p>
     <p class="score">"Lasts for "<strong>"{result.score}"</strong>" fruit"</p>
   </article>
+}
+
+view Working(fallen: List<Int>) {
+  live rotating = working.steps(fallen).filter(step => not step.turns.is_empty())
+
+  <section class="working">
+    <h3>"The rival's working"</h3>
+    if @rotating.is_empty() {
+      <p class="muted">"It needed no rotations."</p>
+    } else {
+      <ol>
+        for step in @rotating { <li>{step.line()}</li> }
+      </ol>
+    }
+  </section>
 }
