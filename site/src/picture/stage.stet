@@ -15,6 +15,7 @@ pub view Stage(round: Round) {
   var height = 560.0
 
   live game = round.game
+  live crop = @game.numbers
   live passing = @game.passing()
   live columns = @game.attached + (if @game.falling() is none { 0 } else { 1 })
   live grid = stage_grid(@width, @height, @game.floor, @columns)
@@ -43,20 +44,26 @@ pub view Stage(round: Round) {
   <svg id="stage" viewBox="0 0 {@width} {@height}" role="img" aria-label={description(@game.tree)}>
     <Backdrop width={@width} height={@height} ground={@grid.ground}/>
     <Levels grid={@grid} is_touched={@game.ending() == some(:touched_floor)}/>
-    <NumberLine beads={@hanging} grid={@grid}/>
+    <NumberLine beads={@hanging} crop={@crop} grid={@grid}/>
     <Branches beads={@hanging} radius={@pose.radius}/>
     <Route game={@game} pose={@pose}/>
     <Spotlight passing={@passing} pose={@pose} progress={round.progress}/>
     if @game.ending() is none { <Rings game={@game} pose={@pose}/> }
     <g class="hanging">
       for bead in @hanging key bead.spot.number {
-        <Fruit number={bead.spot.number} at={bead.at} radius={@pose.radius}/>
+        <Fruit number={bead.spot.number} crop={@crop} at={bead.at} radius={@pose.radius}/>
       }
     </g>
     <Depths passing={@passing} pose={@pose} width={@width}/>
     if @pose.tumbler is some(tumbler) {
       <g class="falling">
-        <Fruit number={tumbler.number} at={tumbler.at} radius={@pose.radius} spin={tumbler.spin}/>
+        <Fruit
+          number={tumbler.number}
+          crop={@crop}
+          at={tumbler.at}
+          radius={@pose.radius}
+          spin={tumbler.spin}
+        />
       </g>
     }
     if @game.rotations > 0 {
@@ -85,11 +92,15 @@ view Levels(grid: Grid, is_touched: Bool) {
 }
 
 // Each number is written on the ground, straight below its fruit.
-view NumberLine(beads: List<Bead>, grid: Grid) {
+view NumberLine(beads: List<Bead>, crop: [Int], grid: Grid) {
   <g class="number-line" class.crowded={grid.number_rows() > 1}>
     for column, bead in beads key bead.spot.number {
       <path class="plumb-line" d="M {bead.at.x} {bead.at.y} V {grid.ground}"/>
-      <text x={bead.at.x} y={grid.number_y(column)} fill="oklch(0.83 0.13 {hue(bead.spot.number)})">
+      <text
+        x={bead.at.x}
+        y={grid.number_y(column)}
+        fill="oklch(0.83 0.13 {hue(bead.spot.number, crop)})"
+      >
         "{bead.spot.number}"
       </text>
     }

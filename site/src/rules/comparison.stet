@@ -2,13 +2,21 @@
 import ./balanced { Balanced }
 import ./game { Game }
 import ./textbook { avl_of, plain_of }
-import ./tree { Tree, grown_from, route_of }
+import ./tree { Tree, depth_of, grown_from, route_of }
 
 // `tree` and `rotations` are as of the player's last fruit. `score` is how many fruit attach before
 // the first to attach on the floor, if the rest of the crop goes on falling.
 pub data Result { tree: Tree, rotations: Int, score: Int }
 
-pub data Comparison { yours: Result, balanced: Result, untouched: Result }
+// When the player and the rival have both hung every fruit, their trees' shapes decide the verdict.
+pub table Finish | verdict: Str {
+  same_tree      | "You grew the very same tree!"
+  shallower      | "Shallower than the rival!"
+  as_shallow     | "As shallow as the rival!"
+  deeper         | "All hung, but the rival is shallower"
+}
+
+pub data Comparison { yours: Result, balanced: Result, untouched: Result, finish: Finish? = none }
 
 type Rival = balanced | untouched
 
@@ -35,22 +43,38 @@ pub fn Comparison.new(game: Game) -> Comparison {
   claim result.untouched.tree == plain_of(hung) and result.untouched.rotations == 0
   claim lasts_for(result.balanced.score, :balanced, game.numbers, game.floor)
   claim lasts_for(result.untouched.score, :untouched, game.numbers, game.floor)
+  claim (result.finish is not none)
+    == (game.score() == game.numbers.size and result.balanced.score == game.numbers.size)
+
+  spec rival = avl_of(game.numbers).tree
+  claim match result.finish {
+    some(:same_tree) => game.tree == rival
+    some(:shallower) => depth_of(game.tree) < depth_of(rival)
+    some(:as_shallow) => depth_of(game.tree) == depth_of(rival) and game.tree != rival
+    some(:deeper) => depth_of(game.tree) > depth_of(rival)
+    none => true
+  }
 
   fallen = game.numbers[..game.attached]
   balanced = Balanced(fallen)
+  lasted = rival_score(game.numbers, game.floor)
+  both_hung_all = game.ending() == some(:basket_empty) and lasted == game.numbers.size
   Comparison {
     yours: Result { tree: game.tree, rotations: game.rotations, score: game.score() },
-    balanced: Result {
-      tree: balanced.tree,
-      rotations: balanced.rotations,
-      score: rival_score(game.numbers, game.floor),
-    },
+    balanced: Result { tree: balanced.tree, rotations: balanced.rotations, score: lasted },
     untouched: Result {
       tree: grown_from(fallen),
       rotations: 0,
       score: score(game.numbers, game.floor, grown_from),
     },
+    finish: if both_hung_all { finish_of(game.tree, balanced.tree) } else { none },
   }
+}
+
+fn finish_of(yours: Tree, rival: Tree) -> Finish {
+  if yours == rival { return :same_tree }
+  if yours.depth() < rival.depth() { return :shallower }
+  if yours.depth() == rival.depth() { :as_shallow } else { :deeper }
 }
 
 // How many of these fruit the self-balancing tree lasts for. It's out if that isn't all of them.
@@ -69,6 +93,7 @@ fn score(numbers: [Int], floor: Int, grow: fn([Int]) -> Tree) -> Int {
 }
 
 pub fn Comparison.verdict(self) -> Str {
+  if @finish is some(finish) { return finish.verdict }
   gained = @yours.score - @untouched.score
   if gained < 0 { return "It would have done better left alone" }
   if gained == 0 { return "Just as nature would have had it" }

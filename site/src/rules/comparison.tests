@@ -16,7 +16,7 @@ fn played(numbers: [Int], pressed: [Int], floor: Int = 4) -> Comparison {
 const climbing = [1, 2, 3, 4, 5, 6, 7, 8]
 
 test "the three trees hold the same fruit, and each has its own score" {
-  Comparison { yours, balanced, untouched } = played(climbing, [4])
+  Comparison { yours, balanced, untouched, finish: _ } = played(climbing, [4])
   expect sketch(yours.tree) == "(1 2 (. 3 (. 4 5)))"
   expect sketch(balanced.tree) == "(1 2 (3 4 5))"
   expect untouched.tree.depth() == 5
@@ -25,7 +25,7 @@ test "the three trees hold the same fruit, and each has its own score" {
 }
 
 test "a tree that never touches the floor lasts for the whole crop" {
-  Comparison { yours, balanced, untouched } = played([4, 2, 6, 1, 3, 5, 7], [])
+  Comparison { yours, balanced, untouched, finish: _ } = played([4, 2, 6, 1, 3, 5, 7], [])
   expect (yours.score, balanced.score, untouched.score) == (7, 7, 7)
 }
 
@@ -39,6 +39,25 @@ test "a fruit on the floor puts the rival out, though balancing would have lifte
   expect outcome(played([10, 20, 30, 40], [30], floor: 3))
     == (3, 2, 2, "You beat the self-balancing tree!")
   expect played([20, 10, 30, 40], [], floor: 3).balanced.score == 3
+}
+
+test "if the player and the rival both hang every fruit, the trees' shapes give the verdict" {
+  expect outcome(played([10, 20, 30], [30])) == (3, 3, 3, "You grew the very same tree!")
+  expect outcome(played([10, 20], [])) == (2, 2, 2, "You grew the very same tree!")
+  expect outcome(played([10, 20, 30], [])) == (3, 3, 3, "All hung, but the rival is shallower")
+  expect outcome(played([300, 100, 200, 0, 999], [])) == (5, 5, 5, "As shallow as the rival!")
+  expect outcome(played([40, 20, 10, 60, 50, 70, 30], [], floor: 7))
+    == (7, 7, 7, "Shallower than the rival!")
+  expect outcome(played([10, 20, 30, 40], [30])) == (4, 4, 3, "You grew the very same tree!")
+}
+
+test "if only one of them hangs every fruit, the scores give the verdict" {
+  expect outcome(played(climbing[..7], [], floor: 7))
+    == (6, 7, 6, "Just as nature would have had it")
+  expect outcome(played([10, 20, 30], [30], floor: 3))
+    == (3, 2, 2, "You beat the self-balancing tree!")
+  expect outcome(played([40, 20, 10, 60, 50, 70, 30], []))
+    == (7, 4, 7, "Just as nature would have had it")
 }
 
 expect rival_score([], 7) == 0

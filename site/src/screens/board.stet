@@ -34,7 +34,7 @@ pub view Board(
   <section id="board" class="board" aria-label="Board">
     <dl class="figures">
       figures()
-      <Waiting numbers={@game.waiting()}/>
+      <Waiting numbers={@game.waiting()} crop={@game.numbers}/>
     </dl>
     if hint is some(text) { <p class="hint">{text}</p> }
     <div
@@ -78,7 +78,7 @@ pub view Figure(id: HtmlName, label: Str, children: view()) {
   <div><dt>{label}</dt><dd id={id}>children()</dd></div>
 }
 
-view Waiting(numbers: List<Int>) {
+view Waiting(numbers: List<Int>, crop: [Int]) {
   if numbers.is_empty() { return }
 
   // A puzzle's few numbers all show, since it can't be planned without them.
@@ -89,7 +89,7 @@ view Waiting(numbers: List<Int>) {
     for number in numbers[..shown] {
       <dd>
         <svg viewBox="-22 -30 44 54">
-          <Fruit number={number} at={Point { x: 0.0, y: 0.0 }} radius={20.0}/>
+          <Fruit number={number} crop={crop} at={Point { x: 0.0, y: 0.0 }} radius={20.0}/>
         </svg>
       </dd>
     }

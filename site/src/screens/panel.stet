@@ -46,7 +46,7 @@ pub view Rival() {
       <p class="out">"It's out! It lasted for {@lasted} fruit."</p>
     }
     if working.steps(@fallen).last() is some(step) { <p class="working">{step.line()}</p> }
-    <Portrait tree={@rival.tree} floor={crops.floor}/>
+    <Portrait tree={@rival.tree} crop={arcade.round.game.numbers} floor={crops.floor}/>
     <p class="muted">
       "This tree gets the same numbers, and balances itself. It's {@rival.tree.depth()} deep."
     </p>

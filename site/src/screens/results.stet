@@ -37,7 +37,7 @@ view Card(id: HtmlName, title: Str, result: Result) {
   <article id={id}>
     <h3>{title}</h3>
     <div class="portrait">
-      <Portrait tree={result.tree} floor={crops.floor}/>
+      <Portrait tree={result.tree} crop={arcade.round.game.numbers} floor={crops.floor}/>
       if @buried > 0 { <p class="buried">"{@buried} more below the floor"</p> }
     </div>
     <p class="detail muted">

@@ -1,5 +1,6 @@
 // The sounds of a game. Larger numbers have higher notes, so a fruit's route plays a tune.
 import ../rules/game { Game }
+import ../rules/ripeness { ripeness }
 import ./records
 import ./speaker { Speaker }
 
@@ -12,17 +13,20 @@ pub fn play_change(before: Game, after: Game) {
   match after.ending() {
     some(:touched_floor) => play([196.0, 155.6, 130.8, 98.0], 0.14)
     some(:basket_empty) => play([523.3, 659.3, 784.0, 1046.5], 0.1)
-    none if after.attached > before.attached => play([pitch(fruit), pitch(fruit) / 2.0], 0.0)
+    none if after.attached > before.attached => {
+      note = pitch(fruit, after.numbers)
+      play([note, note / 2.0], 0.0)
+    }
     none => if after.passing() is :fork(_, number, _) {
-      note = pitch(number)
+      note = pitch(number, after.numbers)
       if after.rotations > before.rotations { play([note, note * 1.5, note * 2.0], 0.05) }
       if after.level > before.level { play([note], 0.0) }
     }
   }
 }
 
-fn pitch(number: Int) -> F64 {
-  step = number / 8
+fn pitch(number: Int, crop: [Int]) -> F64 {
+  step = ripeness(number, crop) / 8
   semitones = 12 * (step / 5) + pentatonic[step % 5]
   196.0 * 2.0.pow(F64(semitones) / 12.0)
 }
