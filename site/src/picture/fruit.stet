@@ -23,6 +23,9 @@ pub view Fruit(number: Int, crop: [Int], at: Point, radius: F64, spin: F64 = 0.0
     <circle class="skin" r={drawn_radius} fill="oklch(0.68 0.17 {@color})"/>
     <circle cx="-1.2" cy="-1.6" r="18" fill="oklch(0.81 0.15 {@color})"/>
     <path class="shine" d="M -14.5 -7 a 16 16 0 0 1 8 -8"/>
-    <text y="6.8">"{number}"</text>
+    // Three digits are narrowed to fit, since smaller type couldn't be read on a phone.
+    <text y="6.8" textLength={if number > 99 { "30" }} lengthAdjust="spacingAndGlyphs">
+      "{number}"
+    </text>
   </g>
 }

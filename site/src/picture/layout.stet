@@ -37,12 +37,23 @@ pub fn count_below(tree: Tree, floor: Int) -> Int {
   spots(tree).count(spot => spot.level > floor)
 }
 
+// The pixels that a number on the ground needs, with its space, in the larger type and the smaller.
+// `margin` keeps the outermost numbers inside the picture.
+pub table Digits | large_width: F64 | small_width: F64 | margin: F64 {
+  two            | 22.0             | 18.0             | 0.0
+  three          | 32.0             | 26.0             | 7.0
+}
+
+pub fn digits_for(crop: [Int]) -> Digits {
+  if crop.any(number => number > 99) { :three } else { :two }
+}
+
 // The columns and levels of a picture, in pixels. `top` is the middle of the top fruit, and a fruit
 // at the level `floor` rests on `ground`.
-pub data Grid { width: F64, top: F64, ground: F64, floor: Int, columns: Int }
+pub data Grid { width: F64, top: F64, ground: F64, floor: Int, columns: Int, digits: Digits = :two }
 
 pub fn Grid.column_width(self) -> F64 {
-  min(@width / F64(@columns + 2), (@ground - @top) / F64(@floor) * 1.15)
+  min((@width - 2.0 * @digits.margin) / F64(@columns + 2), (@ground - @top) / F64(@floor) * 1.15)
 }
 
 // Two fruit on one level always have a column between them, so this is small enough to keep them
@@ -62,13 +73,10 @@ pub fn Grid.y(self, level: Int) -> F64 {
 const least_ground_height = 44.0
 const row_height = 15.0
 
-// Two digits in the smaller type, and a space.
-const number_width = 18.0
-
 // The grid for a stage of this size, with room on the ground for its numbers.
-pub fn stage_grid(width: F64, height: F64, floor: Int, columns: Int) -> Grid {
+pub fn stage_grid(width: F64, height: F64, floor: Int, columns: Int, digits: Digits) -> Grid {
   top = 44.0 + height * 0.13
-  grid = Grid { width, top, ground: height - least_ground_height, floor, columns }
+  grid = Grid { width, top, ground: height - least_ground_height, floor, columns, digits }
 
   // The ground has room for two rows, and rises for each one more.
   Grid { ..grid, ground: grid.ground - F64(max(grid.number_rows() - 2, 0)) * row_height }
@@ -77,8 +85,8 @@ pub fn stage_grid(width: F64, height: F64, floor: Int, columns: Int) -> Grid {
 // The numbers on the ground take turns among this many rows. With more than one, their type is
 // smaller.
 pub fn Grid.number_rows(self) -> Int {
-  if @column_width() >= 22.0 { return 1 }
-  max(2, (number_width / @column_width()).ceil().to_int() else panic("a column has a width"))
+  if @column_width() >= @digits.large_width { return 1 }
+  max(2, (@digits.small_width / @column_width()).ceil().to_int() else panic("a column has a width"))
 }
 
 // The baseline of a column's number on the ground.

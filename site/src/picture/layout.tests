@@ -33,14 +33,21 @@ test "fruit stays in order, inside the picture and clear of other fruit" {
 
 // The narrowest stage is on a phone that's held sideways, and the lowest is above the Start card.
 test "on any stage, each number is on the ground and clear of all the others" {
-  height = each(190.0, 260.0, 512.0, 900.0)
-  count = each(1..=64)
-  for width in 240..1400 by 26 {
-    grid = stage_grid(F64(width), height, 7, count)
+  expect_clear_numbers(each(190.0, 260.0, 512.0, 900.0), each(1..=64), 99)
+}
 
-    // Two bold digits in a wide font, with a space after them.
+// Only the demo is drawn above the Start card, and it has two digits at most.
+test "numbers of three digits stand clear too, on any stage that a game is played on" {
+  expect_clear_numbers(each(240.0, 260.0, 512.0, 900.0), each(1..=64), 100)
+}
+
+fn expect_clear_numbers(height: F64, count: Int, largest: Int) {
+  for width in 240..1400 by 26 {
+    grid = stage_grid(F64(width), height, 7, count, digits_for([1, largest]))
+
+    // Bold digits in a wide font, with a space after them.
     type_size = if grid.number_rows() == 1 { 14.0 } else { 11.0 }
-    room = type_size * 1.4 + 2.0
+    room = type_size * 0.7 * F64("{largest}".size) + 2.0
     places = List.filled_by(count, column => Point { x: grid.x(column), y: grid.number_y(column) })
     for i, at in places {
       expect grid.ground + type_size < at.y < height

@@ -4,7 +4,7 @@ import ../rules/round { Round }
 import ../rules/tree { Tree }
 import ./branches { Branches }
 import ./fruit { Fruit, hue }
-import ./layout { Bead, Grid, spots, stage_grid }
+import ./layout { Bead, Grid, digits_for, spots, stage_grid }
 import ./marks { Depths, Rings, Route, Spotlight }
 import ./pose { Pose }
 import ./scenery { Backdrop, Canopy }
@@ -18,7 +18,7 @@ pub view Stage(round: Round) {
   live crop = @game.numbers
   live passing = @game.passing()
   live columns = @game.attached + (if @game.falling() is none { 0 } else { 1 })
-  live grid = stage_grid(@width, @height, @game.floor, @columns)
+  live grid = stage_grid(@width, @height, @game.floor, @columns, digits_for(@crop))
   live target = Pose(round, @grid)
   var pose = @target
   live hanging = @pose.beads.filter(bead => not @pose.is_bud(bead))
