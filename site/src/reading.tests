@@ -1,5 +1,5 @@
 // Helpers for page tests, which read the game back from what's drawn.
-import test_tabs { BrowserTab, css, wait }
+import test_tabs { BrowserTab, css, open_tab, wait }
 
 pub fn text_of(tab: BrowserTab, selector: Str) -> Text { tab.texts(css(selector)).join("|") }
 
@@ -40,6 +40,16 @@ pub fn drawn_parents(tab: BrowserTab, picture: Str = "#stage") -> List<Int?> {
 
 fn middles(tab: BrowserTab, selector: Str) -> List<(F64, F64)> {
   tab.bounding_boxes(css(selector)).map(box => (box.x + box.width / 2.0, box.y + box.height / 2.0))
+}
+
+// The first screen, with this list in the box for your numbers.
+pub fn with_list(list: Str, is_practice: Bool = true) -> BrowserTab {
+  tab = open_tab("/")
+  tab.set_frame_rate(10)
+  tab.click(css("#own"))
+  tab.paste(css("#numbers"), list)
+  if is_practice { tab.click("Practice with no clock") }
+  tab
 }
 
 // Rolls every fruit on until the game is over.

@@ -1,4 +1,6 @@
 label { margin-top: 6px }
+#list-status { color: var(--muted-foreground); overflow-wrap: anywhere }
+#list-status.refused { color: var(--alarm) }
 .out { color: var(--alarm); font-weight: 700 }
 /* This has room for two lines, so that the picture below it keeps still. */
 .working { min-height: 2lh; color: #ffe9bd }

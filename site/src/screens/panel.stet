@@ -5,6 +5,7 @@ import ../rules/comparison { rival_score }
 import ../rules/crops { Crop }
 import ../rules/working
 import ../state/arcade
+import ../state/own_numbers
 import ../state/records
 
 pub view Setup() {
@@ -15,14 +16,24 @@ pub view Setup() {
       <button
         id={crop.name}
         class="plain choice"
-        aria-pressed={crop == arcade.crop}
-        on.click={arcade.choose(crop)}
+        aria-pressed={arcade.choice == :grown(crop)}
+        on.click={arcade.choose(:grown(crop))}
       >
         <strong>{crop.title}</strong>
         if best > 0 { <span class="record">"Best {best}"</span> }
         <small>{crop.description}</small>
       </button>
     }
+    <button
+      id="own"
+      class="plain choice"
+      aria-pressed={arcade.choice == :own}
+      on.click={arcade.choose(:own)}
+    >
+      <strong>"Your numbers"</strong>
+      <small>"Type an exercise, and work through it."</small>
+    </button>
+    if arcade.choice == :own { <NumberBox/> }
     <label>
       <input
         type="checkbox"
@@ -33,6 +44,27 @@ pub view Setup() {
       "Practice with no clock"
     </label>
   </section>
+}
+
+view NumberBox() {
+  live is_refused = own_numbers.list is :refused(_)
+
+  <textarea
+    id="numbers"
+    rows="2"
+    placeholder="10, 20, 30, 40, 50, 25"
+    aria-label="Numbers, in the order that they fall"
+    aria-describedby="list-status"
+    aria-invalid={@is_refused}
+    value={own_numbers.text}
+    on.input={own_numbers.set_text(value)}
+  ></textarea>
+  <p id="list-status" role="status" class.refused={@is_refused}>
+    match own_numbers.list {
+      :good(numbers) => "These {numbers.size} numbers will fall in this order."
+      :refused(flaw) => "{flaw.message()}"
+    }
+  </p>
 }
 
 pub view Rival() {

@@ -1,6 +1,7 @@
 // The screen of the main game.
 import icons { Icon }
 import ../state/arcade
+import ../state/own_numbers
 import ../state/sound { Soundtrack }
 import ./board { Board, Figure, Notice }
 import ./panel { Legend, Rival, Setup }
@@ -56,13 +57,16 @@ pub view Play() {
 }
 
 view PlayNotice() {
+  // On a phone, the box is out of sight of Start.
+  live invitation: Text = match (arcade.choice, own_numbers.list) {
+    (:grown(_), _) => "Press as a fruit passes a fork, to rotate it."
+    (:own, :good(numbers)) => "Your {numbers.size} numbers are ready to fall."
+    (:own, :refused(_)) => "Put a good list in Your numbers first."
+  }
+
   match arcade.phase {
-    :demo => <Notice
-      title="Keep the branches off the floor"
-      detail="Press as a fruit passes a fork, to rotate it."
-      placing={:below}
-    >
-      <button id="start" class="primary" on.click={arcade.start()}>
+    :demo => <Notice title="Keep the branches off the floor" detail={@invitation} placing={:below}>
+      <button id="start" class="primary" disabled={not arcade.can_start} on.click={arcade.start()}>
         <Icon name={icons.play}/>"Start"
       </button>
     </Notice>
@@ -75,7 +79,9 @@ view PlayNotice() {
       placing={:high}
     >
       <button on.click={arcade.open_results()}>"Compare"</button>
-      <button class="primary" autofocus on.click={arcade.start()}>"Play again"</button>
+      <button class="primary" autofocus disabled={not arcade.can_start} on.click={arcade.start()}>
+        "Play again"
+      </button>
     </Notice>
     :playing | :over => {}
   }

@@ -26,7 +26,11 @@ pub view Results() {
     <footer class="row">
       <button class="ghost" on.click={arcade.close_results()}>"Close"</button>
       <button on.click={arcade.replay()}>"Same numbers again"</button>
-      <button class="primary" on.click={arcade.start()}>"New numbers"</button>
+      if arcade.choice == :own {
+        <button class="primary" on.click={arcade.change_numbers()}>"Change numbers"</button>
+      } else {
+        <button class="primary" on.click={arcade.start()}>"New numbers"</button>
+      }
     </footer>
   </AlertDialog>
 }

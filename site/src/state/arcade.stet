@@ -1,14 +1,16 @@
-// The state of the main game, in which fruit keeps coming until a branch touches the floor.
+// The state of the main game, in which fruit comes until it runs out or touches the floor.
 import ../rules/crops { Crop }
 import ../rules/demo
 import ../rules/game { Game }
 import ../rules/round { Round }
+import ./own_numbers
 import ./records
 
 pub type Phase = demo | playing | paused | over
 pub type Reveal = unseen | open | closed
+pub type Choice = grown(Crop) | own
 
-pub var crop = Crop.mixed
+pub var choice = Choice.grown(:mixed)
 pub var is_practice = false
 pub var round = demo.round_of(fresh_numbers(Crop.mixed))
 pub var round_number = 0
@@ -26,9 +28,16 @@ pub live phase: Phase = if not @has_started {
   :playing
 }
 
+pub live can_start = @choice != :own or own_numbers.list is :good(_)
+
 fn fresh_numbers(kind: Crop) -> List<Int> { kind.numbers(Random.below(1_000_000_000)) }
 
-pub fn start() { begin(fresh_numbers(@crop)) }
+pub fn start() {
+  match @choice {
+    :grown(crop) => begin(fresh_numbers(crop))
+    :own => if own_numbers.list is :good(numbers) { begin(numbers) }
+  }
+}
 
 pub fn replay() { begin(@round.game.numbers) }
 
@@ -52,18 +61,28 @@ pub fn resume() {
 
 pub fn quit() {
   begin_demo()
-  Window.focus("start")
+  focus_first_screen()
 }
 
-pub fn choose(chosen: Crop) {
-  @crop = chosen
+pub fn focus_first_screen() {
+  Window.focus(if @can_start { "start" } else { "numbers" })
+}
+
+pub fn change_numbers() {
+  begin_demo()
+  Window.focus("numbers")
+}
+
+pub fn choose(chosen: Choice) {
+  @choice = chosen
   begin_demo()
 }
 
 pub fn set_practice(is_on: Bool) { @is_practice = is_on }
 
 fn begin_demo() {
-  @round = demo.round_of(fresh_numbers(@crop))
+  shown = if @choice is :grown(crop) { crop } else { Crop.mixed }
+  @round = demo.round_of(fresh_numbers(shown))
   @round_number += 1
   @has_started = false
   @results = :unseen
@@ -101,7 +120,7 @@ fn play_demo(seconds: F64) {
 
 // A best score is saved as it's reached, so it isn't lost if the game is left unfinished.
 fn note_score() {
-  if @round.is_timed { records.note_score(@crop, @round.game.score()) }
+  if @round.is_timed and @choice is :grown(crop) { records.note_score(crop, @round.game.score()) }
 }
 
 // The player gets a moment to see which branch touched the floor.

@@ -1,0 +1,83 @@
+import test_tabs { css, wait }
+import ../reading {
+  falling, hanging, make_moves, numbers_in, roll_to_the_floor, text_of, with_list,
+}
+
+with test_tabs
+
+test "typed numbers fall in order, with the same results on the clock, and set no best score" {
+  set_time_limit(120s)
+  is_practice = each(true, false)
+  tab = with_list("", is_practice)
+  tab.type(css("#numbers"), " 300,100\n200 , 00 999,")
+
+  // The demo goes on with numbers of its own.
+  expect hanging(tab).size == 12 and hanging(tab).all(number => number < 100)
+  tab.click("Start")
+  expect tab.is_visible("Speed") == not is_practice
+  expect [falling(tab)] + numbers_in(tab, ".waiting .fruit") == [300, 100, 200, 0, 999]
+  roll_to_the_floor(tab)
+  wait(2s)
+  expect text_of(tab, ".results h2") == "As shallow as the rival!"
+  expect text_of(tab, ".results li") == "200 unbalanced 300: rotated 100 left, then 300 right."
+  expect tab.count(css(".record")) == 0 and tab.stored_keys(:local).is_empty()
+}
+
+test "a bad list says why and disables Start, but another crop can still be played" {
+  set_time_limit(120s)
+  (typed, message) = each(
+    ("10 20 010 x", `"010" repeats 10.`),
+    ("10 2.5 10", `"2.5" isn't a whole number from 0 to 999.`),
+    ("5 -3", `"-3" isn't a whole number from 0 to 999.`),
+    ("1000 5", `"1000" isn't a whole number from 0 to 999.`),
+    ("7", "This list has 1 number, and needs 2 to 64."),
+    (List.filled_by(65, n => "{n}").join(" "), "This list has 65 numbers, and needs 2 to 64."),
+  )
+
+  tab = with_list(typed)
+  expect text_of(tab, "#list-status") == message and tab.is_disabled("Start")
+  tab.click(css("#mixed"))
+  tab.click("Start")
+  expect text_of(tab, "#score") == "0"
+}
+
+test "Change numbers leads to the box, still filled, and the next game has the new list" {
+  set_time_limit(120s)
+  tab = with_list("07, 8")
+  tab.resize(390, 800)
+  tab.click("Start")
+  roll_to_the_floor(tab)
+  wait(2s)
+  expect text_of(tab, ".results button") == "Close|Same numbers again|Change numbers"
+  tab.click("Change numbers")
+  box = css("#numbers")
+  expect tab.is_focused(box) and tab.value(box) == "07, 8"
+  expect 0.0 <= tab.bounding_box(box).y < 760.0
+  tab.type(box, "3 1 2")
+  tab.click("Start")
+  expect [falling(tab)] + numbers_in(tab, ".waiting .fruit") == [3, 1, 2]
+}
+
+test "typing after a game works nothing, and a list that it spoils can't be played again" {
+  set_time_limit(120s)
+  tab = with_list("1 2")
+  tab.click("Start")
+  roll_to_the_floor(tab)
+  wait(2s)
+  tab.click("Close")
+  expect tab.is_enabled("Play again")
+  for key in ["space", "u", "p", "enter", "down"] { tab.press_in(css("#numbers"), key) }
+  expect text_of(tab, "#list-status") == `"up" isn't a whole number from 0 to 999.`
+  expect text_of(tab, "#score") == "2" and tab.is_disabled("Play again")
+
+  tab.click("Compare")
+  tab.click("Same numbers again")
+  make_moves(tab, ". ..")
+  expect hanging(tab) == [1, 2]
+}
+
+test "a long item in a message doesn't widen a phone's page" {
+  tab = with_list("9".repeat(300))
+  tab.resize(360, 800)
+  expect not tab.overflows_horizontally(css("html, .tile"))
+}
