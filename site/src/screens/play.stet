@@ -23,7 +23,7 @@ pub view Play() {
       }
       <Figure id="score" label="Fruit">"{@game.score()}"</Figure>
       <Figure id="depth" label="Depth">
-        if arcade.phase == :over { "Floor!" } else { "{@game.tree.depth()} of {@game.floor - 1}" }
+        if arcade.is_on_floor { "Floor!" } else { "{@game.tree.depth()} of {@game.floor - 1}" }
       </Figure>
       if arcade.round.is_timed {
         <Figure id="speed" label="Speed">"{arcade.round.speed().to_fixed(1)}×"</Figure>
@@ -75,7 +75,7 @@ view PlayNotice() {
       <button on.click={arcade.quit()}>"Quit"</button>
     </Notice>
     :over if arcade.results == :closed => <Notice
-      title="A branch touched the floor"
+      title={if arcade.is_on_floor { "A branch touched the floor" } else { "You hung them all" }}
       placing={:high}
     >
       <button on.click={arcade.open_results()}>"Compare"</button>

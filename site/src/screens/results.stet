@@ -14,8 +14,19 @@ pub view Results() {
   <AlertDialog class="results" aria-label="Results" on.close={arcade.close_results()}>
     // The focus starts here, so that one last press of Space doesn't start another game.
     <h2 tabindex="-1" autofocus>{@compared.verdict()}</h2>
+    if @compared.finish is some(:as_shallow | :deeper) {
+      <p>
+        "The rival rotates after a fruit attaches, and you can only rotate before, so it can't always be matched."
+      </p>
+    }
     <p class="muted">
-      "These trees hold the same {@game.attached} numbers. Below each is how much of this crop that tree can take before it touches the floor. A fruit on the floor puts the rival out before it can balance."
+      "These trees hold the same {@game.attached} numbers. "
+      if arcade.is_on_floor {
+        "Below each is how much of this crop that tree can take before it touches the floor. "
+      } else {
+        "Yours lasted for them all. "
+      }
+      "A fruit on the floor puts the rival out before it can balance."
     </p>
     <div class="trees">
       <Card id="yours" title="Your tree" result={@compared.yours}/>

@@ -28,6 +28,7 @@ pub live phase: Phase = if not @has_started {
   :playing
 }
 
+pub live is_on_floor = @round.game.ending() == some(:touched_floor)
 pub live can_start = @choice != :own or own_numbers.list is :good(_)
 
 fn fresh_numbers(kind: Crop) -> List<Int> { kind.numbers(Random.below(1_000_000_000)) }

@@ -1,5 +1,5 @@
 import test_tabs { BrowserTab, css, open_tab, wait }
-import ../reading { make_moves, roll_to_the_floor }
+import ../reading { make_moves, roll_to_the_floor, with_list }
 
 with test_tabs, Speaker = FakeSpeaker {}
 
@@ -65,4 +65,14 @@ test "Mute cuts off the rest of a tune, whether it's pressed in this tab or anot
 
   // Each tab silences its own notes.
   expect Speaker.silence.calls.size == if is_elsewhere { 2 } else { 1 }
+}
+
+test "large numbers have notes in the usual range, and hanging them all ends on a rising tune" {
+  set_time_limit(120s)
+  tab = with_list("999 500 0")
+  tab.click("Start")
+  roll_to_the_floor(tab)
+  notes = Speaker.start_note.calls.map(call => call.args.frequency)
+  expect notes.all(frequency => 98.0 <= frequency <= 1046.5)
+  expect notes[notes.size - 4..] == [523.3, 659.3, 784.0, 1046.5]
 }

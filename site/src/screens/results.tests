@@ -1,0 +1,74 @@
+import test_tabs { BrowserTab, css, wait }
+import ../reading { climb, numbers_in, press_keys, roll_to_the_floor, text_of, with_list }
+
+with test_tabs
+
+// The results of these moves, and then of rolling on to the end.
+fn finished(list: Str, moves: Str = "") -> BrowserTab {
+  tab = with_list(list)
+  tab.click("Start")
+  press_keys(tab, moves)
+  roll_to_the_floor(tab)
+  wait(2s)
+  tab
+}
+
+test "when every number hangs, nothing says that the player touched the floor" {
+  set_time_limit(120s)
+  tab = finished("40, 20, 10, 60, 50, 70, 30")
+  expect text_of(tab, ".results h2") == "Shallower than the rival!"
+  expect numbers_in(tab, ".results strong") == [7, 7, 7]
+  expect text_of(tab, ".results .detail")
+    == "3 deep, after 0 rotations|4 deep, after 4 rotations|3 deep, after 0 rotations"
+  expect not tab.has_text(css(".results"), "touch") and tab.count(css(".touched")) == 0
+  tab.click("Close")
+  expect text_of(tab, "#depth, .notice h2, #event")
+    == "3 of 6|You hung them all|Every fruit is off the floor."
+}
+
+test "a last number that attaches on the floor has touched it" {
+  set_time_limit(120s)
+  tab = finished("1, 2, 3, 4, 5, 6, 7")
+  expect text_of(tab, ".results h2") == "Just as nature would have had it"
+  expect numbers_in(tab, ".results strong") == [6, 7, 6]
+  expect tab.has_text(css(".results"), "touch") and tab.count(css(".touched")) == 3
+  tab.click("Close")
+  expect text_of(tab, "#depth, .notice h2, #event")
+    == "Floor!|A branch touched the floor|7 touched the floor."
+}
+
+test "two of the four verdicts explain that the rival can't always be matched" {
+  set_time_limit(120s)
+  (list, moves, verdict, explains) = each(
+    ("10 20 30", ". .. .R", "You grew the very same tree!", false),
+    ("40 20 10 60 50 70 30", "", "Shallower than the rival!", false),
+    ("300 100 200 0 999", "", "As shallow as the rival!", true),
+    ("10 20 30", "", "All hung, but the rival is shallower", true),
+  )
+
+  tab = finished(list, moves: moves)
+  expect text_of(tab, ".results h2") == verdict
+  expect tab.has_text(css(".results"), "The rival rotates after a fruit attaches") == explains
+}
+
+test "on a phone, three digits fit their fruit in the results, in type of at least 8 pixels" {
+  set_time_limit(5m)
+  tab = with_list(List.filled_by(31, i => "{880 + i}").join(","))
+  tab.click("Start")
+  climb(tab, 0, 31)
+  tab.resize(390, 800)
+  wait(2s)
+
+  // A fruit that's 40 pixels across has type of 19.
+  fruit = tab.bounding_boxes(css(".results .skin"))
+  expect fruit.size == 93 and fruit.all(box => box.width * 19.0 / 40.0 >= 8.0)
+  for i, digits in tab.bounding_boxes(css(".results .fruit text")) {
+    expect digits.height >= 9.0 and digits.width.hypot(digits.height) < fruit[i].width
+  }
+
+  expect not tab.overflows_horizontally(css("html, .results, .results article"))
+
+  // The colors run from plum to lime.
+  expect tab.attribute(css(".hanging > :first-child .skin"), "fill") == "oklch(0.68 0.17 295)"
+  expect tab.attribute(css(".hanging > :last-child .skin"), "fill") == "oklch(0.68 0.17 133)"
+}
