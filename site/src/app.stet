@@ -6,13 +6,14 @@ import ./screens/help { Help }
 import ./screens/play { Play }
 import ./screens/puzzle_screen { Puzzles }
 import ./screens/results { Results }
+import ./state/copier { Copier, WebClipboard }
 import ./state/keys
 import ./state/mode { Mode }
 import ./state/records
 import ./state/arcade
 import ./state/speaker { Speaker, WebAudio }
 
-with Speaker = WebAudio {}
+with Speaker = WebAudio {}, Copier = WebClipboard {}
 
 var shows_help = false
 
@@ -36,7 +37,7 @@ task keep_time {
 }
 
 view Page() {
-  <div class="app dark" on.keydown={keys.hear(event)} on.mount={Window.focus("start")}>
+  <div class="app dark" on.keydown={keys.hear(event)} on.mount={arcade.arrive()}>
     <header>
       <h1>"The " <em>"Leaning"</em> " Number Tree"</h1>
       <tabs.Tabs

@@ -1,4 +1,5 @@
 // The cards beside the main game.
+import icons { Icon }
 import ../picture/portrait { Portrait }
 import ../rules/balanced { Balanced }
 import ../rules/comparison { rival_score }
@@ -65,6 +66,12 @@ view NumberBox() {
       :refused(flaw) => "{flaw.message()}"
     }
   </p>
+  <div class="row">
+    <button disabled={@is_refused} on.click={own_numbers.copy_link()}>
+      <Icon name={icons.link}/>"Copy link"
+    </button>
+    <p id="copy-notice" role="status">{own_numbers.copy_notice}</p>
+  </div>
 }
 
 pub view Rival() {

@@ -1,4 +1,5 @@
 // The state of the main game, in which fruit comes until it runs out or touches the floor.
+import router
 import ../rules/crops { Crop }
 import ../rules/demo
 import ../rules/game { Game }
@@ -65,7 +66,17 @@ pub fn quit() {
   focus_first_screen()
 }
 
-pub fn focus_first_screen() {
+// A link sets up its numbers for practice, and leaves Start to the player.
+pub fn arrive() {
+  if router.query("numbers") is some(linked) {
+    own_numbers.set_text(linked)
+    (@choice, @is_practice) = (:own, true)
+  }
+
+  focus_first_screen()
+}
+
+fn focus_first_screen() {
   Window.focus(if @can_start { "start" } else { "numbers" })
 }
 

@@ -1,7 +1,25 @@
-// The box that a student's own numbers are typed in.
+// The box that a student's own numbers are typed in, and links to them.
+import browser
 import ../rules/exercise { Exercise }
+import ./copier { Copier }
 
 pub var text = ""
 pub live list = Exercise(@text)
 
-pub fn set_text(typed: Str) { @text = typed }
+// What came of Copy link, until the list is next edited.
+pub var copy_notice = ""
+
+pub fn set_text(typed: Str) {
+  @text = typed
+  copy_link.stop()
+  @copy_notice = ""
+}
+
+pub action copy_link() {
+  restart if running
+
+  :good(numbers) = @list else return
+  query = numbers.map(number => "{number}").join(",")
+  answer = await Copier.write("{window.origin}{window.location.pathname}?numbers={query}")
+  @copy_notice = if answer is :copied { "Link copied." } else { "The link couldn't be copied." }
+}
