@@ -7,11 +7,21 @@ pub type Round {
   pub readonly is_timed: Bool,
   // How much of its time at this fork the fruit has used, from 0 to 1.
   pub readonly progress: F64 = 0.0,
+  // The game as it was before each move that can be taken back, oldest first.
+  history: List<Game> = [],
+}
+  claim if @is_timed { @history.is_empty() }
+  // Undo leads only to a fruit at a fork, and never to another game's numbers.
+  claim every earlier in @history { earlier.level > 0 and earlier.numbers == @game.numbers }
+
+pub fn Round.new(take game: Game, is_timed: Bool) -> Round {
+  claim not result.can_undo()
+
+  Round { game, is_timed }
 }
 
-pub fn Round.new(take game: Game, is_timed: Bool) -> Round { Round { game, is_timed } }
-
-// A round's game changes only by these two moves, so all that's proved of them holds for it too.
+// A round's game goes forward only by these two moves, so all that's proved of them holds for it
+// too.
 spec fn after_advance(game: Game) -> Game {
   var next = copy game
   next.advance()
@@ -35,6 +45,7 @@ pub fn Round.pass_time(edit self, seconds: F64) {
   claim Game.advance.calls.size <= 1 and Game.press never called
   claim if not old @is_timed and old @game.level > 0 { identical(self, old self) }
   claim @is_timed == old @is_timed
+  claim identical(@history, old @history)
   claim @game == old @game or (@game == after_advance(old @game) and @progress == 0.0)
 
   if @game.ending() is not none or (@game.level > 0 and not @is_timed) { return }
@@ -52,15 +63,68 @@ pub fn Round.roll_on(edit self) {
   claim @game == after_advance(old @game)
   claim @progress == 0.0 and @is_timed == old @is_timed
 
+  // Coming down from above the tree isn't a move.
+  claim identical(
+    @history,
+    if old @game.level == 0 or @is_timed { old @history } else { old @history + [old @game] },
+  )
+
+  if not @is_timed and @game.level > 0 { @history.push(@game) }
   @game.advance()
   @progress = 0.0
 }
 
 pub fn Round.press(edit self) -> Bool {
   // A press buys no time, and costs none.
-  claim identical(self, Round { ..old self, game: @game })
+  claim identical(self, Round { ..old self, game: @game, history: @history })
   claim Game.press.calls.size == 1 and Game.advance never called
   claim @game == after_press(old @game)
 
-  @game.press()
+  // A press that moves nothing isn't a move.
+  claim result == (@game != old @game)
+  claim identical(
+    @history,
+    if not result or @is_timed { old @history } else { old @history + [old @game] },
+  )
+
+  before = copy @game
+  did_move = @game.press()
+  if did_move and not @is_timed { @history.push(before) }
+  did_move
+}
+
+pub fn Round.can_undo(self) -> Bool { not @history.is_empty() }
+
+pub fn Round.undo(edit self) {
+  claim if (old self).can_undo() {
+    identical(@history + [@game], old @history)
+  } else {
+    identical(self, old self)
+  }
+
+  claim @is_timed == old @is_timed
+
+  @game = @history.pop() else return
+  @progress = 0.0
+}
+
+// Undo restores the game exactly, with all its earlier moves, even if time has passed since.
+pub proof fn undo_takes_back_a_move(round: Round, is_press: Bool, seconds: F64) {
+  require not round.is_timed and round.game.level > 0
+  claim identical(moved_and_undone(round, is_press, seconds).game, round.game)
+  claim identical(moved_and_undone(round, is_press, seconds).history, round.history)
+}
+
+fn moved_and_undone(round: Round, is_press: Bool, seconds: F64) -> Round {
+  var next = copy round
+  if is_press {
+    did_move = next.press()
+    if not did_move { return next }
+  } else {
+    next.roll_on()
+  }
+
+  next.pass_time(seconds)
+  next.undo()
+  next
 }

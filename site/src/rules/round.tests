@@ -1,3 +1,6 @@
+import random
+import ./crops { Crop }
+
 test "every fruit is faster than the last" {
   attached = each(0..64)
   expect 0.25 < seconds_per_fork(attached + 1) < seconds_per_fork(attached)
@@ -22,4 +25,49 @@ test "without a clock, the fruit comes to the top fork and waits" {
   var round = Round(Game([1, 2, 3], 7, planted: 2), false)
   for _ in 0..10 { round.pass_time(60.0) }
   expect round.game.level == 1 and round.game.attached == 2
+}
+
+test "neither coming down from above the tree nor a press that moves nothing is a move" {
+  var round = Round(Game([10, 20, 30], 7), false)
+  round.roll_on()
+  round.pass_time(60.0)
+  expect round.game.falling() == 20 and round.game.level == 1
+  expect not round.press() and not round.can_undo()
+}
+
+test "on the clock, nothing can be taken back" {
+  var round = Round(Game([1, 2, 3], 7, planted: 2), true)
+  round.roll_on()
+  expect round.press()
+  round.roll_on()
+  round.undo()
+  expect round.game.attached == 3 and round.game.rotations == 1
+}
+
+test "Undo retraces a whole game of random moves, waits and undos" (crop: Crop, seed: Int) {
+  var round = Round(Game(crop.numbers(seed), 7), false), player = random.new(seed)
+  var trail = List<Game>()
+  while round.game.ending() is none {
+    before = copy round.game
+    match player.below(6) {
+      0 => {
+        round.undo()
+        expect round.game == (trail.pop() else before)
+        continue
+      }
+      1 => _ = round.press()
+      2 => round.pass_time(0.5)
+      else => round.roll_on()
+    }
+
+    if before.passing() != :bare and round.game != before { trail.push(before) }
+  }
+
+  for earlier in reverse trail {
+    expect round.can_undo()
+    round.undo()
+    expect round.game == earlier and round.progress == 0.0
+  }
+
+  expect not round.can_undo()
 }
