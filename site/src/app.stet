@@ -37,7 +37,11 @@ task keep_time {
 }
 
 view Page() {
-  <div class="app dark" on.keydown={keys.hear(event)} on.mount={arcade.arrive()}>
+  <div
+    class="app dark"
+    on.keydown={if not @shows_help { keys.hear(event) }}
+    on.mount={arcade.arrive()}
+  >
     <header>
       <h1>"The " <em>"Leaning"</em> " Number Tree"</h1>
       <tabs.Tabs

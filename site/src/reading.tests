@@ -57,7 +57,8 @@ pub fn roll_to_the_floor(tab: BrowserTab) {
   while tab.is_enabled("Roll on") { tab.press("down") }
 }
 
-// Presses Space for each "R" and the down arrow for each ".", and then lets the picture settle.
+// Presses Space for each "R", the down arrow for each "." and U for each "U", and then lets the
+// picture settle.
 pub fn make_moves(tab: BrowserTab, moves: Str) {
   press_keys(tab, moves)
   wait(400ms)
@@ -67,6 +68,7 @@ pub fn press_keys(tab: BrowserTab, moves: Str) {
   for move in moves.chars {
     if move == 'R' { tab.press("space") }
     if move == '.' { tab.press("down") }
+    if move == 'U' { tab.press("u") }
   }
 }
 

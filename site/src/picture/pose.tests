@@ -77,3 +77,21 @@ test "a glide comes to rest" {
   for _ in 0..60 { pose = pose.glided(pose_of(round), 0.2) }
   expect pose == pose_of(round)
 }
+
+test "fruit stays in order while moves are made and taken back" (crop: Crop, seed: Int) {
+  share = each(0.05, 0.75)
+  var round = Round(Game(crop.numbers(seed), 7), false), player = random.new(seed)
+  var pose = pose_of(round)
+  for _ in 0..100 {
+    for _ in 0..player.below(4) {
+      match player.below(6) {
+        0 | 1 => round.undo()
+        2 => _ = round.press()
+        else => round.roll_on()
+      }
+    }
+
+    pose = pose.glided(pose_of(round), share)
+    for i in 1..pose.beads.size { expect pose.beads[i - 1].at.x < pose.beads[i].at.x }
+  }
+}

@@ -13,12 +13,14 @@ pub view Board(
   round: Round,
   round_number: Int,
   is_active: Bool,
+  can_undo: Bool,
   hint: Str? = none,
   figures: view(),
   notice: view(),
   extra_button: view(),
   on.press,
   on.roll_on,
+  on.undo,
 ) {
   live game = round.game
   live words = caption(@game)
@@ -63,6 +65,17 @@ pub view Board(
         "Roll on"
         <span class="wide-only" aria-hidden="true"><KeyCaps keys="down"/></span>
       </button>
+      if not round.is_timed {
+        <button
+          class="icon"
+          aria-label="Undo"
+          data-tip="Undo (U)"
+          disabled={not can_undo}
+          on.click={on.undo()}
+        >
+          <Icon name={icons.undo_2}/>
+        </button>
+      }
       extra_button()
     </div>
   </section>

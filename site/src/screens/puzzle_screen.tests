@@ -99,6 +99,31 @@ test "Start over puts back the puzzle that's open" {
   expect text_of(tab, "#puzzle, #rotations") == "3|0"
 }
 
+test "Undo takes back a loss, a rotation and a solution, but not the star" {
+  set_time_limit(120s)
+  tab = opened(1)
+  make_moves(tab, "...")
+  expect text_of(tab, "#event") == "80 touched the floor."
+  tab.click("Undo")
+  wait(400ms)
+  expect marked(tab, ".spotlight") == [60] and marked(tab, ".ring") == [20]
+  make_moves(tab, "UU")
+  expect marked(tab, ".spotlight") == [20] and tab.is_disabled("Undo")
+  make_moves(tab, "RU")
+  expect text_of(tab, "#rotations") == "0" and marked(tab, ".ring") == [20, 40]
+
+  make_moves(tab, "R..")
+  tab.click("How to play")
+  make_moves(tab, "U")
+  tab.click("Got it")
+  expect tab.is_visible("Solved in par! ★")
+  make_moves(tab, "U")
+  expect not tab.is_visible("Solved in par! ★") and text_of(tab, "#puzzle-1 .record") == "★ Par"
+  expect tab.is_enabled("Undo")
+  tab.click("Start over")
+  expect tab.is_disabled("Undo")
+}
+
 test "the last puzzle ends in a full tree, and leads back to the first" {
   set_time_limit(120s)
   tab = opened(8)

@@ -30,6 +30,7 @@ pub live phase: Phase = if not @has_started {
 }
 
 pub live is_on_floor = @round.game.ending() == some(:touched_floor)
+pub live can_undo = @round.can_undo() and @phase != :paused and @results != :open
 pub live can_start = @choice != :own or own_numbers.list is :good(_)
 
 fn fresh_numbers(kind: Crop) -> List<Int> { kind.numbers(Random.below(1_000_000_000)) }
@@ -117,6 +118,12 @@ pub fn roll_on() {
   note_score()
 }
 
+pub fn undo() {
+  if not @can_undo { return }
+  @round.undo()
+  @results = :unseen
+}
+
 pub fn pass_time(seconds: F64) {
   if @phase == :demo { play_demo(seconds) }
   if @phase != :playing { return }
@@ -135,7 +142,7 @@ fn note_score() {
   if @round.is_timed and @choice is :grown(crop) { records.note_score(crop, @round.game.score()) }
 }
 
-// The player gets a moment to see which branch touched the floor.
+// The player gets a moment to see how the game ended.
 task reveal_results {
   run while @phase == :over
 

@@ -5,12 +5,16 @@ import ./arcade
 import ./mode
 import ./solving
 
-pub type Move = rotate | roll_on | pause | resume
+pub type Move = rotate | roll_on | pause | resume | undo
 
 pub const playing_keys: List<Command<Move>> = [
   Command { id: Move.rotate, label: "Rotate the fork", keys: "space" },
   Command { id: Move.roll_on, label: "Roll on to the next fork", keys: "down" },
   Command { id: Move.pause, label: "Pause the game", keys: "p" },
+]
+
+pub const undo_keys: List<Command<Move>> = [
+  Command { id: Move.undo, label: "Undo, in practice or a puzzle", keys: "u" },
 ]
 
 const paused_keys: List<Command<Move>> = [
@@ -21,9 +25,12 @@ const paused_keys: List<Command<Move>> = [
 var listener = shortcuts.Listener()
 
 live commands: List<Command<Move>> = match mode.current {
+  :play if arcade.phase == :playing and arcade.can_undo => playing_keys + undo_keys
   :play if arcade.phase == :playing => playing_keys
   :play if arcade.phase == :paused => paused_keys
-  :puzzles if solving.is_active => playing_keys
+  :play if arcade.can_undo => undo_keys
+  :puzzles if solving.is_active => playing_keys + undo_keys
+  :puzzles => undo_keys
   else => []
 }
 
@@ -39,6 +46,7 @@ pub fn hear(event: KeyEvent) {
   match move {
     :rotate => if mode.current == :play { arcade.press() } else { solving.press() }
     :roll_on => if mode.current == :play { arcade.roll_on() } else { solving.roll_on() }
+    :undo => if mode.current == :play { arcade.undo() } else { solving.undo() }
     :pause => arcade.pause()
     :resume => arcade.resume()
   }

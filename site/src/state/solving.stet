@@ -31,4 +31,6 @@ pub fn roll_on() {
   }
 }
 
+pub fn undo() { @round.undo() }
+
 pub fn pass_time(seconds: F64) { @round.pass_time(seconds) }

@@ -9,6 +9,9 @@ const pentatonic = [0, 2, 4, 7, 9]
 // Plays whatever happened between two moments of one game.
 pub fn play_change(before: Game, after: Game) {
   if records.is_muted { return }
+
+  // Undo puts a fruit back at a lower fork, which mustn't sound like a roll.
+  if after.attached < before.attached { return }
   fruit = before.falling() else return
   match after.ending() {
     some(:touched_floor) => play([196.0, 155.6, 130.8, 98.0], 0.14)

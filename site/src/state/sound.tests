@@ -76,3 +76,14 @@ test "large numbers have notes in the usual range, and hanging them all ends on 
   expect notes.all(frequency => 98.0 <= frequency <= 1046.5)
   expect notes[notes.size - 4..] == [523.3, 659.3, 784.0, 1046.5]
 }
+
+test "Undo starts no note" {
+  set_time_limit(120s)
+  tab = with_list("10 20 30 40")
+  tab.click("Start")
+  make_moves(tab, ". .. ... .R..")
+  heard = Speaker.start_note.calls.size
+  while tab.is_enabled("Undo") { tab.press("u") }
+  expect tab.has_text(css("#event"), "20 is more than 10")
+  expect Speaker.start_note.calls.size == heard
+}
