@@ -1,6 +1,6 @@
 import test_tabs { BrowserTab, becomes_true, css, open_blank_tab, open_tab, wait }
 import ./reading {
-  drawn_levels, falling, hanging, make_moves, numbers_in, roll_to_the_floor, text_of,
+  drawn_levels, falling, hanging, make_moves, numbers_in, roll_to_the_floor, text_of, with_list,
 }
 
 with test_tabs
@@ -236,6 +236,20 @@ test "the help pauses the game, and keeps its keys from it" {
   expect tab.is_visible("Paused") and text_of(tab, "#score") == "0"
 }
 
+test "the help covers your numbers, links, the rival's working and Undo" {
+  tab = open_tab("/")
+  tab.click("How to play")
+  for words in [
+    "2 to 64",
+    "Copy link",
+    "hang them all",
+    "lifts its right side",
+    "Undo, in practice",
+  ] {
+    expect tab.has_text(css(".help"), words)
+  }
+}
+
 test "help that's opened as a game ends isn't covered by the results, which come after it" {
   set_time_limit(120s)
   tab = started()
@@ -321,7 +335,9 @@ fn expect_board_in_view(tab: BrowserTab, width: Int, height: Int) {
   }
 
   expect tab.bounding_box(css("#stage")).height >= 240.0
-  expect not tab.overflows_horizontally(css("html, .figures, .controls, .caption span"))
+  expect not tab.overflows_horizontally(
+    css("html, .figures, .controls, .controls button, .caption span")
+  )
 }
 
 test "the whole board is in view on phones and laptops, upright or sideways" {
@@ -341,4 +357,16 @@ test "the whole board is in view on phones and laptops, upright or sideways" {
     make_moves(tab, ".")
     expect_board_in_view(tab, width, height)
   }
+}
+
+test "it's in view with three digits in the captions and five fruit waiting, too" {
+  set_time_limit(5m)
+  (width, height) = each((320, 640), (568, 280), (700, 800), (830, 800), (960, 600), (1150, 600))
+
+  // This brings 888 to the top of a kink, which has the longest advice.
+  tab = with_list("300 700 500 888 1 2 3 4 5", is_practice: each(true, false))
+  tab.resize(width, height)
+  tab.click("Start")
+  make_moves(tab, ". .. ... .")
+  expect_board_in_view(tab, width, height)
 }

@@ -52,6 +52,13 @@ dd { margin: 0; font-size: 1.35rem; font-weight: 700; font-variant-numeric: tabu
 .notice p { margin: 0; font-size: 0.9rem; text-align: center }
 .notice h2 { margin: 0; font-size: 1.25rem; text-align: center }
 
+/* Where the board is too narrow for the caption and four buttons, the caption goes above them. */
+@media (width < 830px), (960px <= width < 1150px) {
+  .controls { flex-wrap: wrap }
+  .controls button:not(.icon) { flex: 1 }
+  .caption { flex-basis: 100% }
+}
+
 /* On a phone, --unit is about a hundredth of the width that the figures and controls have. */
 @media (width < 700px), (height < 460px) {
   .board { --unit: 1vw; height: calc(100dvh - 112px) }
@@ -63,8 +70,8 @@ dd { margin: 0; font-size: 1.35rem; font-weight: 700; font-variant-numeric: tabu
   .notice.below { gap: 10px; padding: 8px 12px }
   .notice.below h2 { font-size: 1rem; text-align: left }
   .notice.below p { font-size: 0.8rem; line-height: 1.3; text-align: left }
-  .controls { flex-wrap: wrap; padding: 8px 12px 12px }
-  .controls button { flex: 1 }
+  .controls { flex-wrap: wrap; column-gap: 6px; padding: 8px 12px 12px }
+  .controls button:not(.icon) { flex: 1; padding-inline: 0 }
   .caption { flex-basis: 100%; font-size: min(1rem, 4 * var(--unit)) }
 }
 

@@ -20,7 +20,17 @@ pub view Help(on.close) {
     <p>
       "This is a binary search tree, and the deeper it is, the longer a search can take. Your rival is an AVL tree, which makes these same rotations wherever they're needed, as soon as each fruit has attached. It has the same floor as you, so a fruit on the floor puts the rival out before it can balance."
     </p>
-    <shortcuts.Sheet commands={keys.playing_keys}/>
+    <h3>"Working through an exercise"</h3>
+    <p>
+      "Choose Your numbers, and type 2 to 64 different whole numbers from 0 to 999, separated by commas, spaces or line breaks. They fall in that order, and set no best score. Copy link gives an address that opens them in practice. If you and the rival both hang them all, the verdict compares the shapes of your trees."
+    </p>
+    <p>
+      "The rival's card says what it did with the last fruit, and the results list all its rotations. The unbalanced fork is the lowest whose sides differ by two. Rotating a fork left lifts its right side."
+    </p>
+    <p>
+      "In practice and in puzzles, Undo takes back your last rotation or roll, even one that ended the game. Repeat it to go back to the start."
+    </p>
+    <shortcuts.Sheet commands={keys.all_keys}/>
     <footer class="row"><button class="primary" on.click={on.close()}>"Got it"</button></footer>
   </Dialog>
 }

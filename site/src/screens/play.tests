@@ -1,6 +1,7 @@
 import test_tabs { BoundingBox, BrowserTab, css, open_tab, wait }
 import ../reading {
   climb, drawn_levels, falling, hanging, make_moves, numbers_in, roll_to_the_floor, text_of,
+  with_list,
 }
 import ../rules/model { stages }
 
@@ -132,6 +133,42 @@ test "a perfect climbing game puts the rival out at its 33rd fruit, and goes on 
   expect numbers_in(tab, ".results strong") == [63, 32, 6]
   expect text_of(tab, "#balanced .detail") == "7 deep, after 57 rotations"
   expect text_of(tab, ".buried") == "57 more below the floor"
+}
+
+fn started_with_range(first: Int, last: Int) -> BrowserTab {
+  tab = with_list(List.filled_by(last - first + 1, i => "{first + i}").join(","))
+  tab.click("Start")
+  tab
+}
+
+test "the rival gives its working once it's out, and Undo brings it back in" {
+  set_time_limit(10m)
+  tab = started_with_range(1, 40)
+  climb(tab, 0, 33)
+  expect text_of(tab, "#score, #rival .out, #rival .working")
+    == "33|It's out! It lasted for 32 fruit.|33 unbalanced 31: rotated 31 left."
+  tab.click("Undo")
+  expect text_of(tab, "#score") == "32" and tab.count(css("#rival .out")) == 0
+  tab.press("down")
+  climb(tab, 33, 40)
+  wait(2s)
+  expect text_of(tab, ".results h2") == "You beat the self-balancing tree!"
+  expect numbers_in(tab, ".results strong") == [40, 32, 6]
+}
+
+test "the longest list of the widest numbers stands clear on a phone, and has all its working" {
+  set_time_limit(10m)
+  tab = started_with_range(936, 999)
+  climb(tab, 0, 63)
+  tab.resize(360, 800)
+  wait(1s)
+  expect hanging(tab).size == 63
+  expect_clear_numbers(tab)
+  roll_to_the_floor(tab)
+  wait(2s)
+  expect tab.count(css(".results li")) == 57
+  expect 0.0 <= tab.bounding_box(css(".results h2")).y < 100.0
+  expect not tab.overflows_horizontally(css("html, .results"))
 }
 
 test "on a phone, the results open at the verdict, and their numbers can be read" {

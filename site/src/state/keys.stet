@@ -7,15 +7,17 @@ import ./solving
 
 pub type Move = rotate | roll_on | pause | resume | undo
 
-pub const playing_keys: List<Command<Move>> = [
+const playing_keys: List<Command<Move>> = [
   Command { id: Move.rotate, label: "Rotate the fork", keys: "space" },
   Command { id: Move.roll_on, label: "Roll on to the next fork", keys: "down" },
   Command { id: Move.pause, label: "Pause the game", keys: "p" },
 ]
 
-pub const undo_keys: List<Command<Move>> = [
+const undo_keys: List<Command<Move>> = [
   Command { id: Move.undo, label: "Undo, in practice or a puzzle", keys: "u" },
 ]
+
+pub const all_keys: List<Command<Move>> = playing_keys + undo_keys
 
 const paused_keys: List<Command<Move>> = [
   Command { id: Move.resume, label: "Resume", keys: "p" },
@@ -25,11 +27,11 @@ const paused_keys: List<Command<Move>> = [
 var listener = shortcuts.Listener()
 
 live commands: List<Command<Move>> = match mode.current {
-  :play if arcade.phase == :playing and arcade.can_undo => playing_keys + undo_keys
+  :play if arcade.phase == :playing and arcade.can_undo => all_keys
   :play if arcade.phase == :playing => playing_keys
   :play if arcade.phase == :paused => paused_keys
   :play if arcade.can_undo => undo_keys
-  :puzzles if solving.is_active => playing_keys + undo_keys
+  :puzzles if solving.is_active => all_keys
   :puzzles => undo_keys
   else => []
 }
