@@ -9,12 +9,12 @@ strong { font-size: 2.4rem; line-height: 1 }
 .buried { margin: 6px 0 0; color: var(--alarm); font-size: 0.9rem }
 .detail { font-size: 0.9rem }
 .score { padding-top: 10px; border-top: 1px solid #fff2 }
-ol { columns: 24rem; margin: 6px 0 0; padding: 0; list-style: none; font-size: 0.9rem }
+ol { margin: 6px 0 0; padding: 0; list-style: none; font-size: 0.9rem }
 li { margin: 0; break-inside: avoid }
 
 /* However long the working is, the buttons stay in view. */
 @media (width >= 700px) and (height >= 460px) {
-  footer { position: sticky; bottom: 0; background: #0b1a18; box-shadow: 0 8px 0 18px #0b1a18 }
+  footer { position: sticky; bottom: 0; background: #0b1a18; box-shadow: 0 8px 0 18px #0b1a18, 0 -11px #fff2 }
 }
 
 /* On a phone, each picture takes all the width that it can, so that its numbers can be read. */
