@@ -131,6 +131,11 @@ The comparison:
 - In the results, that tree and the never-rotated one are grown from the player's fruit, in the order
   that it fell. Each "lasts for" exactly the fruit that attach before the first to attach on the floor,
   before any balancing. The player's score follows the same rule.
+- Hanging each fruit and making the rotations in the rival's working gives exactly the rival's tree and
+  its count of rotations. The fork that it calls unbalanced is the lowest whose sides differ by two, and
+  it names no rotation if there's none. Putting that into words is only tested.
+- The trees' shapes are compared exactly when the player and the rival both last for the whole list, and
+  the player's is rightly found to be the same, shallower, as shallow or deeper.
 
 The other proofs stop short of what a player sees:
 
@@ -139,6 +144,8 @@ The other proofs stop short of what a player sees:
 | The picture | The list that it's drawn from has the tree's numbers in order, each with its true level and parent, and the bud at the end of the falling fruit's route. A glide changes none of that. | Turning that list into pixels and branches, and that the fruit stays in order on the screen as it glides. |
 | The rings | From the lit fork down the falling fruit's route, no fork is given a ring if one press there would aim a safe fruit at the floor, or leave a fruit that one press could save needing more. A fork is always given one if a press there would save the fruit. One that the fruit has passed is ringed as it would be off the route, and never as a rescue. | Which forks are ringed for a lean or a kink, that they're drawn on the right forks, and the captions. |
 | The clock | A frame moves the fruit on by one fork at most, and does nothing else to the game. With no clock, time never moves a fruit off a fork. | That it runs at all, its rate and its speeding up, and that a stalled browser costs little time. |
+| Your numbers | A list of items is taken exactly when they're 2 to 64 different numbers from 0 to 999, written in digits, and it then gives just those numbers, in order. A refusal has the first bad item and its fault, or else the count. | Splitting the text into items, the messages' words, links, and handing the list to the game. |
+| Undo | With no clock, each rotation and each roll from a fork is remembered, and nothing else is. Undo restores exactly the game before the last of them, with all its earlier moves. A new game, or one on the clock, has nothing to undo. | That the page goes back too, the fresh results, and that it does nothing behind a dialog or in a pause. |
 
 These are **only tested** too:
 
@@ -148,10 +155,12 @@ These are **only tested** too:
 - That a double click or tap on a button in a card or dialog rotates nothing.
 - Pausing, whether by a key, a button, the help, a hidden tab or a window that loses the focus, and
   that no game goes on behind a dialog.
-- That the whole board is in view, in windows of six shapes, that the numbers on the ground stand clear,
-  the size of those in the results, and that the Start card covers no fruit.
-- That Mute silences the game. The tests listen through a fake speaker.
-- Best scores and what's saved, the verdict on a game, and the first screen's playing itself.
+- That the whole board is in view, in windows of ten shapes, that the numbers on the ground stand clear,
+  the size of those in the results, that three digits fit their fruit, that colors ripen in order, and
+  that the Start card covers no fruit.
+- That Mute silences the game, that Undo is silent, and the tune for hanging every fruit. The tests
+  listen through a fake speaker.
+- Best scores and what's saved, the verdict that a game is given, and the first screen's playing itself.
 - That no crop or puzzle has a number twice. That's also checked as each game is made.
 - That each puzzle can be solved in par and no fewer, by a search of every way to play it.
 
@@ -166,10 +175,11 @@ proves that the page never panics, and no test hears what the browser's own audi
 In site/src, `rules/` has the game as plain functions with their claims, `state/` has the vars and
 the keys, `picture/` has the layout and the SVG, and `screens/` has the HTML around it.
 rules/textbook.stet is never run: it defines the trees that the comparison is proved to match.
+rules/turns.stet does the same for the rotations that the rival names.
 
 It uses Stet's look, icons, dialog, tabs, tooltips and shortcuts. It leaves out:
 
 - tree_view, which draws an outline of rows, where this needs a hanging binary tree;
 - data_table, since the comparison is three pictures, with nothing to sort;
 - zoomable, since the tree always fits, and a tap on it has to rotate;
-- toasts, since the messages belong beside the tree, where the player is looking.
+- toasts, since the messages belong beside the tree or the box, where the player is looking.
