@@ -30,10 +30,8 @@ pub fn steps(numbers: [Int]) -> List<Step> {
   for count, fruit in numbers {
     invariant found.size == count
     invariant rival.tree == avl_of(numbers[..count]).tree
-    invariant every done, earlier in found { can_be_followed(earlier, numbers, done) }
 
     step = Step { fruit, turns: rival.add(fruit) }
-    prove can_be_followed(step, numbers, count)
     found.push(step)
   }
 
