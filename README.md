@@ -42,7 +42,8 @@ Node 22.15 or later, and its page tests need Chromium.
 - On the clock, a finger rotates as it lands on the picture. With no clock, it rotates as it lifts, and
   a swipe scrolls the page.
 - For 0.4 seconds after a click or tap on a button in any card or dialog, a click or tap that lands on
-  the picture does nothing, so a double click rotates no fork. Space and Rotate work at once.
+  the picture does nothing, so a double click rotates no fork. Space and Rotate work at once, unless
+  the board has scrolled Rotate under a double click. No control of the board takes its second half.
 - The numbers on the ground take as many rows as they need to stand clear, and the ground rises to
   hold them. The tree always fits the board, with no scrolling or zooming.
 - At 390 pixels wide, with up to 31 fruit, the numbers in the results' trees are in type of at least

@@ -42,7 +42,6 @@ test "a double click or tap on Resume resumes the game, and rotates nothing" {
   expect not tab.is_visible("Paused") and drawn_levels(tab) == [1, 2]
 }
 
-// Stet itself drops a second click that lands on another button.
 test "a double click or tap rotates nothing when the board scrolls Rotate under it" {
   set_time_limit(120s)
   tab = paused()
@@ -52,6 +51,9 @@ test "a double click or tap rotates nothing when the board scrolls Rotate under 
   (x, y) = (resume.x + 1.0, resume.y + 23.0)
   press_twice(tab, each(Device.all), x, y)
   expect tab.bounding_box("Rotate").overlaps(BoundingBox { x, y, width: 0.1, height: 0.1 })
+
+  // A click at Rotate's very edge can miss it, which would prove nothing.
+  expect tab.bounding_box("Rotate").overlaps(BoundingBox { x: x + 4.0, y, width: 0.1, height: 0.1 })
   expect not tab.is_visible("Paused") and drawn_levels(tab) == [1, 2]
 }
 
