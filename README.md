@@ -10,6 +10,7 @@ tree is set beside one that balances itself (an AVL tree) and one that was never
 | Send the fruit on | Press ↓, or use Roll on |
 | Pause | Press P |
 | Take back a move, with no clock | Press U, or use Undo |
+| Choose what falls next, in practice | Type it in Next number, and press Enter or Add |
 
 **Play** has three crops of numbers and a fourth for your own, and can be practiced with no clock.
 **Puzzles** has eight small trees to mend in the fewest rotations. Best scores and solutions are kept
@@ -89,11 +90,29 @@ Node 22.15 or later, and its page tests need Chromium.
   the rival rotates after a fruit attaches, so it can't always be matched.
 - For your numbers, the results offer "Change numbers", which leads to the box, still filled.
 
+**Next number**
+
+- In practice, in any crop, a box and an Add button come after the rival's card. They work while a fruit
+  is falling, even above the tree, and are disabled in a pause and once the game is over. Puzzles, the
+  demo and games on the clock don't have them. Typing in the box never works the game.
+- The box takes one whole number from 0 to 999, written as in Your numbers, with any spaces around it.
+  That goes to the front of the waiting fruit, and the others keep their order. Nothing on the tree
+  moves. The box empties, the focus goes to Rotate, and the board comes into view.
+- No number is ever doubled. The ticket leaves repeats open, so one that's already waiting is brought to
+  the front, and one that's on the tree or falling is refused, with a message that says which.
+- A box that's empty, or has only spaces, does nothing. Refused text stays in the box and changes nothing,
+  and its message quotes it whole. Editing the box or starting a game clears the message, and so does
+  an Undo that puts a repeated number back among the waiting fruit.
+- An added fruit is like any other. It scores, it can touch the floor, all three trees get it, and "Same
+  numbers again" includes it. It can take a game past 64 numbers, and one above 99 spreads the colors and
+  notes as in a list. The list in Your numbers, and its link, stay as typed.
+
 **Undo**
 
-- In practice and in puzzles, Undo takes back the last rotation, or the last roll from a fork, and can
-  be repeated back to the start. A press that moved nothing isn't a move, and neither is a fruit's coming
-  down from above the tree. The game is exactly as it was before that move. Undo makes no sound.
+- In practice and in puzzles, Undo takes back the last rotation, roll from a fork or Add, and can be
+  repeated back to the start. A press that moved nothing isn't a move, and neither is a fruit's coming
+  down from above the tree. Every Add that's taken is one, even of the number that was next anyway.
+  The game is exactly as it was before that move. Undo makes no sound.
 - It also takes back a move that ended the game, and the next ending gets fresh results. A saved
   solution stays saved.
 - It does nothing behind a dialog or in a pause, and never reaches into an earlier game. A game begun
