@@ -134,6 +134,31 @@ pub fn Game.press(edit self) -> Bool {
   true
 }
 
+// Makes `number` the next to fall, and returns whether it could. If it's already waiting, it's
+// brought forward, since a second one would be doubled on the tree.
+pub fn Game.add(edit self, number: Int) -> Bool {
+  claim result
+    == (is_under_way(old self) and not reading(@tree).has(number) and old @falling() != number)
+  claim if not result { identical(self, old self) }
+  claim identical(self, Game { ..old self, numbers: @numbers })
+  claim if result {
+    @waiting() == [number] + (old @waiting()).filter(other => other != number)
+  }
+
+  // The rival and the never-rotated tree are grown from these, so the past mustn't be rewritten.
+  claim if result { @numbers[..@attached + 1] == (old @numbers)[..@attached + 1] }
+
+  // No number is lost, and no other slips in.
+  claim if result {
+    every n: Int { @numbers.has(n) == (n == number or (old @numbers).has(n)) }
+  }
+
+  next = @attached + 1
+  if @ending() is not none or @numbers[..next].has(number) { return false }
+  @numbers = @numbers[..next] + [number] + @waiting().filter(other => other != number)
+  true
+}
+
 // Where the falling fruit goes next: onto the top fork, and then down one side of each that it
 // passes.
 spec fn next_branch(game: Game) -> Tree {

@@ -1,6 +1,7 @@
 import random
+import ./comparison { Comparison }
 import ./crops { Crop }
-import ./model { Model }
+import ./model { Model, lasting, stages }
 import ./sketch { seen, sketch }
 
 // Lets one fruit fall all the way, with a press at each of these levels.
@@ -82,6 +83,49 @@ test "a whole game of random presses agrees with the model at every move" (crop:
 
   expect game.ending() == if floor == 7 { Ending.touched_floor } else { Ending.basket_empty }
   expect game.score() == model.levels.count(hung => hung < floor)
+}
+
+test "an added number is the next to fall, and one that was waiting isn't doubled" {
+  (number, waiting) =
+    each((20, [20, 70, 40, 10]), (70, [70, 40, 10]), (40, [40, 70, 10]), (10, [10, 70, 40]))
+
+  var game = Game([50, 30, 70, 40, 10], 7, planted: 1)
+  game.advance()
+  expect game.add(number) and game.waiting() == waiting
+  expect game.falling() == 30 and sketch(game.passing()) == "50"
+}
+
+test "a number that's hanging or falling can't be added, and nor can any once the game is over" {
+  (floor, planted, number) = each((7, 1, 50), (7, 1, 30), (7, 3, 20), (2, 2, 20))
+  before = Game([50, 30, 70], floor, planted: planted)
+  var game = copy before
+  expect not game.add(number) and game == before
+}
+
+test "with random adds, all three trees get the numbers as they fell" (crop: Crop, seed: Int) {
+  var game = Game(crop.numbers(seed), 7), player = random.new(seed)
+  var fallen = List<Int>(), to_come = crop.numbers(seed), model = Model {}
+  while model.depth() < 7 {
+    for _ in 0..player.below(3) {
+      number = player.below(120)
+      is_new = not fallen.has(number) and number != to_come[0]
+      expect game.add(number) == is_new
+      if not is_new { continue }
+      if to_come.find(number) is some(place) { _ = to_come.remove(place) }
+      to_come.insert(1, number)
+    }
+
+    expect game.falling() == to_come[0] and game.waiting() == to_come[1..]
+    drop(edit game, [])
+    model.attach(to_come[0])
+    fallen.push(to_come.remove(0))
+    expect seen(game.tree) == model
+  }
+
+  compared = Comparison(game)
+  expect compared.yours.score == fallen.size - 1 and seen(compared.untouched.tree) == model
+  expect seen(compared.balanced.tree, compared.balanced.rotations) == stages(fallen, true).last()
+  expect compared.balanced.score == lasting(fallen + to_come, true, 7)
 }
 
 expect are_different([]) and are_different([5, 3, 8])
