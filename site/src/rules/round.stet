@@ -1,5 +1,5 @@
 // A game with a clock, which moves the fruit on from each fork when its time there is up.
-import ./game { Game }
+import ./game { Game, is_under_way }
 
 pub type Round {
   pub readonly game: Game,
@@ -11,8 +11,20 @@ pub type Round {
   history: List<Game> = [],
 }
   claim if @is_timed { @history.is_empty() }
-  // Undo leads only to a fruit at a fork, and never to another game's numbers.
-  claim every earlier in @history { earlier.level > 0 and earlier.numbers == @game.numbers }
+  // Undo leads only to a falling fruit, and never to another game's numbers.
+  claim every earlier in @history { leads_to(earlier, @game) }
+  claim every later in 0..@history.size {
+    every earlier in 0..later { leads_to(@history[earlier], @history[later]) }
+  }
+
+// The later game has all the earlier one's numbers, and has changed only what was still waiting.
+spec fn leads_to(earlier: Game, later: Game) -> Bool {
+  is_under_way(earlier)
+    and earlier.attached <= later.attached
+    and earlier.attached < later.numbers.size
+    and later.numbers[..earlier.attached + 1] == earlier.numbers[..earlier.attached + 1]
+    and every n in earlier.numbers { later.numbers.has(n) }
+}
 
 pub fn Round.new(take game: Game, is_timed: Bool) -> Round {
   claim not result.can_undo()
@@ -20,7 +32,7 @@ pub fn Round.new(take game: Game, is_timed: Bool) -> Round {
   Round { game, is_timed }
 }
 
-// A round's game goes forward only by these two moves, so all that's proved of them holds for it
+// A round's game goes forward only by these three moves, so all that's proved of them holds for it
 // too.
 spec fn after_advance(game: Game) -> Game {
   var next = copy game
@@ -31,6 +43,12 @@ spec fn after_advance(game: Game) -> Game {
 spec fn after_press(game: Game) -> Game {
   var next = copy game
   _ = next.press()
+  next
+}
+
+spec fn after_add(game: Game, number: Int) -> Game {
+  var next = copy game
+  _ = next.add(number)
   next
 }
 
@@ -93,6 +111,27 @@ pub fn Round.press(edit self) -> Bool {
   did_move
 }
 
+// Makes `number` the next to fall, and returns whether it could. That's never so on the clock.
+pub fn Round.add(edit self, number: Int) -> Bool {
+  claim identical(self, Round { ..old self, game: @game, history: @history })
+  claim result
+    == (not @is_timed
+      and is_under_way(old @game)
+      and not (old @game).numbers[..(old @game).attached + 1].has(number))
+
+  // This is a move even if that number was next anyway, so that Undo never takes back more than it.
+  claim if result {
+    @game == after_add(old @game, number) and identical(@history, old @history + [old @game])
+  } else {
+    identical(self, old self)
+  }
+
+  before = copy @game
+  if @is_timed or not @game.add(number) { return false }
+  @history.push(before)
+  true
+}
+
 pub fn Round.can_undo(self) -> Bool { not @history.is_empty() }
 
 pub fn Round.undo(edit self) {
@@ -124,6 +163,21 @@ fn moved_and_undone(round: Round, is_press: Bool, seconds: F64) -> Round {
     next.roll_on()
   }
 
+  next.pass_time(seconds)
+  next.undo()
+  next
+}
+
+// So it does after an Add, even one made while the fruit was above the tree and has since attached.
+pub proof fn undo_takes_back_an_add(round: Round, number: Int, seconds: F64) {
+  claim identical(added_and_undone(round, number, seconds).game, round.game)
+  claim identical(added_and_undone(round, number, seconds).history, round.history)
+}
+
+fn added_and_undone(round: Round, number: Int, seconds: F64) -> Round {
+  var next = copy round
+  did_add = next.add(number)
+  if not did_add { return next }
   next.pass_time(seconds)
   next.undo()
   next

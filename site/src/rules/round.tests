@@ -44,12 +44,28 @@ test "on the clock, nothing can be taken back" {
   expect round.game.attached == 3 and round.game.rotations == 1
 }
 
+test "on the clock, nothing can be added" {
+  var round = Round(Game([10, 20, 30], 7), true)
+  expect not round.add(15) and round.game.waiting() == [20, 30]
+}
+
+test "Undo takes back an Add from above the tree, whether the number was new, waiting or next" {
+  before = Game([10, 20, 30], 7)
+  var round = Round(before, false)
+  expect not round.add(10) and not round.can_undo()
+  expect round.add(each(15, 30, 20))
+  round.pass_time(60.0)
+  expect round.game.attached == 1
+  round.undo()
+  expect round.game == before and not round.can_undo()
+}
+
 test "Undo retraces a whole game of random moves, waits and undos" (crop: Crop, seed: Int) {
   var round = Round(Game(crop.numbers(seed), 7), false), player = random.new(seed)
   var trail = List<Game>()
   while round.game.ending() is none {
     before = copy round.game
-    match player.below(6) {
+    match player.below(7) {
       0 => {
         round.undo()
         expect round.game == (trail.pop() else before)
@@ -57,6 +73,10 @@ test "Undo retraces a whole game of random moves, waits and undos" (crop: Crop, 
       }
       1 => _ = round.press()
       2 => round.pass_time(0.5)
+      3 => {
+        if round.add(player.below(120)) { trail.push(before) }
+        continue
+      }
       else => round.roll_on()
     }
 
