@@ -10,7 +10,7 @@ pub type Exercise = good(numbers: List<Int>) | refused(flaw: Flaw)
 
 pub fn Exercise.new(text: Str) -> Exercise { from_items(unicode.words(text.replace(",", " "))) }
 
-fn number_in(item: Str) -> Int? {
+pub fn number_in(item: Str) -> Int? {
   claim (result is not none)
     == (item.size > 0 and item.bytes.all(c => c is '0'..='9') and value_of_digits(item, 10) <= 999)
   claim if result is some(n) { n == value_of_digits(item, 10) }
