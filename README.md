@@ -94,7 +94,8 @@ Node 22.15 or later, and its page tests need Chromium.
 
 - In practice, in any crop, a box and an Add button come after the rival's card. They work while a fruit
   is falling, even above the tree, and are disabled in a pause and once the game is over. Puzzles, the
-  demo and games on the clock don't have them. Typing in the box never works the game.
+  demo and games on the clock don't have them. Typing in the box never works the game. On a laptop, the
+  guide goes below them, so that they're in view beside the board.
 - The box takes one whole number from 0 to 999, written as in Your numbers, with any spaces around it.
   That goes to the front of the waiting fruit, and the others keep their order. Nothing on the tree
   moves. The box empties, the focus goes to Rotate, and the board comes into view.

@@ -52,6 +52,14 @@ pub fn with_list(list: Str, is_practice: Bool = true) -> BrowserTab {
   tab
 }
 
+pub fn waiting(tab: BrowserTab) -> List<Int> { numbers_in(tab, ".waiting .fruit") }
+
+// Types this in Next number, and presses Enter.
+pub fn add_number(tab: BrowserTab, typed: Str) {
+  tab.type("Next number", typed)
+  tab.press("enter")
+}
+
 // Rolls every fruit on until the game is over.
 pub fn roll_to_the_floor(tab: BrowserTab) {
   while tab.is_enabled("Roll on") { tab.press("down") }

@@ -1,6 +1,11 @@
 label { margin-top: 6px }
 #list-status { color: var(--muted-foreground); overflow-wrap: anywhere }
 #list-status.refused { color: var(--alarm) }
+#adder { gap: 0 }
+.entry { display: grid; grid-template-columns: auto minmax(0, 1fr) auto; align-items: center; gap: 8px }
+.entry label { margin: 0 }
+#next-status { margin: 0; color: var(--alarm); white-space: pre-wrap; overflow-wrap: anywhere }
+#next-status:not(:empty) { margin-top: 8px }
 .out { color: var(--alarm); font-weight: 700 }
 /* This has room for two lines, so that the picture below it keeps still. */
 .working { min-height: 2lh; color: #ffe9bd }

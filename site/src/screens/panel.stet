@@ -6,6 +6,7 @@ import ../rules/comparison { rival_score }
 import ../rules/crops { Crop }
 import ../rules/working
 import ../state/arcade
+import ../state/next_number
 import ../state/own_numbers
 import ../state/records
 
@@ -90,6 +91,29 @@ pub view Rival() {
       "This tree gets the same numbers, and balances itself. It's {@rival.tree.depth()} deep."
     </p>
   </section>
+}
+
+pub view NextNumber() {
+  live is_idle = arcade.phase != :playing
+
+  <form id="adder" class="tile" on.submit={next_number.submit()}>
+    <div class="entry">
+      <label for="next-number">"Next number"</label>
+      <input
+        id="next-number"
+        inputmode="numeric"
+        autocomplete="off"
+        placeholder="0–999"
+        aria-describedby="next-status"
+        aria-invalid={next_number.message is not none}
+        disabled={@is_idle}
+        value={next_number.text}
+        on.input={next_number.set_text(value)}
+      />
+      <button disabled={@is_idle}>"Add"</button>
+    </div>
+    <p id="next-status" role="status">{next_number.message else ""}</p>
+  </form>
 }
 
 pub view Legend() {

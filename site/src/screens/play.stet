@@ -4,7 +4,7 @@ import ../state/arcade
 import ../state/own_numbers
 import ../state/sound { Soundtrack }
 import ./board { Board, Figure, Notice }
-import ./panel { Legend, Rival, Setup }
+import ./panel { Legend, NextNumber, Rival, Setup }
 
 pub view Play() {
   live game = arcade.round.game
@@ -45,8 +45,13 @@ pub view Play() {
     view notice() { <PlayNotice/> }
   </Board>
   if arcade.phase != :demo { <Soundtrack key={arcade.round_number} game={@game}/> }
-  <aside class.over={arcade.phase == :over}>
-    if arcade.phase != :demo { <Rival/> }
+  <aside class.over={arcade.phase == :over} class.timed={arcade.round.is_timed}>
+    if arcade.phase != :demo {
+      <div class="cards">
+        <Rival/>
+        if not arcade.round.is_timed { <NextNumber/> }
+      </div>
+    }
     <section id="guide" class="tile">
       <h2>"Press as it passes"</h2>
       <p class="muted">

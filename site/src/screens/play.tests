@@ -298,10 +298,10 @@ test "choosing another crop as a game ends brings up no results" {
   expect tab.count(css(".results")) == 0 and tab.is_visible("Start")
 }
 
-// Pause is the page's last control, so the Tab key takes the focus from there out of the window.
-// The page stays in view, and hears only a blur.
-fn tab_out_of_the_window(tab: BrowserTab) {
-  tab.focus("Pause")
+// From the page's last control, the Tab key takes the focus out of the window. The page stays in
+// view, and hears only a blur.
+fn tab_out_of_the_window(tab: BrowserTab, last_control: Str) {
+  tab.focus(last_control)
   expect not tab.is_visible("Paused")
   tab.press("tab")
 }
@@ -311,7 +311,7 @@ test "a timed game pauses each time its window loses the focus, though it's stil
   for moves in [". ..", "..."] {
     make_moves(tab, moves)
     before = (hanging(tab), text_of(tab, "#event"))
-    tab_out_of_the_window(tab)
+    tab_out_of_the_window(tab, "Pause")
     wait(3s)
     expect tab.is_visible("Paused") and (hanging(tab), text_of(tab, "#event")) == before
     tab.click("Resume")
@@ -320,7 +320,7 @@ test "a timed game pauses each time its window loses the focus, though it's stil
 
 test "practice has no clock to stop, so it doesn't pause when its player looks away" {
   tab = started("climbing", true)
-  tab_out_of_the_window(tab)
+  tab_out_of_the_window(tab, "Add")
   tab.hide()
   tab.show()
   wait(1s)

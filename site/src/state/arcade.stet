@@ -58,6 +58,10 @@ pub fn pause() {
 
 pub fn resume() {
   @is_paused = false
+  focus_board()
+}
+
+fn focus_board() {
   Window.focus("rotate")
   Window.scroll_into_view("board")
 }
@@ -116,6 +120,13 @@ pub fn roll_on() {
   if @phase != :playing { return }
   @round.roll_on()
   note_score()
+}
+
+// Returns whether the number was taken.
+pub fn add(number: Int) -> Bool {
+  if @phase != :playing or not @round.add(number) { return false }
+  focus_board()
+  true
 }
 
 pub fn undo() {
