@@ -18,7 +18,10 @@ pub view Stage(round: Round) {
   live crop = @game.numbers
   live passing = @game.passing()
   live columns = @game.attached + (if @game.falling() is none { 0 } else { 1 })
-  live grid = stage_grid(@width, @height, @game.floor, @columns, digits_for(@crop))
+
+  // An added number gets no room until it falls, since making room moves the tree.
+  live digits = digits_for(round.first_numbers() + @crop[..@columns])
+  live grid = stage_grid(@width, @height, @game.floor, @columns, @digits)
   live target = Pose(round, @grid)
   var pose = @target
   live hanging = @pose.beads.filter(bead => not @pose.is_bud(bead))

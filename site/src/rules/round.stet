@@ -132,6 +132,11 @@ pub fn Round.add(edit self, number: Int) -> Bool {
   true
 }
 
+// The numbers that the round began with, before any were added.
+pub fn Round.first_numbers(self) -> List<Int> {
+  if @history.first() is some(earliest) { earliest.numbers } else { @game.numbers }
+}
+
 pub fn Round.can_undo(self) -> Bool { not @history.is_empty() }
 
 pub fn Round.undo(edit self) {

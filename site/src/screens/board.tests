@@ -1,5 +1,5 @@
 import test_tabs { BoundingBox, BrowserTab, css, open_tab, wait }
-import ../reading { drawn_levels, make_moves, press_keys, roll_to_the_floor }
+import ../reading { drawn_levels, make_moves, press_keys, roll_to_the_floor, waiting }
 
 with test_tabs
 
@@ -133,4 +133,19 @@ test "the picture works at once after a key on Resume, or a click on Rotate" {
   expect picture_rotates(tab, :mouse)
   tab.click("Rotate")
   expect picture_rotates(tab, :mouse)
+}
+
+test "a double click or tap on Add brings the board into view, and does nothing there" {
+  set_time_limit(120s)
+  tab = paused(is_practice: true)
+  tab.press("p")
+  tab.resize(390, 700)
+  tab.type("Next number", "0")
+  tab.hover("Add")
+  add = tab.bounding_box("Add")
+  (x, y) = (add.x + 10.0, add.y + 10.0)
+  press_twice(tab, each(Device.all), x, y)
+  board = tab.bounding_box(css("#board"))
+  expect board.y > -1.0 and board.overlaps(BoundingBox { x, y, width: 0.1, height: 0.1 })
+  expect waiting(tab)[0] == 0 and drawn_levels(tab) == [1, 2] and not tab.is_visible("Paused")
 }

@@ -1,7 +1,7 @@
 import test_tabs { BrowserTab, css, open_tab, wait }
 import ../reading {
-  add_number, drawn_levels, falling, hanging, make_moves, numbers_in, roll_to_the_floor, text_of,
-  waiting, with_list,
+  add_number, climb, drawn_levels, falling, hanging, make_moves, numbers_in, roll_to_the_floor,
+  text_of, waiting, with_list,
 }
 
 with test_tabs
@@ -194,4 +194,44 @@ test "there's no box on the first screen, in a puzzle, or in a game begun on the
   tab.click("Close")
   tab.click("Practice with no clock")
   expect not tab.is_visible("Next number")
+}
+
+test "adding the first number with three digits moves nothing on the tree" {
+  set_time_limit(120s)
+  tab = with_list(List.filled_by(20, n => "{n}").join(" "))
+  tab.resize(360, 800)
+  tab.click("Start")
+  climb(tab, 0, 8)
+  wait(2s)
+  before = places(tab)
+  add_number(tab, "999")
+  wait(2s)
+  expect waiting(tab)[0] == 999 and places(tab) == before
+
+  // Ten columns have room for two digits in one row, but need a second row once 999 falls.
+  expect tab.count(css(".number-line.crowded")) == 0
+  while text_of(tab, "#score") == "8" { tab.press("down") }
+  wait(400ms)
+  expect falling(tab) == 999 and tab.count(css(".number-line.crowded")) == 1
+}
+
+fn places(tab: BrowserTab) -> List<(F64, F64)> {
+  stage = tab.bounding_box(css("#stage"))
+  tab.bounding_boxes(css(".hanging .skin")).map(box => (box.x - stage.x, box.y - stage.y))
+}
+
+test "an Enter that's held in the box doesn't go on to press Rotate" {
+  set_time_limit(120s)
+  tab = started("10, 20, 30")
+  make_moves(tab, ". .")
+  tab.type("Next number", "5")
+  tab.key_down("enter")
+  wait(600ms)
+  tab.key_repeat("enter")
+  tab.key_up("enter")
+  wait(400ms)
+  expect waiting(tab) == [5] and drawn_levels(tab) == [1, 2]
+  tab.press("enter")
+  wait(400ms)
+  expect drawn_levels(tab) == [2, 1]
 }
