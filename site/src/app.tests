@@ -236,7 +236,7 @@ test "the help pauses the game, and keeps its keys from it" {
   expect tab.is_visible("Paused") and text_of(tab, "#score") == "0"
 }
 
-test "the help covers your numbers, links, the rival's working and Undo" {
+test "the help covers your numbers, links, the rival's working, Next number and Undo" {
   tab = open_tab("/")
   tab.click("How to play")
   for words in [
@@ -244,6 +244,8 @@ test "the help covers your numbers, links, the rival's working and Undo" {
     "Copy link",
     "hang them all",
     "lifts its right side",
+    "in Next number, and press Enter or Add",
+    "rotation, roll or Add",
     "Undo, in practice",
   ] {
     expect tab.has_text(css(".help"), words)

@@ -28,7 +28,10 @@ pub view Help(on.close) {
       "The rival's card says what it did with the last fruit, and the results list all its rotations. The unbalanced fork is the lowest whose sides differ by two. Rotating a fork left lifts its right side."
     </p>
     <p>
-      "In practice and in puzzles, Undo takes back your last rotation or roll, even one that ended the game. Repeat it to go back to the start."
+      "In practice, you can choose what falls next. Type a whole number from 0 to 999 in Next number, and press Enter or Add. If it's already waiting, it's brought forward, but one that's on the tree or falling can't be added. All three trees get it, and so does Same numbers again, while the list in Your numbers stays as you typed it."
+    </p>
+    <p>
+      "In practice and in puzzles, Undo takes back your last rotation, roll or Add, even one that ended the game. Repeat it to go back to the start."
     </p>
     <shortcuts.Sheet commands={keys.all_keys}/>
     <footer class="row"><button class="primary" on.click={on.close()}>"Got it"</button></footer>
