@@ -166,7 +166,8 @@ The other proofs stop short of what a player sees:
 | The rings | From the lit fork down the falling fruit's route, no fork is given a ring if one press there would aim a safe fruit at the floor, or leave a fruit that one press could save needing more. A fork is always given one if a press there would save the fruit. One that the fruit has passed is ringed as it would be off the route, and never as a rescue. | Which forks are ringed for a lean or a kink, that they're drawn on the right forks, and the captions. |
 | The clock | A frame moves the fruit on by one fork at most, and does nothing else to the game. With no clock, time never moves a fruit off a fork. | That it runs at all, its rate and its speeding up, and that a stalled browser costs little time. |
 | Your numbers | A list of items is taken exactly when they're 2 to 64 different numbers from 0 to 999, written in digits, and it then gives just those numbers, in order. A refusal has the first bad item and its fault, or else the count. | Splitting the text into items, the messages' words, links, and handing the list to the game. |
-| Undo | With no clock, each rotation and each roll from a fork is remembered, and nothing else is. Undo restores exactly the game before the last of them, with all its earlier moves. A new game, or one on the clock, has nothing to undo. | That the page goes back too, the fresh results, and that it does nothing behind a dialog or in a pause. |
+| Next number | A round takes a number exactly when it has no clock, a fruit is falling, and that number is neither hanging nor falling. It's then the first to be waiting, the others keep their order, no number is lost or doubled, and nothing else in the game changes. So the numbers that have fallen, from which the other two trees are grown, stay as they were. Text is read as a number only if it's digits for 0 to 999, and each refusal's reason is true. | Trimming the spaces, the messages' words, handing the number to the game, where the box shows and when it's disabled, the focus, that the picture keeps still, "Same numbers again", and that Your numbers stays as typed. |
+| Undo | With no clock, each rotation, each roll from a fork and each Add is remembered, and nothing else is. Undo restores exactly the game before the last of them, with all its earlier moves. A new game, or one on the clock, has nothing to undo. | That the page goes back too, the fresh results, and that it does nothing behind a dialog or in a pause. |
 
 These are **only tested** too:
 
