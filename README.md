@@ -102,8 +102,8 @@ Node 22.15 or later, and its page tests need Chromium.
 - No number is ever doubled. The ticket leaves repeats open, so one that's already waiting is brought to
   the front, and one that's on the tree or falling is refused, with a message that says which.
 - A box that's empty, or has only spaces, does nothing. Refused text stays in the box and changes nothing,
-  and its message quotes it whole. Editing the box or starting a game clears the message, and so does
-  an Undo that puts a repeated number back among the waiting fruit.
+  and its message quotes it whole. Editing the box or starting a game clears the message. One about
+  a repeat follows the game, so it doesn't show while Undo has put that number back among the waiting.
 - An added fruit is like any other. It scores, it can touch the floor, all three trees get it, and "Same
   numbers again" includes it. It can take a game past 64 numbers, and one above 99 spreads the colors and
   notes as in a list. The list in Your numbers, and its link, stay as typed.

@@ -140,6 +140,16 @@ test "a number that's hanging or falling is refused, and one that's waiting is b
   expect hanging(tab) == [10, 20, 30, 40, 50] and drawn_levels(tab) == [1, 2, 3, 5, 4]
 }
 
+test "a message about a repeat goes when Undo puts that number back among the waiting" {
+  set_time_limit(120s)
+  tab = started("10, 20, 30")
+  make_moves(tab, ".")
+  add_number(tab, "30")
+  expect text_of(tab, "#next-status") == `"30" is already falling.`
+  tab.click("Undo")
+  expect text_of(tab, "#next-status") == "" and tab.value("Next number") == "30"
+}
+
 test "a grown crop takes a number too, except in a pause, and the box fits a phone" {
   set_time_limit(120s)
   tab = open_tab("/")
