@@ -121,7 +121,7 @@ Node 22.15 or later, and its page tests need Chromium.
 
 ## The rules that it keeps
 
-These are **proved**, for every call that returns.
+These rules are **proved**. That the page passes on your moves and shows the outcome is only tested.
 
 The fall:
 
@@ -136,9 +136,9 @@ The fall:
 
 A press:
 
-- It acts on the fork that the fruit is passing. If that's uneven, it raises the top of the deeper side
-  by one level, with everything beyond that. It lowers the fork and its shallower side by one, and what
-  lies between keeps its level. That counts as one rotation.
+- It acts on the fork that the fruit is passing. If one side is deeper, that side's top fruit rises a
+  level, with its outer branch, and its inner branch keeps its level. The fork and its shallower side
+  sink a level. That counts as one rotation.
 - Every fruit outside that fork's branch keeps its level and its parent.
 - At a fork with equally deep sides, or above the tree, it changes nothing.
 - It never makes the tree deeper, ends the game or changes the time that's left, though it can change
@@ -146,34 +146,37 @@ A press:
 
 The comparison:
 
-- The self-balancing tree is the very tree that a textbook's AVL insertion gives, with the same count
-  of rotations, of which a kink takes two. It holds just the numbers that it's given, in order, the
-  sides of each fork differ by one level at most, and no fruit costs it more than two rotations.
-- In the results, that tree and the never-rotated one are grown from the player's fruit, in the order
-  that it fell. Each "lasts for" exactly the fruit that attach before the first to attach on the floor,
-  before any balancing. The player's score follows the same rule.
+- The rival is the very tree that a textbook's AVL insertion gives, with the same count of rotations.
+  A kink takes two, and no fruit takes more.
+- It holds just the numbers that it's given, in order, and each fork's sides differ by one level at most.
+- In the results, the rival and the never-rotated tree hold the player's fruit, in the order that it fell.
+- All three trees "last for" the fruit that attach before one attaches on the floor. The rival can't save
+  that fruit by balancing. Its count, and the never-rotated tree's, go on through the rest of the crop,
+  even past the end of the player's game.
 - Hanging each fruit and making the rotations in the rival's working gives exactly the rival's tree and
-  its count of rotations. The fork that it calls unbalanced is the lowest whose sides differ by two, and
-  it names no rotation if there's none. Putting that into words is only tested.
+  its count of rotations. The working names the lowest fork whose sides differ by two, or no rotation
+  if there's none.
 - The trees' shapes are compared exactly when the player and the rival both last for the whole list, and
   the player's is rightly found to be the same, shallower, as shallow or deeper.
 
-The other proofs stop short of what a player sees:
+For these, only a part is proved:
 
 | | Proved | Only tested |
 |-|-|-|
-| The picture | The list that it's drawn from has the tree's numbers in order, each with its true level and parent, and the bud at the end of the falling fruit's route. A glide changes none of that. | Turning that list into pixels and branches, and that the fruit stays in order on the screen as it glides. |
-| The rings | From the lit fork down the falling fruit's route, no fork is given a ring if one press there would aim a safe fruit at the floor, or leave a fruit that one press could save needing more. A fork is always given one if a press there would save the fruit. One that the fruit has passed is ringed as it would be off the route, and never as a rescue. | Which forks are ringed for a lean or a kink, that they're drawn on the right forks, and the captions. |
-| The clock | A frame moves the fruit on by one fork at most, and does nothing else to the game. With no clock, time never moves a fruit off a fork. | That it runs at all, its rate and its speeding up, and that a stalled browser costs little time. |
-| Your numbers | A list of items is taken exactly when they're 2 to 64 different numbers from 0 to 999, written in digits, and it then gives just those numbers, in order. A refusal has the first bad item and its fault, or else the count. | Splitting the text into items, the messages' words, links, and handing the list to the game. |
-| Next number | A round takes a number exactly when it has no clock, a fruit is falling, and that number is neither hanging nor falling. It's then the first to be waiting, the others keep their order, no number is lost or doubled, and nothing else in the game changes. So the numbers that have fallen, from which the other two trees are grown, stay as they were. Text is read as a number only if it's digits for 0 to 999, and each refusal's reason is true. | Trimming the spaces, the messages' words, handing the number to the game, where the box shows and when it's disabled, the focus, that the picture keeps still, "Same numbers again", and that Your numbers stays as typed. |
-| Undo | With no clock, each rotation, each roll from a fork and each Add is remembered, and nothing else is. Undo restores exactly the game before the last of them, with all its earlier moves. A new game, or one on the clock, has nothing to undo. | That the page goes back too, the fresh results, and that it does nothing behind a dialog or in a pause. |
+| The picture | It's drawn from a list of the tree's numbers in order, each with its true level and parent, even while they glide. The bud is where the falling fruit will attach. | Turning that list into pixels and branches, and that gliding fruit stays in order on the screen. |
+| The rings | From the lit fork down the fruit's route, a fork has a ring if one press there would save a fruit that's heading for the floor. It has none if that press would aim a safe fruit at the floor, or spoil a one-press rescue lower down. A fork that has been passed is ringed like one off the route, and never as a rescue. | Which forks are ringed for a lean or a kink, and where the rings are drawn. |
+| The clock | In one frame, time moves the fruit on by one fork at most, and does nothing else to the game. With no clock, it never moves a fruit off a fork. | That it runs at all, its rate and its speeding up, and that a stalled browser costs little time. |
+| Your numbers | Once it's split into items, a list is taken exactly when they're 2 to 64 different numbers from 0 to 999, in digits. It gives just those numbers, in order. A refusal names the first bad item and its fault, or else the count. | Splitting the text into items, and links. |
+| Next number | A number is added exactly when there's no clock, a fruit is falling, and that number isn't hanging or falling. It goes to the front of the waiting fruit, and the others keep their order. None is lost or doubled, and nothing else in the game changes. Text counts as a number only if it's digits for 0 to 999, and a refusal's reason is true. | Trimming the spaces, where the box shows and when it's disabled, the focus, that the picture keeps still, "Same numbers again", and that Your numbers stays as typed. |
+| Undo | With no clock, the moves are each rotation, each roll from a fork and each Add. Undo restores exactly the game before the last move, and can be repeated. A new game, or one on the clock, has nothing to undo. | The fresh results, and that it does nothing behind a dialog or in a pause. |
 
 These are **only tested** too:
 
-- That keys, taps and buttons reach the game, and that the page shows the figures that were proved.
-  That includes giving the rival beside the board its numbers, saying when it's out, and the count of
-  fruit below the floor.
+- That a game starts with the right numbers, floor and clock, and that keys, taps, buttons and typed
+  numbers reach it.
+- That the page shows what was proved, also after Undo. That includes giving the rival beside the board
+  its numbers, saying when it's out, and the count of fruit below the floor.
+- The words of the captions, the messages and the rival's working.
 - That a double click or tap on a button in a card or dialog rotates nothing.
 - Pausing, whether by a key, a button, the help, a hidden tab or a window that loses the focus, and
   that no game goes on behind a dialog.
@@ -190,7 +193,7 @@ In case a claim is itself wrong, whole games and whole crops of each kind are co
 that shares no code with the game (site/src/rules/model.tests).
 
 Indexes and sums are **checked at run time** wherever the compiler can't prove them safe. Nothing
-proves that the page never panics, and no test hears what the browser's own audio plays.
+proves that the page never panics or hangs, and no test hears what the browser's own audio plays.
 
 ## The code
 
