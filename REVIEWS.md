@@ -50,3 +50,63 @@ Each of these follows README.md or a ticket, but could hurt a user.
   left alone.
 
 I didn't try another browser, a real phone or a screen reader, and didn't listen to the sound.
+
+## 2027-01-08, a second look, at 1f4285e
+
+The code is as it was for the review above, so I looked where that didn't: the puzzles, the clock, the
+demo, sound, what covers what in the picture, and the browser's own settings. I played the built page in
+Chromium, and found two bugs. Both hide something, and neither changes a game or a score.
+
+### Bug 1: on a short phone, the depth badges hide the fruit below the lit fork
+
+1. In a window of 375 by 553, about what a small phone's browser leaves, open `?numbers=50,30,70,20`.
+2. Start, and Roll on once, so that 70 is at 50. Then Roll on again, so that 20 is at 50.
+
+**Right answer:** 30, and then 30 and 70, can be read under 50. They're what a press would lift and where
+the fruit goes next. README.md says that the board needs only 460 pixels of height, and marks.stet says
+that the badges don't hide a neighbor's number.
+
+**What it did:** the white "1↑" badge covers all of 30 but a sliver. Next, both children are under a "1"
+badge, so the tree seems to be 50 with 1 and 1 below it. They stay hidden while the fruit is at that fork,
+on the clock too. Only the numbers on the ground say what they are.
+
+It's the same at 375 wide and 460 to 580 high, and at 360 by 560, 320 by 568, 667 by 300 and 568 by 280.
+At 375 by 553, a number was mostly hidden at 24 of the 54 stops of a 20-fruit game, and at 30 of the 85
+moves that solve the puzzles, such as 31 as puzzle 7 opens. None was at 360 by 640 or 390 by 664.
+
+### Bug 2: in a high-contrast theme, the chosen crop or puzzle has no name
+
+Turn on forced colors, as Windows' contrast themes do (I used Chromium's emulation), and open Puzzles.
+
+**Right answer:** "1. The lean" can be read, like the other seven.
+
+**What it did:** that button is an empty gold frame. Its words are white on white in the light theme, and
+black on black in the dark one. On the first screen, in the light theme, choosing Climbing hid its name too.
+
+### For the owner to decide
+
+- **On a phone, "Solved in par!" covers the tree that was just solved,** and can't be closed. At 360 by
+  640 it covers 12 of puzzle 8's 15 fruit, and at 390 by 664 it covers 8. At 390 by 844 it covers none.
+- **One slip throws away the moves, with no way back.** Start over is next to Undo, and Undo doesn't take
+  it back. A finished practice game is also lost by Enter twice on the results' Close, since the focus
+  goes to Play again, or by a click on the crop that's already chosen.
+- **Two taps on "Change numbers" can turn practice off,** since that switch comes under the finger. At 390
+  by 664, taps 0.35 seconds apart at the button's left end did so. Quicker ones didn't.
+- **Larger type cuts off puzzle 8's last waiting fruit.** That's at 320 wide with the browser's font size
+  at 20 or with a desktop's scroll bar, and at 390 wide with the size at 24.
+
+### Tried, and found right
+
+- Every puzzle's par, against a search written apart from the code. I played each solution by keys and by
+  taps, and all eight stars survived a reload.
+- The drawn fruit stayed in order in all of 3,180 frames, through 1,500 quick presses, rolls, Undos and
+  resizes.
+- The clock, in real time, at the 6th, 31st and 59th fruit. With a processor six times slower, a fork
+  lasted at most 0.11 seconds longer. A timed game is paused after leaving the page and coming Back.
+- Each crop's demo starts properly, and 53 minutes of Mixed, sped up, left the memory at about 4 MB.
+- The notes that reach the browser's own audio in puzzle 1, with none for Undo.
+- Space and ↓ with the focus on each control, capital U and P, and a held Enter on Start and Rotate.
+- What comes under the pointer after the buttons of the cards and dialogs, in 18 windows, and that no
+  caption is cut off in 20, at the usual font size.
+
+I too didn't try another browser, a real phone or a screen reader, and didn't listen to the sound.
