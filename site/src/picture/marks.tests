@@ -1,0 +1,50 @@
+import test_tabs { BrowserTab, css, open_tab, wait }
+import ../reading { make_moves, text_of }
+
+with test_tabs
+
+// The two badges are side by side in the picture, and touch no fruit or number on the ground.
+fn expect_clear_badges(tab: BrowserTab) {
+  [left, right] = tab.bounding_boxes(css(".depth rect")) else panic("a fork has two sides")
+  stage = tab.bounding_box(css("#stage"))
+  expect stage.x <= left.x and left.x + left.width < right.x
+  expect right.x + right.width <= stage.x + stage.width and left.y >= stage.y
+  for box in tab.bounding_boxes(css("#stage .skin, .number-line text")) {
+    expect not left.overlaps(box) and not right.overlaps(box)
+  }
+}
+
+test "the depths hide neither 30 nor 70 below 50, on a short phone or a laptop" {
+  set_time_limit(120s)
+  (width, height) = each((375, 553), (375, 460), (320, 568), (667, 300), (1280, 800))
+  tab = open_tab("/?numbers=50,30,70,20")
+  tab.set_frame_rate(10)
+  tab.resize(width, height)
+  tab.click("Start")
+  wait(2s)
+  for (fruit, depths) in [("70 is more", "1↑|0"), ("20 is less", "1|1")] {
+    tab.click("Roll on")
+    wait(2s)
+    expect tab.has_text(css("#event"), "{fruit} than 50") and text_of(tab, ".depth") == depths
+    expect_clear_badges(tab)
+  }
+}
+
+test "on a short phone, the depths hide no fruit at any stop of puzzle 7" {
+  set_time_limit(120s)
+  tab = open_tab("/")
+  tab.set_frame_rate(10)
+  tab.resize(375, 553)
+  tab.click("Puzzles")
+  tab.click(css("#puzzle-7"))
+  wait(1.5s)
+  expect text_of(tab, "#event, .depth") == "3|3|59 is more than 45, so it goes right."
+
+  // Each word leads to the next stop. Two rolls bring a new fruit down to the top fork.
+  for moves in ". . R .. . R . .. . . .. . R . R .".words() {
+    expect_clear_badges(tab)
+    make_moves(tab, moves)
+  }
+
+  expect tab.is_visible("Solved in par! ★")
+}
