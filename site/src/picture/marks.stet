@@ -2,9 +2,10 @@
 import ../rules/advice { shapes }
 import ../rules/game { Game }
 import ../rules/tree { Tree }
+import ./badges { Badges, half_height, half_width }
 import ./branches { curve }
 import ./fruit { placement }
-import ./layout { position }
+import ./layout { Grid, position }
 import ./pose { Pose }
 
 // The way that the fruit will go if nothing more is rotated, down to the bud where it would attach.
@@ -48,20 +49,18 @@ pub view Spotlight(passing: Tree, pose: Pose, progress: F64) {
 }
 
 // How deep each side of that fork is, with an arrow on the side that a press would lift.
-pub view Depths(passing: Tree, pose: Pose, width: F64) {
+pub view Depths(passing: Tree, pose: Pose, grid: Grid) {
   :fork(left, number, right) = passing else return
   at = position(pose.beads, number) else return
+  pair = Badges(at, pose, grid)
 
-  // They go between two levels, where they don't hide a neighbor's number.
-  (reach, y) = (pose.radius + 19.0, at.y + pose.radius + 12.0)
-
-  <Depth x={max(at.x - reach, 17.0)} y={y} depth={left.depth()} other={right.depth()}/>
-  <Depth x={min(at.x + reach, width - 17.0)} y={y} depth={right.depth()} other={left.depth()}/>
+  <Depth x={pair.left} y={pair.y} depth={left.depth()} other={right.depth()}/>
+  <Depth x={pair.right} y={pair.y} depth={right.depth()} other={left.depth()}/>
 }
 
 view Depth(x: F64, y: F64, depth: Int, other: Int) {
   <g class="depth" class.deeper={depth > other} transform="translate({x} {y})">
-    <rect x="-16" y="-10" width="32" height="20" rx="10"/>
+    <rect x={-half_width} y={-half_height} width={2.0 * half_width} height={2.0 * half_height} rx={half_height}/>
     <text y="4.5">
       if depth > other { "{depth}↑" } else { "{depth}" }
     </text>

@@ -57,7 +57,7 @@ pub view Stage(round: Round) {
         <Fruit number={bead.spot.number} crop={@crop} at={bead.at} radius={@pose.radius}/>
       }
     </g>
-    <Depths passing={@passing} pose={@pose} width={@width}/>
+    <Depths passing={@passing} pose={@pose} grid={@grid}/>
     if @pose.tumbler is some(tumbler) {
       <g class="falling">
         <Fruit
