@@ -49,6 +49,9 @@ Node 22.15 or later, and its page tests need Chromium.
   hold them. The tree always fits the board, with no scrolling or zooming.
 - At 390 pixels wide, with up to 31 fruit, the numbers in the results' trees are in type of at least
   8 pixels. The results scroll up and down, and open at the verdict.
+- The two depth badges go just below the lit fork, one on each side. If a fruit is in the way there, they
+  go beside the fork, or as far above it as they must, with a line from each down to it. A fruit that's
+  gliding to its place passes in front of them.
 - The Start card is outside the picture, where it covers no fruit.
 - No note starts while the game is muted, and Mute cuts off a tune that has begun.
 - The board needs a window 460 pixels high, or 260 if it's at least 560 wide. In a smaller one it scrolls.
@@ -164,6 +167,7 @@ For these, only a part is proved:
 | | Proved | Only tested |
 |-|-|-|
 | The picture | It's drawn from a list of the tree's numbers in order, each with its true level and parent, even while they glide. The bud is where the falling fruit will attach. | Turning that list into pixels and branches, and that gliding fruit stays in order on the screen. |
+| The badges | The places chosen for them are clear of every hanging fruit and the bud, once those are at rest. | That a place is always found, inside the picture, on the proper sides, and clear of the falling fruit and the numbers on the ground. That they're drawn there, behind the fruit. |
 | The rings | From the lit fork down the fruit's route, a fork has a ring if one press there would save a fruit that's heading for the floor. It has none if that press would aim a safe fruit at the floor, or spoil a one-press rescue lower down. A fork that has been passed is ringed like one off the route, and never as a rescue. | Which forks are ringed for a lean or a kink, and where the rings are drawn. |
 | The clock | In one frame, time moves the fruit on by one fork at most, and does nothing else to the game. With no clock, it never moves a fruit off a fork. | That it runs at all, its rate and its speeding up, and that a stalled browser costs little time. |
 | Your numbers | Once it's split into items, a list is taken exactly when they're 2 to 64 different numbers from 0 to 999, in digits. It gives just those numbers, in order. A refusal names the first bad item and its fault, or else the count. | Splitting the text into items, and links. |

@@ -47,9 +47,9 @@ fn expect_good_badges(game: Game) {
       expect distance(at, left, y) > pose.radius and distance(at, right, y) > pose.radius
     }
 
-    // They're whole and apart, below the thick of the leaves and above the numbers on the ground.
+    // They're whole and apart, in the picture and above the numbers on the ground.
     expect 16.0 <= left and left + 32.0 < right and right <= width - 16.0
-    expect 40.0 <= y <= grid.ground - 10.0
+    expect 10.0 <= y <= grid.ground - 10.0
 
     // Each is on its own side of the fork, unless that's outside the picture.
     expect (left < fork.x or left < 18.0) and (right > fork.x or right > width - 18.0)

@@ -12,6 +12,7 @@
 .spotlight { fill: #fff3 }
 .timer { fill: none; stroke: #fff; stroke-width: 2 }
 
+.tether { fill: none; stroke: #fffc; stroke-width: 1.5 }
 .depth rect { fill: #0b1224d0; stroke: #fff5 }
 .depth text { fill: #fff; font-size: 13px; font-weight: 700; text-anchor: middle }
 .deeper rect { fill: #fff }

@@ -54,13 +54,25 @@ pub view Depths(passing: Tree, pose: Pose, grid: Grid) {
   at = position(pose.beads, number) else return
   pair = Badges(at, pose, grid)
 
+  // Badges that have had to rise are tied to their fork, or they'd seem to belong to a higher one.
+  foot = pair.y + half_height
+
+  if foot < at.y {
+    <path class="tether" d="M {pair.left} {foot} L {at.x} {at.y} L {pair.right} {foot}"/>
+  }
   <Depth x={pair.left} y={pair.y} depth={left.depth()} other={right.depth()}/>
   <Depth x={pair.right} y={pair.y} depth={right.depth()} other={left.depth()}/>
 }
 
 view Depth(x: F64, y: F64, depth: Int, other: Int) {
   <g class="depth" class.deeper={depth > other} transform="translate({x} {y})">
-    <rect x={-half_width} y={-half_height} width={2.0 * half_width} height={2.0 * half_height} rx={half_height}/>
+    <rect
+      x={-half_width}
+      y={-half_height}
+      width={2.0 * half_width}
+      height={2.0 * half_height}
+      rx={half_height}
+    />
     <text y="4.5">
       if depth > other { "{depth}↑" } else { "{depth}" }
     </text>

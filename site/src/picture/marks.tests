@@ -1,5 +1,5 @@
 import test_tabs { BrowserTab, css, open_tab, wait }
-import ../reading { make_moves, text_of }
+import ../reading { climb, make_moves, text_of, with_list }
 
 with test_tabs
 
@@ -12,6 +12,9 @@ fn expect_clear_badges(tab: BrowserTab) {
   for box in tab.bounding_boxes(css("#stage .skin, .number-line text")) {
     expect not left.overlaps(box) and not right.overlaps(box)
   }
+
+  // They're drawn over the leaves, and under any fruit that glides by.
+  expect tab.count(css(".near-leaves ~ .depth ~ .depth ~ .hanging ~ .falling")) == 1
 }
 
 test "the depths hide neither 30 nor 70 below 50, on a short phone or a laptop" {
@@ -47,4 +50,24 @@ test "on a short phone, the depths hide no fruit at any stop of puzzle 7" {
   }
 
   expect tab.is_visible("Solved in par! ★")
+}
+
+test "in a crowded tree, badges that have had to rise are tied to their own fork" {
+  set_time_limit(5m)
+  tab = with_list(List.filled_by(32, i => "{i + 1}").join(" "))
+  tab.resize(320, 460)
+  tab.click("Start")
+  climb(tab, 0, 31)
+  make_moves(tab, ".")
+  expect tab.count(css(".tether")) == 0
+  make_moves(tab, "...")
+  expect text_of(tab, "#event") == "32 is more than 30, so it goes right."
+  expect_clear_badges(tab)
+
+  // The line runs from the foot of one badge down to 30, and up to the other.
+  [left, right] = tab.bounding_boxes(css(".depth rect")) else panic("a fork has two sides")
+  (tether, fork) = (tab.bounding_box(css(".tether")), tab.bounding_boxes(css(".hanging .skin"))[29])
+  expect (tether.y - (left.y + left.height)).abs() < 4.0
+  expect fork.y < tether.y + tether.height < fork.y + fork.height
+  expect left.x < tether.x < fork.x < tether.x + tether.width < right.x + right.width
 }

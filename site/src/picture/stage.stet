@@ -52,28 +52,29 @@ pub view Stage(round: Round) {
     <Route game={@game} pose={@pose}/>
     <Spotlight passing={@passing} pose={@pose} progress={round.progress}/>
     if @game.ending() is none { <Rings game={@game} pose={@pose}/> }
+    // A fruit comes out from behind the leaves, but they mustn't hide a badge that has risen.
+    if @game.level == 0 { <Falling pose={@pose} crop={@crop}/> }
+    <Canopy width={@width}/>
+    // These keep clear of where the fruit comes to rest, and fruit that's gliding passes in front.
+    <Depths passing={@passing} pose={@target} grid={@grid}/>
     <g class="hanging">
       for bead in @hanging key bead.spot.number {
         <Fruit number={bead.spot.number} crop={@crop} at={bead.at} radius={@pose.radius}/>
       }
     </g>
-    <Depths passing={@passing} pose={@pose} grid={@grid}/>
-    if @pose.tumbler is some(tumbler) {
-      <g class="falling">
-        <Fruit
-          number={tumbler.number}
-          crop={@crop}
-          at={tumbler.at}
-          radius={@pose.radius}
-          spin={tumbler.spin}
-        />
-      </g>
-    }
+    if @game.level > 0 { <Falling pose={@pose} crop={@crop}/> }
     if @game.rotations > 0 {
       <Rustle key={@game.rotations} at={@pose.tumbler?.at} radius={@pose.radius}/>
     }
-    <Canopy width={@width}/>
   </svg>
+}
+
+view Falling(pose: Pose, crop: [Int]) {
+  tumbler = pose.tumbler else return
+
+  <g class="falling">
+    <Fruit number={tumbler.number} crop={crop} at={tumbler.at} radius={pose.radius} spin={tumbler.spin}/>
+  </g>
 }
 
 fn description(tree: Tree) -> Text {
