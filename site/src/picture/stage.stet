@@ -73,7 +73,13 @@ view Falling(pose: Pose, crop: [Int]) {
   tumbler = pose.tumbler else return
 
   <g class="falling">
-    <Fruit number={tumbler.number} crop={crop} at={tumbler.at} radius={pose.radius} spin={tumbler.spin}/>
+    <Fruit
+      number={tumbler.number}
+      crop={crop}
+      at={tumbler.at}
+      radius={pose.radius}
+      spin={tumbler.spin}
+    />
   </g>
 }
 

@@ -1,4 +1,5 @@
 // A game with a clock, which moves the fruit on from each fork when its time there is up.
+import ./crops { Crop }
 import ./game { Game, is_under_way }
 
 pub type Round {
@@ -7,10 +8,13 @@ pub type Round {
   pub readonly is_timed: Bool,
   // How much of its time at this fork the fruit has used, from 0 to 1.
   pub readonly progress: F64 = 0.0,
+  // The crop that it began as. Your numbers, a puzzle and the demo have none.
+  crop: Crop? = none,
   // The game as it was before each move that can be taken back, oldest first.
   history: List<Game> = [],
 }
   claim if @is_timed { @history.is_empty() }
+  claim if @is_timed and @crop is some(crop) { has_numbers_of(@game, crop) }
   // Undo leads only to a falling fruit, and never to another game's numbers.
   claim every earlier in @history { leads_to(earlier, @game) }
   claim every later in 0..@history.size {
@@ -26,10 +30,37 @@ spec fn leads_to(earlier: Game, later: Game) -> Bool {
     and every n in earlier.numbers { later.numbers.has(n) }
 }
 
+// The game has just the numbers that this crop can grow, in their order.
+spec fn has_numbers_of(game: Game, crop: Crop) -> Bool {
+  any seed: Int { game.numbers == crop.numbers(seed) }
+}
+
 pub fn Round.new(take game: Game, is_timed: Bool) -> Round {
-  claim not result.can_undo()
+  claim not result.can_undo() and result.scoring_crop() is none
 
   Round { game, is_timed }
+}
+
+pub fn Round.of_crop(crop: Crop, seed: Int, is_timed: Bool) -> Round {
+  claim not result.can_undo()
+  claim result.scoring_crop() == if is_timed { some(crop) } else { none }
+
+  Round { game: Game(crop.numbers(seed), crops.floor), is_timed, crop }
+}
+
+// The same numbers from the start, with any that were added.
+pub fn Round.replay(self, is_timed: Bool) -> Round {
+  claim not result.can_undo() and result.game.numbers == @game.numbers
+
+  Round { game: Game(@game.numbers, @game.floor), is_timed, crop: @crop }
+}
+
+// The crop whose best score this round can set.
+pub fn Round.scoring_crop(self) -> Crop? {
+  // A crop's best score comes only from that crop's own numbers, played on the clock.
+  claim if result is some(crop) { @is_timed and has_numbers_of(@game, crop) }
+
+  if @is_timed { @crop } else { none }
 }
 
 // A round's game goes forward only by these three moves, so all that's proved of them holds for it

@@ -13,7 +13,7 @@ pub type Choice = grown(Crop) | own
 
 pub var choice = Choice.grown(:mixed)
 pub var is_practice = false
-pub var round = demo.round_of(fresh_numbers(Crop.mixed))
+pub var round = demo.round_of(Crop.mixed.numbers(fresh_seed()))
 pub var round_number = 0
 var has_started = false
 var is_paused = false
@@ -33,19 +33,22 @@ pub live is_on_floor = @round.game.ending() == some(:touched_floor)
 pub live can_undo = @round.can_undo() and @phase != :paused and @results != :open
 pub live can_start = @choice != :own or own_numbers.list is :good(_)
 
-fn fresh_numbers(kind: Crop) -> List<Int> { kind.numbers(Random.below(1_000_000_000)) }
+fn fresh_seed() -> Int { Random.below(1_000_000_000) }
 
 pub fn start() {
+  is_timed = not @is_practice
   match @choice {
-    :grown(crop) => begin(fresh_numbers(crop))
-    :own => if own_numbers.list is :good(numbers) { begin(numbers) }
+    :grown(crop) => begin(Round.of_crop(crop, fresh_seed(), is_timed))
+    :own => if own_numbers.list is :good(numbers) {
+      begin(Round(Game(numbers, crops.floor), is_timed))
+    }
   }
 }
 
-pub fn replay() { begin(@round.game.numbers) }
+pub fn replay() { begin(@round.replay(not @is_practice)) }
 
-fn begin(take numbers: List<Int>) {
-  @round = Round(Game(numbers, crops.floor), not @is_practice)
+fn begin(take fresh: Round) {
+  @round = fresh
   @round_number += 1
   @results = :unseen
   @has_started = true
@@ -99,7 +102,7 @@ pub fn set_practice(is_on: Bool) { @is_practice = is_on }
 
 fn begin_demo() {
   shown = if @choice is :grown(crop) { crop } else { Crop.mixed }
-  @round = demo.round_of(fresh_numbers(shown))
+  @round = demo.round_of(shown.numbers(fresh_seed()))
   @round_number += 1
   @has_started = false
   @results = :unseen
@@ -149,9 +152,7 @@ fn play_demo(seconds: F64) {
 }
 
 // A best score is saved as it's reached, so it isn't lost if the game is left unfinished.
-fn note_score() {
-  if @round.is_timed and @choice is :grown(crop) { records.note_score(crop, @round.game.score()) }
-}
+fn note_score() { records.note_score(@round) }
 
 // The player gets a moment to see how the game ended.
 task reveal_results {

@@ -2,6 +2,7 @@
 import json { Json }
 import storage
 import ../rules/crops { Crop }
+import ../rules/round { Round }
 
 // The scores are kept by the name of their crop, and the solutions by the title of their puzzle.
 data Records {
@@ -20,7 +21,10 @@ pub fn toggle_sound() { @saved.change(it => it.is_muted = not it.is_muted) }
 
 pub fn best_score(crop: Crop) -> Int { @saved.value.best_scores.get(crop.name) else 0 }
 
-pub fn note_score(crop: Crop, score: Int) {
+// This takes the whole round, so that no caller can credit a score to a crop that didn't earn it.
+pub fn note_score(round: Round) {
+  crop = round.scoring_crop() else return
+  score = round.game.score()
   if score <= best_score(crop) { return }
 
   // Another tab may have just saved a better one.
