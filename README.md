@@ -38,6 +38,8 @@ Node 22.15 or later, and its page tests need Chromium.
   hung every fruit.
 - The results say how many of the never-rotated tree's fruit are below the floor, if any are.
 - Practice sets no best score, and shows no speed. A timed game pauses when its window loses the focus.
+- A replay on the clock can set its crop's best score, unless that game or one that it replays had an Add
+  that wasn't undone. Any Add counts, even of the number that was next anyway.
 - While a fruit is falling, Space always rotates, and Enter presses the button that has the focus.
   In a pause, Space presses that button too, or resumes the game if there's none.
 - On the clock, a finger rotates as it lands on the picture. With no clock, it rotates as it lifts, and
@@ -171,7 +173,8 @@ For these, only a part is proved:
 | The rings | From the lit fork down the fruit's route, a fork has a ring if one press there would save a fruit that's heading for the floor. It has none if that press would aim a safe fruit at the floor, or spoil a one-press rescue lower down. A fork that has been passed is ringed like one off the route, and never as a rescue. | Which forks are ringed for a lean or a kink, and where the rings are drawn. |
 | The clock | In one frame, time moves the fruit on by one fork at most, and does nothing else to the game. With no clock, it never moves a fruit off a fork. | That it runs at all, its rate and its speeding up, and that a stalled browser costs little time. |
 | Your numbers | Once it's split into items, a list is taken exactly when they're 2 to 64 different numbers from 0 to 999, in digits. It gives just those numbers, in order. A refusal names the first bad item and its fault, or else the count. | Splitting the text into items, and links. |
-| Next number | A number is added exactly when there's no clock, a fruit is falling, and that number isn't hanging or falling. It goes to the front of the waiting fruit, and the others keep their order. None is lost or doubled, and nothing else in the game changes. Text counts as a number only if it's digits for 0 to 999, and a refusal's reason is true. | Trimming the spaces, where the box shows and when it's disabled, the focus, that the picture keeps still, "Same numbers again", and that Your numbers stays as typed. |
+| Next number | A number is added exactly when there's no clock, a fruit is falling, and that number isn't hanging or falling. It goes to the front of the waiting fruit, and the others keep their order. None is lost or doubled, and nothing else in the game changes, except that it's marked as having an Add. Text counts as a number only if it's digits for 0 to 999, and a refusal's reason is true. | Trimming the spaces, where the box shows and when it's disabled, the focus, that the picture keeps still, "Same numbers again", and that Your numbers stays as typed. |
+| Best scores | A game counts toward a crop's best score only if it's on the clock, and has just the numbers that the crop's generator gives for some seed. A new crop on the clock counts. So does a replay of one, unless an Add stood in it or in a game that it replays. | What the generator gives, that the chosen crop is the one that's started, and saving and showing the score. |
 | Undo | With no clock, the moves are each rotation, each roll from a fork and each Add. Undo restores exactly the game before the last move, and can be repeated. A new game, or one on the clock, has nothing to undo. | The fresh results, and that it does nothing behind a dialog or in a pause. |
 
 These are **only tested** too:
@@ -189,7 +192,7 @@ These are **only tested** too:
   that the Start card covers no fruit.
 - That Mute silences the game, that Undo is silent, and the tune for hanging every fruit. The tests
   listen through a fake speaker.
-- Best scores and what's saved, the verdict that a game is given, and the first screen's playing itself.
+- What's saved, the verdict that a game is given, and the first screen's playing itself.
 - That no crop or puzzle has a number twice. That's also checked as each game is made.
 - That each puzzle can be solved in par and no fewer, by a search of every way to play it.
 

@@ -19,6 +19,8 @@ pub type Game {
   // The level of the fork that the falling fruit is passing, or 0 while it's above the tree.
   pub readonly level: Size = 0,
   pub readonly rotations: Int = 0,
+  // Whether the player has chosen any of the numbers, even one that was next anyway.
+  pub readonly has_add: Bool = false,
 }
   claim @attached <= @numbers.size
   claim are_different(@numbers)
@@ -57,7 +59,7 @@ pub spec fn lit_branch(game: Game) -> Tree {
 pub fn Game.new(numbers: [Int], floor: Int, planted: Size = 0) -> Game {
   require are_different(numbers)
   claim result.numbers == numbers and result.floor == floor
-  claim result.level == 0 and result.rotations == 0
+  claim result.level == 0 and result.rotations == 0 and not result.has_add
   claim result.attached == planted or (result.attached < planted and not is_under_way(result))
   claim result.tree == plain_of(numbers[..result.attached])
 
@@ -140,7 +142,7 @@ pub fn Game.add(edit self, number: Int) -> Bool {
   claim result
     == (is_under_way(old self) and not reading(@tree).has(number) and old @falling() != number)
   claim if not result { identical(self, old self) }
-  claim identical(self, Game { ..old self, numbers: @numbers })
+  claim identical(self, Game { ..old self, numbers: @numbers, has_add: result or old @has_add })
   claim if result {
     @waiting() == [number] + (old @waiting()).filter(other => other != number)
   }
@@ -156,6 +158,7 @@ pub fn Game.add(edit self, number: Int) -> Bool {
   next = @attached + 1
   if @ending() is not none or @numbers[..next].has(number) { return false }
   @numbers = @numbers[..next] + [number] + @waiting().filter(other => other != number)
+  @has_add = true
   true
 }
 

@@ -8,13 +8,19 @@ pub type Round {
   pub readonly is_timed: Bool,
   // How much of its time at this fork the fruit has used, from 0 to 1.
   pub readonly progress: F64 = 0.0,
-  // The crop that it began as. Your numbers, a puzzle and the demo have none.
+  // The crop that it began as. Your numbers, puzzles, the demo and replays of an Add have none.
   crop: Crop? = none,
   // The game as it was before each move that can be taken back, oldest first.
   history: List<Game> = [],
 }
   claim if @is_timed { @history.is_empty() }
   claim if @is_timed and @crop is some(crop) { has_numbers_of(@game, crop) }
+  // With no clock, only an Add takes a game away from its crop's numbers, and Undo can bring it
+  // back.
+  claim if @crop is some(crop) {
+    (@game.has_add or has_numbers_of(@game, crop))
+      and every earlier in @history { earlier.has_add or has_numbers_of(earlier, crop) }
+  }
   // Undo leads only to a falling fruit, and never to another game's numbers.
   claim every earlier in @history { leads_to(earlier, @game) }
   claim every later in 0..@history.size {
@@ -52,7 +58,12 @@ pub fn Round.of_crop(crop: Crop, seed: Int, is_timed: Bool) -> Round {
 pub fn Round.replay(self, is_timed: Bool) -> Round {
   claim not result.can_undo() and result.game.numbers == @game.numbers
 
-  Round { game: Game(@game.numbers, @game.floor), is_timed, crop: @crop }
+  // An Add that wasn't undone costs this replay its crop, and so all the later ones too.
+  claim result.crop == if @game.has_add { none } else { @crop }
+  claim result.scoring_crop() == if is_timed { result.crop } else { none }
+
+  crop = if @game.has_add { none } else { @crop }
+  Round { game: Game(@game.numbers, @game.floor), is_timed, crop }
 }
 
 // The crop whose best score this round can set.
@@ -93,7 +104,7 @@ pub fn Round.pass_time(edit self, seconds: F64) {
   // However long a frame is, the clock skips no fork. Without a clock, a fruit never leaves one.
   claim Game.advance.calls.size <= 1 and Game.press never called
   claim if not old @is_timed and old @game.level > 0 { identical(self, old self) }
-  claim @is_timed == old @is_timed
+  claim @is_timed == old @is_timed and @crop == old @crop
   claim identical(@history, old @history)
   claim @game == old @game or (@game == after_advance(old @game) and @progress == 0.0)
 
@@ -110,7 +121,7 @@ pub fn Round.pass_time(edit self, seconds: F64) {
 pub fn Round.roll_on(edit self) {
   claim Game.advance.calls.size == 1 and Game.press never called
   claim @game == after_advance(old @game)
-  claim @progress == 0.0 and @is_timed == old @is_timed
+  claim @progress == 0.0 and @is_timed == old @is_timed and @crop == old @crop
 
   // Coming down from above the tree isn't a move.
   claim identical(
@@ -177,7 +188,7 @@ pub fn Round.undo(edit self) {
     identical(self, old self)
   }
 
-  claim @is_timed == old @is_timed
+  claim @is_timed == old @is_timed and @crop == old @crop
 
   @game = @history.pop() else return
   @progress = 0.0

@@ -91,3 +91,39 @@ test "Undo retraces a whole game of random moves, waits and undos" (crop: Crop, 
 
   expect not round.can_undo()
 }
+
+type Step = roll | press | undo | add_new | add_waiting | add_next | replay(Bool)
+
+test "a round scores for its crop exactly if it's timed and no Add has stood" (
+  crop: Crop,
+  steps: List<Step>,
+) {
+  var round = Round.of_crop(crop, 1, false)
+
+  // For each move that Undo can take back, whether it was an Add.
+  var moves = List<Bool>(), was_changed = false
+  for i, step in steps {
+    match step {
+      :roll => {
+        if round.game.level > 0 and not round.is_timed { moves.push(false) }
+        round.roll_on()
+      }
+      :press => if round.press() and not round.is_timed { moves.push(false) }
+      :undo => {
+        round.undo()
+        _ = moves.pop()
+      }
+      :add_new => if round.add(100 + i) { moves.push(true) }
+      :add_waiting => if round.add(round.game.waiting().last() else continue) { moves.push(true) }
+      :add_next => if round.add(round.game.waiting().first() else continue) { moves.push(true) }
+      :replay(is_timed) => {
+        round = round.replay(is_timed)
+        was_changed = was_changed or moves.has(true)
+        moves.clear()
+      }
+    }
+
+    expect round.scoring_crop()
+      == if round.is_timed and not was_changed { some(crop) } else { none }
+  }
+}
