@@ -1,0 +1,68 @@
+// The cards that end a puzzle or a game.
+import test_tabs { BrowserTab, css, open_tab, wait }
+import ../reading { hanging, make_moves, roll_to_the_floor }
+
+with test_tabs
+
+const phones: List<(Int, Int)> = [(360, 640), (375, 553), (667, 300)]
+
+fn opened(address: Str, width: Int, height: Int) -> BrowserTab {
+  tab = open_tab(address)
+  tab.set_frame_rate(10)
+  tab.resize(width, height)
+  tab
+}
+
+// The card that ends a game or a puzzle is in the window with the whole picture and any Undo, and
+// covers no fruit, nor any of the board's words or controls.
+fn expect_clear_ending(tab: BrowserTab, width: Int, height: Int) {
+  card = tab.bounding_box(css(".notice"))
+  for box in tab.bounding_boxes(
+    css(".notice, .notice h2, .notice button, #stage, .controls button")
+  ) {
+    expect box.x >= 0.0 and box.x + box.width <= F64(width)
+    expect box.y > -1.0 and box.y + box.height < F64(height + 1)
+  }
+
+  shown = "#stage .skin, .number-line text, .figures > div, .hint, #event, .controls button"
+  expect not tab.bounding_boxes(css(shown)).any(box => box.overlaps(card))
+  expect not tab.overflows_horizontally(css("html, .notice, .notice h2, .notice button"))
+}
+
+test "on a phone, all of a solved puzzle can be seen beside its card" {
+  set_time_limit(120s)
+  (width, height) = each(phones)
+  tab = opened("/", width, height)
+  tab.click("Puzzles")
+  tab.click(css("#puzzle-8"))
+  make_moves(tab, "...R. ..R.R. ..R.. ..R.. .... ...R.")
+  expect hanging(tab).size == 15 and tab.is_visible("Solved in par! ★")
+  expect tab.is_focused("Back to the first") and tab.is_enabled("Undo")
+  expect_clear_ending(tab, width, height)
+}
+
+test "so can a lost one, though the board hadn't been scrolled to" {
+  set_time_limit(120s)
+  (width, height) = each(phones)
+  tab = opened("/", width, height)
+  tab.click("Puzzles")
+  tab.focus("Mute")
+  make_moves(tab, "....")
+  expect hanging(tab).size == 4 and tab.is_visible("A branch touched the floor")
+  expect tab.is_focused("Try again") and tab.is_enabled("Undo")
+  expect_clear_ending(tab, width, height)
+}
+
+test "so can a game in which every fruit was hung" {
+  set_time_limit(120s)
+  (width, height) = each(phones)
+  tab = opened("/?numbers=10,20,30", width, height)
+  tab.click("Start")
+  roll_to_the_floor(tab)
+  wait(2s)
+  tab.click("Close")
+  wait(400ms)
+  expect hanging(tab) == [10, 20, 30] and tab.is_visible("You hung them all")
+  expect tab.is_focused("Play again") and tab.is_enabled("Undo")
+  expect_clear_ending(tab, width, height)
+}
