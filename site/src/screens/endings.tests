@@ -66,3 +66,56 @@ test "so can a game in which every fruit was hung" {
   expect tab.is_focused("Play again") and tab.is_enabled("Undo")
   expect_clear_ending(tab, width, height)
 }
+
+// The smallest window of each of the board's layouts, and some roomy ones.
+const windows: List<(Int, Int)> = [
+  (320, 460), (390, 844), (560, 260), (700, 460), (830, 460), (960, 460), (1024, 440), (1280, 800),
+]
+
+type Ending = in_par | over_par | puzzle_lost | all_hung | lost_in_practice | lost_on_the_clock
+
+fn ended(ending: Ending) -> BrowserTab {
+  tab = opened(if ending == :all_hung { "/?numbers=500,300,700" } else { "/" }, 1280, 800)
+  puzzle = match ending {
+    :in_par => some((8, "...R. ..R.R. ..R.. ..R.. .... ...R."))
+    :over_par => some((3, ".. RR.R. .R.."))
+    :puzzle_lost => some((1, "...."))
+    :all_hung | :lost_in_practice | :lost_on_the_clock => none
+  }
+
+  if puzzle is some((number, moves)) {
+    tab.click("Puzzles")
+    tab.click(css("#puzzle-{number}"))
+    make_moves(tab, moves)
+    return tab
+  }
+
+  if ending == :lost_in_practice { tab.click("Practice with no clock") }
+  tab.click("Start")
+  roll_to_the_floor(tab)
+  wait(2s)
+  tab.click("Close")
+  tab
+}
+
+test "in any window, and wherever it's scrolled to, each ending's card is in view and hides nothing" {
+  set_time_limit(5m)
+  tab = ended(each(Ending.all))
+  for (width, height) in windows {
+    tab.resize(width, height)
+    wait(500ms)
+
+    // This takes the card away and brings it back, as if the game had ended in this window.
+    if tab.is_visible("Compare") {
+      tab.click("Compare")
+      tab.click("Close")
+    } else {
+      tab.press("u")
+      tab.focus(css("#puzzle-8"))
+      tab.press("down")
+    }
+
+    wait(500ms)
+    expect_clear_ending(tab, width, height)
+  }
+}
