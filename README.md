@@ -55,6 +55,8 @@ Node 22.15 or later, and its page tests need Chromium.
   go beside the fork, or as far above it as they must, with a line from each down to it. A fruit that's
   gliding to its place passes in front of them.
 - The Start card is outside the picture, where it covers no fruit.
+- The card that ends a game or a puzzle covers none either. It's above the tree, or beside the picture for
+  a game on a phone that's held sideways, and it brings the board into view as it appears.
 - No note starts while the game is muted, and Mute cuts off a tune that has begun.
 - The board needs a window 460 pixels high, or 260 if it's at least 560 wide. In a smaller one it scrolls.
 
@@ -190,6 +192,7 @@ These are **only tested** too:
 - That the whole board is in view, in windows of ten shapes, that the numbers on the ground stand clear,
   the size of those in the results, that three digits fit their fruit, that colors ripen in order, and
   that the Start card covers no fruit.
+- That the card at the end covers no fruit, and is in view with the tree and Undo, in windows of eleven shapes.
 - That Mute silences the game, that Undo is silent, and the tune for hanging every fruit. The tests
   listen through a fake speaker.
 - What's saved, the verdict that a game is given, and the first screen's playing itself.

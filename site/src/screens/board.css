@@ -47,7 +47,10 @@ dd { margin: 0; font-size: 1.35rem; font-weight: 700; font-variant-numeric: tabu
   box-shadow: 0 10px 30px #0006;
 }
 
-.notice.high { inset: 8px 12px auto }
+/* No fruit hangs in the picture's top 56 pixels. A card that needs more pushes the picture down. */
+.window:has(.above) { grid-template-rows: auto 1fr }
+.window:has(.above) .picture { grid-row: 2 }
+.notice.above { position: static; z-index: 1; grid-row: 1; max-width: calc(100% - 8px); margin: 4px auto -56px; padding: 6px 8px 6px 16px }
 .notice.below { position: static; flex-wrap: nowrap; max-width: calc(100% - 16px); margin-top: 8px; box-shadow: none }
 .notice p { margin: 0; font-size: 0.9rem; text-align: center }
 .notice h2 { margin: 0; font-size: 1.25rem; text-align: center }
@@ -67,6 +70,11 @@ dd { margin: 0; font-size: 1.35rem; font-weight: 700; font-variant-numeric: tabu
   dd { font-size: 1.1rem }
   .waiting svg { width: min(26px, 6 * var(--unit)) }
   .hint { padding-inline: 12px; font-size: 0.9rem }
+  .notice.above { gap: 4px 8px; padding-left: 12px }
+  .notice.above > :first-child { flex: 1 }
+  .notice.above .row { gap: 6px }
+  .notice.above :global(button) { padding-inline: 8px }
+  .notice.above h2 { font-size: 1rem; line-height: 1.15; text-align: left }
   .notice.below { gap: 10px; padding: 8px 12px }
   .notice.below h2 { font-size: 1rem; text-align: left }
   .notice.below p { font-size: 0.8rem; line-height: 1.3; text-align: left }
@@ -96,6 +104,11 @@ dd { margin: 0; font-size: 1.35rem; font-weight: 700; font-variant-numeric: tabu
   .controls { grid-area: controls }
   .controls .wide-only { display: none }
 
-  /* There's no room below the picture, so this goes where a puzzle has its hint. */
-  .notice.below { position: absolute; inset: 56px auto auto calc(100% + 8px); width: 288px; max-width: none }
+  /* The picture has no room for a game's cards, so they go where a puzzle has its hint. */
+  .notice.below, .board:not(:has(.hint)) .notice.above {
+    position: absolute;
+    inset: 56px auto auto calc(100% + 8px);
+    width: 288px;
+    max-width: none;
+  }
 }

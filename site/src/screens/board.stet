@@ -109,12 +109,15 @@ view Waiting(numbers: List<Int>, crop: [Int]) {
   </div>
 }
 
-// A card is low over the stage, or high if there's a fruit on the floor to be seen. One that's
-// below the stage hides nothing.
-pub type Placing = low | high | below
+// A card that's above the tree or below the stage hides no fruit, as one that's over it may.
+pub type Placing = above | over | below
 
-pub view Notice(title: Str, detail: Str? = none, placing: Placing = :low, children: view()) {
-  <div class="notice {placing.name}">
+pub view Notice(title: Str, detail: Str? = none, placing: Placing = :above, children: view()) {
+  // A game can end while the board is scrolled away, and the focus would bring back only the card.
+  <div
+    class="notice {placing.name}"
+    on.mount={if placing == :above { Window.scroll_into_view("board") }}
+  >
     <div>
       <h2>{title}</h2>
       if detail is some(text) { <p class="muted">{text}</p> }

@@ -78,7 +78,7 @@ fn ended(ending: Ending) -> BrowserTab {
   tab = opened(if ending == :all_hung { "/?numbers=500,300,700" } else { "/" }, 1280, 800)
   puzzle = match ending {
     :in_par => some((8, "...R. ..R.R. ..R.. ..R.. .... ...R."))
-    :over_par => some((3, ".. RR.R. .R.."))
+    :over_par => some((3, ". RR.R. .R.."))
     :puzzle_lost => some((1, "...."))
     :all_hung | :lost_in_practice | :lost_on_the_clock => none
   }

@@ -77,13 +77,12 @@ view PlayNotice() {
         <Icon name={icons.play}/>"Start"
       </button>
     </Notice>
-    :paused => <Notice title="Paused">
+    :paused => <Notice title="Paused" placing={:over}>
       <button class="primary" autofocus on.click={arcade.resume()}>"Resume"</button>
       <button on.click={arcade.quit()}>"Quit"</button>
     </Notice>
     :over if arcade.results == :closed => <Notice
       title={if arcade.is_on_floor { "A branch touched the floor" } else { "You hung them all" }}
-      placing={:high}
     >
       <button on.click={arcade.open_results()}>"Compare"</button>
       <button class="primary" autofocus disabled={not arcade.can_start} on.click={arcade.start()}>

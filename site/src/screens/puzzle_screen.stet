@@ -45,7 +45,7 @@ view Outcome() {
 
   match @game.ending() {
     none => {}
-    some(:touched_floor) => <Notice title="A branch touched the floor" placing={:high}>
+    some(:touched_floor) => <Notice title="A branch touched the floor">
       <button class="primary" autofocus on.click={solving.try_again()}>"Try again"</button>
     </Notice>
     some(:basket_empty) => <Notice
