@@ -42,6 +42,8 @@ Node 22.15 or later, and its page tests need Chromium.
   that wasn't undone. Any Add counts, even of the number that was next anyway.
 - While a fruit is falling, Space always rotates, and Enter presses the button that has the focus.
   In a pause, Space presses that button too, or resumes the game if there's none.
+- When Enter moves the focus to another button, a further Enter there does nothing for 0.4 seconds from the
+  first. Other keys and clicks work at once, and so does Enter on a button that they moved the focus to.
 - On the clock, a finger rotates as it lands on the picture. With no clock, it rotates as it lifts, and
   a swipe scrolls the page.
 - For 0.4 seconds after a click or tap on a button in any card or dialog, a click or tap that lands on
@@ -186,7 +188,8 @@ These are **only tested** too:
 - That the page shows what was proved, also after Undo. That includes giving the rival beside the board
   its numbers, saying when it's out, and the count of fruit below the floor.
 - The words of the captions, the messages and the rival's working.
-- That a double click or tap on a button in a card or dialog rotates nothing.
+- That a double click or tap on a button in a card or dialog rotates nothing, and that a quick second Enter
+  doesn't press the button that the first moved the focus to.
 - Pausing, whether by a key, a button, the help, a hidden tab or a window that loses the focus, and
   that no game goes on behind a dialog.
 - That the whole board is in view, in windows of ten shapes, that the numbers on the ground stand clear,

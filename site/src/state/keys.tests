@@ -1,4 +1,4 @@
-import test_tabs { BrowserTab, css, open_tab, wait }
+import test_tabs { BrowserTab, css, open_blank_tab, wait }
 import ../reading {
   add_number, drawn_levels, hanging, make_moves, press_keys, roll_to_the_floor, text_of, waiting,
   with_list,
@@ -60,15 +60,15 @@ test "a second Enter after the results' Close doesn't throw the exercise away" {
 
 type Scene = first_screen | practice | paused | help | results | game_over | puzzle | puzzle_over
 
-// A Rotate would move something in each of these, and a Roll on would end the puzzle.
-fn opened_at(scene: Scene, browser: Str) -> BrowserTab {
-  tab = open_tab("/?numbers=10,20,30", browser: browser)
+// In practice, 30 is at a fork that Rotate would turn. In the puzzle, Roll on would end it.
+fn open_at(tab: BrowserTab, scene: Scene) {
+  tab.visit("/?numbers=10,20,30")
   tab.set_frame_rate(4)
-  if scene == :first_screen { return tab }
+  if scene == :first_screen { return }
   if scene is :puzzle | :puzzle_over {
     tab.click("Puzzles")
     press_keys(tab, if scene == :puzzle { "..." } else { "...." })
-    return tab
+    return
   }
 
   tab.click("Start")
@@ -83,8 +83,6 @@ fn opened_at(scene: Scene, browser: Str) -> BrowserTab {
       if scene == :game_over { tab.click("Close") }
     }
   }
-
-  tab
 }
 
 // The name of the button that has the focus.
@@ -93,31 +91,68 @@ fn focused_button(tab: BrowserTab) -> Text? {
   tab.name_of(css("button:focus"))
 }
 
+// This leaves out a button's tooltip, which a key puts away without pressing anything.
+fn shown(tab: BrowserTab) -> (Text, Text?) {
+  (text_of(tab, "main, dialog"), tab.attribute(css("#stage"), "aria-label"))
+}
+
 test "whichever control an Enter moves the focus from, a quick second one changes nothing" {
   set_time_limit(10m)
-  scene = each(Scene.all)
+  (tab, scene) = (open_blank_tab(), each(Scene.all))
   var tried = List<Text>(), moved = 0
 
-  // Each turn goes one Tab further, in a fresh browser, until it's been to every control.
+  // Each turn starts afresh and goes one Tab further, until it's been to every control.
   for steps in 0..30 {
-    tab = opened_at(scene, "browser {steps}")
+    open_at(tab, scene)
     for _ in 0..steps { tab.press("tab") }
-    if tab.count(css("button:focus, input:focus")) > 0 {
-      first = tab.name_of(css(":focus"))
-      if tried.has(first) { break }
-      tried.push(first)
-      tab.press("enter")
-      wait(390ms)
-      if focused_button(tab) is some(second) and second != first {
-        before = tab.screen()
-        tab.press("enter")
-        expect tab.screen() == before and focused_button(tab) == second
-        moved += 1
-      }
-    }
-
-    tab.close()
+    if tab.count(css("button:focus, input:focus")) == 0 { continue }
+    first = tab.name_of(css(":focus"))
+    if tried.has(first) { break }
+    tried.push(first)
+    tab.press("enter")
+    wait(390ms)
+    second = focused_button(tab) else continue
+    if second == first { continue }
+    before = shown(tab)
+    tab.press("enter")
+    expect shown(tab) == before and focused_button(tab) == second
+    moved += 1
   }
 
   expect moved > 0
+}
+
+test "Enter works again 0.4 seconds after the first, however many have been dropped" {
+  tab = started()
+  tab.press("p")
+  enter_twice(tab)
+  wait(120ms)
+  tab.press("enter")
+  expect tab.has_text(css("#event"), "30 is more than 10")
+  wait(170ms)
+  tab.press("enter")
+  expect tab.has_text(css("#event"), "30 is more than 20")
+}
+
+test "Enter works at once on a button that another key or a click brought the focus to" {
+  set_time_limit(120s)
+  tab = started()
+  match each("tab", "space", "click") {
+    "tab" => {
+      add_number(tab, "7")
+      tab.press("tab")
+      tab.press("shift+tab")
+    }
+    "space" => {
+      tab.press_in("Pause", "enter")
+      tab.press("space")
+    }
+    else => {
+      tab.press_in("Pause", "enter")
+      tab.click("Resume")
+    }
+  }
+
+  tab.press("enter")
+  expect tab.has_text(css("#event"), "30 is more than 20")
 }
