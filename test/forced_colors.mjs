@@ -49,9 +49,12 @@ async function inPage(code, ...values) {
   return (await send('Runtime.evaluate', { expression, awaitPromise: true, returnByValue: true })).result.value
 }
 
-// This waits for the button to be there.
-async function click(selector) {
+async function waitFor(selector) {
   while (!await inPage(selector => !!document.querySelector(selector), selector)) await sleep(50)
+}
+
+async function click(selector) {
+  await waitFor(selector)
   await inPage(selector => document.querySelector(selector).click(), selector)
 }
 
@@ -75,7 +78,7 @@ async function measure(selector, png) {
     while (walker.nextNode()) {
       range.selectNode(walker.currentNode)
       const box = range.getBoundingClientRect()
-      if (box.width == 0) continue
+      if (box.width == 0 || !walker.currentNode.data.trim()) continue
       const sorted = lights(box.x, box.y + 2, box.width, box.height - 4).sort((a, b) => a - b)
       texts[walker.currentNode.data] = contrast(sorted[0], sorted.at(-1))
     }
@@ -91,8 +94,17 @@ async function look(selector) {
   return inPage(measure, selector, (await send('Page.captureScreenshot')).data)
 }
 
+// Every word on the screen can be read, apart from those in pictures and on disabled buttons.
+async function expectReadable(theme, screen = '.app') {
+  const found = await look(`${screen} :is(button:enabled, h1, h2, h3, p, li, dt, label):not(:has(svg text))`)
+  for (const [text, contrast] of found.flatMap(element => Object.entries(element.texts))) {
+    assert(contrast >= 4.5, `${theme}: "${text}" has a contrast of ${contrast.toFixed(1)}`)
+  }
+}
+
 // The chosen button is as easy to read as the others, and has a much thicker frame than any.
 async function expectChosen(theme, index, ...words) {
+  await expectReadable(theme)
   const others = await look('.choice'), [chosen] = others.splice(index, 1)
   const least = Math.min(...others.flatMap(other => Object.values(other.texts)))
   assert.deepEqual(Object.keys(chosen.texts), words)
@@ -107,18 +119,18 @@ const [rotate, rollOn] = ['#rotate', '#rotate + button']
 try {
   const { targetId } = await send('Target.createTarget', { url: 'about:blank' })
   sessionId = (await send('Target.attachToTarget', { targetId, flatten: true })).sessionId
-  await send('Emulation.setDeviceMetricsOverride', { width: 1280, height: 1100, deviceScaleFactor: 2, mobile: false })
+  await send('Emulation.setDeviceMetricsOverride', { width: 1280, height: 1400, deviceScaleFactor: 2, mobile: false })
   await send('Page.navigate', { url: `http://127.0.0.1:${process.env.PORT}/` })
 
   for (const theme of ['light', 'dark']) {
-    const features = [{ name: 'forced-colors', value: 'active' }, { name: 'prefers-color-scheme', value: theme }]
+    // With less motion the demo keeps still, so its words are where the picture shows them.
+    const media = { 'forced-colors': 'active', 'prefers-color-scheme': theme, 'prefers-reduced-motion': 'reduce' }
+    const features = Object.entries(media).map(([name, value]) => ({ name, value }))
     await send('Emulation.setEmulatedMedia', { features })
 
     await click('[role=tab]:nth-of-type(2)')
     await click('#puzzle-1')
-    await inPage(async () => {
-      while (!document.querySelector('.spotlight')) await new Promise(requestAnimationFrame)
-    })
+    await waitFor('.spotlight')
     for (const button of [rotate, rollOn, rollOn]) await click(button)
     await expectChosen(theme, 0, '1. The lean', '★ Par')
 
@@ -133,8 +145,19 @@ try {
     await click('#climbing')
     await click('#start')
     while (await inPage(() => !document.querySelector('#rotate').disabled)) await click(rollOn)
+    await waitFor('.results')
+    await expectReadable(theme, '.results')
     await click('.results .ghost')
     await expectChosen(theme, 1, 'Climbing', 'Best 6', 'Always larger, so the tree leans right.')
+
+    // The pointer is usually still on the button that has just been chosen.
+    const { x, y } = await inPage(() => document.querySelector('#climbing').getBoundingClientRect().toJSON())
+    await send('Input.dispatchMouseEvent', { type: 'mouseMoved', x: x + 20, y: y + 20 })
+    await expectReadable(theme)
+
+    await click('[aria-label="How to play"]')
+    await expectReadable(theme, '.help')
+    await click('.help .primary')
   }
 } finally {
   chromium.kill()
