@@ -20,7 +20,7 @@ It's written in Stet, whose web pages are experimental, and has been tried only 
 Node 22.15 or later, and its page tests need Chromium.
 
     stet run --watch    # serves the page
-    stet test           # runs the tests
+    stet test           # runs the tests, and with --scripts the one for high contrast too
     stet prove          # proves the claims
     stet release        # writes the site to site/dist
 
@@ -59,6 +59,7 @@ Node 22.15 or later, and its page tests need Chromium.
 - The Start card is outside the picture, where it covers no fruit.
 - The card that ends a game or a puzzle covers none either. It's above the tree, or beside the picture for
   a game on a phone that's held sideways, and it brings the board into view as it appears.
+- In a high-contrast theme, the chosen crop or puzzle has the same colors as the others, in a thick frame.
 - No note starts while the game is muted, and Mute cuts off a tune that has begun.
 - The board needs a window 460 pixels high, or 260 if it's at least 560 wide. In a smaller one it scrolls.
 
@@ -196,6 +197,8 @@ These are **only tested** too:
   the size of those in the results, that three digits fit their fruit, that colors ripen in order, and
   that the Start card covers no fruit.
 - That the card at the end covers no fruit, and is in view with the tree and Undo, in windows of eleven shapes.
+- That words can be read in the light and dark high-contrast themes, as Chromium emulates them, and that the
+  chosen button stands out (test/forced_colors.mjs).
 - That Mute silences the game, that Undo is silent, and the tune for hanging every fruit. The tests
   listen through a fake speaker.
 - What's saved, the verdict that a game is given, and the first screen's playing itself.

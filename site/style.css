@@ -47,6 +47,12 @@ aside { display: grid; align-content: start; gap: 12px }
 .choice small { grid-column: 1 / 3; color: var(--muted-foreground); font-size: 0.8rem }
 .record { color: var(--gold); font-size: 0.9rem }
 
+/* Stet's look exempts a pressed button from a high-contrast theme, so it must name the theme's colors. */
+@media (forced-colors: active) {
+  .choice[aria-pressed="true"] { border-color: Highlight; background: ButtonFace; box-shadow: inset 0 0 0 4px Highlight; color: ButtonText }
+  .choice[aria-pressed="true"] * { color: inherit }
+}
+
 @media (width < 960px) {
   .screen { grid-template-columns: minmax(0, 1fr) }
   aside { grid-template-columns: repeat(auto-fit, minmax(280px, 1fr)) }
