@@ -15,7 +15,7 @@ const server = createServer((request, reply) => {
   const file = join(process.env.SITE, request.url == '/' ? 'index.html' : request.url)
   if (!existsSync(file)) return reply.writeHead(404).end()
   reply.writeHead(200, { 'content-type': types[extname(file)] ?? 'text/plain' }).end(readFileSync(file))
-}).listen(process.env.PORT, '127.0.0.1')
+}).listen(0, '127.0.0.1')
 
 // It opens only this page, and its sandbox can't start as root or in most containers.
 const profile = mkdtempSync(join(tmpdir(), 'forced-colors-'))
@@ -120,7 +120,7 @@ try {
   const { targetId } = await send('Target.createTarget', { url: 'about:blank' })
   sessionId = (await send('Target.attachToTarget', { targetId, flatten: true })).sessionId
   await send('Emulation.setDeviceMetricsOverride', { width: 1280, height: 1400, deviceScaleFactor: 2, mobile: false })
-  await send('Page.navigate', { url: `http://127.0.0.1:${process.env.PORT}/` })
+  await send('Page.navigate', { url: `http://127.0.0.1:${server.address().port}/` })
 
   for (const theme of ['light', 'dark']) {
     // With less motion the demo keeps still, so its words are where the picture shows them.
