@@ -42,8 +42,8 @@ Node 22.15 or later, and its page tests need Chromium.
   that wasn't undone. Any Add counts, even of the number that was next anyway.
 - While a fruit is falling, Space always rotates, and Enter presses the button that has the focus.
   In a pause, Space presses that button too, or resumes the game if there's none.
-- When Enter moves the focus to another button, a further Enter there does nothing for 0.4 seconds from the
-  first. Other keys and clicks work at once, and so does Enter on a button that they moved the focus to.
+- When Enter moves the focus to another button, a further Enter there does nothing for 0.4 seconds. Other
+  keys and clicks work at once, and so does Enter on a button that they moved the focus to.
 - On the clock, a finger rotates as it lands on the picture. With no clock, it rotates as it lifts, and
   a swipe scrolls the page.
 - For 0.4 seconds after a click or tap on a button in any card or dialog, a click or tap that lands on
@@ -54,7 +54,7 @@ Node 22.15 or later, and its page tests need Chromium.
 - At 390 pixels wide, with up to 31 fruit, the numbers in the results' trees are in type of at least
   8 pixels. The results scroll up and down, and open at the verdict.
 - The two depth badges go just below the lit fork, one on each side. If a fruit is in the way there, they
-  go beside the fork, or as far above it as they must, with a line from each down to it. A fruit that's
+  go beside the fork, or else as far above it as they must, where a line ties each to it. A fruit that's
   gliding to its place passes in front of them.
 - The Start card is outside the picture, where it covers no fruit.
 - The card that ends a game or a puzzle covers none either. It's above the tree, or beside the picture for
@@ -174,7 +174,7 @@ For these, only a part is proved:
 | | Proved | Only tested |
 |-|-|-|
 | The picture | It's drawn from a list of the tree's numbers in order, each with its true level and parent, even while they glide. The bud is where the falling fruit will attach. | Turning that list into pixels and branches, and that gliding fruit stays in order on the screen. |
-| The badges | The places chosen for them are clear of every hanging fruit and the bud, once those are at rest. | That a place is always found, inside the picture, on the proper sides, and clear of the falling fruit and the numbers on the ground. That they're drawn there, behind the fruit. |
+| The badges | The search for their place stops only where its test of overlap finds no hanging fruit or bud, at rest. | That test itself. That a place is always found, inside the picture, on the proper sides, and clear of the falling fruit and the numbers on the ground. That they're drawn there, behind the fruit. |
 | The rings | From the lit fork down the fruit's route, a fork has a ring if one press there would save a fruit that's heading for the floor. It has none if that press would aim a safe fruit at the floor, or spoil a one-press rescue lower down. A fork that has been passed is ringed like one off the route, and never as a rescue. | Which forks are ringed for a lean or a kink, and where the rings are drawn. |
 | The clock | In one frame, time moves the fruit on by one fork at most, and does nothing else to the game. With no clock, it never moves a fruit off a fork. | That it runs at all, its rate and its speeding up, and that a stalled browser costs little time. |
 | Your numbers | Once it's split into items, a list is taken exactly when they're 2 to 64 different numbers from 0 to 999, in digits. It gives just those numbers, in order. A refusal names the first bad item and its fault, or else the count. | Splitting the text into items, and links. |
