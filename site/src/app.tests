@@ -1,7 +1,6 @@
 import test_tabs { BrowserTab, becomes_true, css, open_blank_tab, open_tab, wait }
-import ./reading {
-  drawn_levels, falling, hanging, make_moves, numbers_in, roll_to_the_floor, text_of, with_list,
-}
+import ./helpers/playing { finish, make_moves, roll_to_the_end, wait_for_results, with_list }
+import ./helpers/reading { drawn_levels, falling, hanging, numbers_in, text_of, waiting }
 
 with test_tabs
 
@@ -15,14 +14,14 @@ fn started() -> BrowserTab {
 test "left alone, the promised numbers fall and hang in order until one touches the floor" {
   set_time_limit(120s)
   tab = started()
-  var coming = [falling(tab)] + numbers_in(tab, ".waiting .fruit")
+  var coming = [falling(tab)] + waiting(tab)
   while tab.is_enabled("Rotate") {
     count = hanging(tab).size + 1
     expect falling(tab) == coming[count - 1]
     while hanging(tab).size < count { wait(1s) }
     expect hanging(tab) == coming[..count].sorted()
     expect numbers_in(tab, ".number-line text") == hanging(tab)
-    if numbers_in(tab, ".waiting .fruit") is [_, _, third] { coming.push(third) }
+    if waiting(tab) is [_, _, third] { coming.push(third) }
   }
 
   wait(500ms)
@@ -69,17 +68,17 @@ test "a held key rotates just once" {
 test "late presses don't dismiss the results, and the same numbers can be played again" {
   set_time_limit(120s)
   tab = started()
-  first = [falling(tab)] + numbers_in(tab, ".waiting .fruit")
-  roll_to_the_floor(tab)
+  first = [falling(tab)] + waiting(tab)
+  roll_to_the_end(tab)
   tab.press("space")
   expect tab.count(css(".results")) == 0
-  wait(2s)
+  wait_for_results()
   tab.press("space")
   expect text_of(tab, ".results h2") == "Just as nature would have had it"
   tab.press("escape")
   tab.click("Compare")
   tab.click("Same numbers again")
-  expect [falling(tab)] + numbers_in(tab, ".waiting .fruit") == first
+  expect [falling(tab)] + waiting(tab) == first
   expect text_of(tab, "#score") == "0" and hanging(tab).is_empty()
   expect tab.count(css(".results")) == 0 and tab.is_focused("Rotate")
 }
@@ -255,9 +254,9 @@ test "the help covers your numbers, links, the rival's working, Next number and 
 test "help that's opened as a game ends isn't covered by the results, which come after it" {
   set_time_limit(120s)
   tab = started()
-  roll_to_the_floor(tab)
+  roll_to_the_end(tab)
   tab.click("How to play")
-  wait(2s)
+  wait_for_results()
   expect tab.count(css(".results")) == 0
   tab.click("Got it")
   expect tab.is_focused(css(".results h2"))
@@ -275,10 +274,9 @@ fn opened_at(occasion: Occasion) -> BrowserTab {
   match occasion {
     :first_screen | :playing => {}
     :paused => tab.click("Pause")
-    :just_ended => roll_to_the_floor(tab)
+    :just_ended => roll_to_the_end(tab)
     :ended => {
-      roll_to_the_floor(tab)
-      wait(2s)
+      finish(tab)
       tab.click("Close")
     }
     :in_a_puzzle => tab.click("Puzzles")
@@ -301,7 +299,7 @@ test "the results wait for a player who has gone to the puzzles" {
   set_time_limit(120s)
   tab = opened_at(:just_ended)
   tab.click("Puzzles")
-  wait(2s)
+  wait_for_results()
   expect tab.count(css(".results")) == 0
   tab.click("Play")
   expect tab.count(css(".results")) == 1

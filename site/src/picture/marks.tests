@@ -1,5 +1,6 @@
 import test_tabs { BrowserTab, css, open_tab, wait }
-import ../reading { climb, make_moves, text_of, with_list }
+import ../helpers/playing { climb, make_moves, with_list }
+import ../helpers/reading { text_of }
 
 with test_tabs
 

@@ -1,5 +1,6 @@
 import test_tabs { BoundingBox, BrowserTab, css, open_tab, wait }
-import ../reading { drawn_levels, make_moves, press_keys, roll_to_the_floor, waiting }
+import ../helpers/playing { finish, make_moves, press_keys }
+import ../helpers/reading { drawn_levels, waiting }
 
 with test_tabs
 
@@ -87,8 +88,7 @@ fn just_pressed(place: Place, device: Device) -> BrowserTab {
     }
     :results => {
       tab.press("p")
-      roll_to_the_floor(tab)
-      wait(2s)
+      finish(tab)
       press_with(tab, device, "New numbers")
       press_keys(tab, ". .. .")
     }

@@ -1,6 +1,7 @@
 // The cards that end a puzzle or a game.
 import test_tabs { BrowserTab, css, open_tab, wait }
-import ../reading { hanging, make_moves, roll_to_the_floor }
+import ../helpers/playing { finish, make_moves }
+import ../helpers/reading { hanging }
 
 with test_tabs
 
@@ -58,8 +59,7 @@ test "so can a game in which every fruit was hung" {
   (width, height) = each(phones)
   tab = opened("/?numbers=10,20,30", width, height)
   tab.click("Start")
-  roll_to_the_floor(tab)
-  wait(2s)
+  finish(tab)
   tab.click("Close")
   wait(400ms)
   expect hanging(tab) == [10, 20, 30] and tab.is_visible("You hung them all")
@@ -92,8 +92,7 @@ fn ended(ending: Ending) -> BrowserTab {
 
   if ending == :lost_in_practice { tab.click("Practice with no clock") }
   tab.click("Start")
-  roll_to_the_floor(tab)
-  wait(2s)
+  finish(tab)
   tab.click("Close")
   tab
 }

@@ -1,8 +1,8 @@
 import test_tabs { BoundingBox, BrowserTab, css, open_tab, wait }
-import ../reading {
-  climb, drawn_levels, falling, hanging, make_moves, numbers_in, roll_to_the_floor, text_of,
-  with_list,
+import ../helpers/playing {
+  climb, finish, make_moves, roll_to_the_end, wait_for_results, with_list,
 }
+import ../helpers/reading { drawn_levels, falling, hanging, numbers_in, text_of }
 import ../rules/model { stages }
 
 with test_tabs
@@ -33,8 +33,7 @@ test "a short climbing game, read back from the board, the rival and the results
 
   // The fork is even now, so this press does nothing and isn't counted.
   make_moves(tab, "R")
-  roll_to_the_floor(tab)
-  wait(2s)
+  finish(tab)
   expect text_of(tab, "#score") == "7"
   expect text_of(tab, ".results .score") == "Lasts for 7 fruit|Lasts for 32 fruit|Lasts for 6 fruit"
   expect text_of(tab, "#yours .detail") == "7 deep, after 1 rotation"
@@ -52,8 +51,7 @@ test "a short climbing game, read back from the board, the rival and the results
 test "a zigzag's results show the rival's double rotations, and how long it lasts" {
   set_time_limit(120s)
   tab = started("zigzag", true)
-  roll_to_the_floor(tab)
-  wait(2s)
+  finish(tab)
   expect text_of(tab, ".results .score") == "Lasts for 6 fruit|Lasts for 23 fruit|Lasts for 6 fruit"
   expect text_of(tab, "#balanced .detail") == "4 deep, after 5 rotations"
   expect not tab.has_text(css(".results"), "below the floor")
@@ -71,8 +69,7 @@ test "the rival's card gives its working for the last fruit, and the results giv
   make_moves(tab, "....")
   expect text_of(tab, "#rival .working") == "{hanging(tab)[3]} needed no rotation."
 
-  roll_to_the_floor(tab)
-  wait(2s)
+  finish(tab)
   [_, b, _, _, e, f, g] = hanging(tab) else panic("seven fruit are hanging")
   expect text_of(tab, "#rival .working") == "{g} unbalanced {e}: rotated {e} left."
   expect tab.texts(css(".results li")) == [
@@ -87,7 +84,7 @@ test "on a phone, the rival's card comes straight after the board" {
   set_time_limit(120s)
   tab = started("climbing", true)
   tab.resize(390, 800)
-  if each(false, true) { roll_to_the_floor(tab) }
+  if each(false, true) { roll_to_the_end(tab) }
   board = tab.bounding_box(css("#board"))
   expect 0.0 < tab.bounding_box(css("#rival")).y - (board.y + board.height) < 20.0
 }
@@ -127,8 +124,7 @@ test "a perfect climbing game puts the rival out at its 33rd fruit, and goes on 
     expect_clear_numbers(tab)
   }
 
-  roll_to_the_floor(tab)
-  wait(2s)
+  finish(tab)
   expect text_of(tab, ".results h2") == "You beat the self-balancing tree!"
   expect numbers_in(tab, ".results strong") == [63, 32, 6]
   expect text_of(tab, "#balanced .detail") == "7 deep, after 57 rotations"
@@ -151,7 +147,7 @@ test "the rival gives its working once it's out, and Undo brings it back in" {
   expect text_of(tab, "#score") == "32" and tab.count(css("#rival .out")) == 0
   tab.press("down")
   climb(tab, 33, 40)
-  wait(2s)
+  wait_for_results()
   expect text_of(tab, ".results h2") == "You beat the self-balancing tree!"
   expect numbers_in(tab, ".results strong") == [40, 32, 6]
 }
@@ -164,8 +160,7 @@ test "the longest list of the widest numbers stands clear on a phone, and has al
   wait(1s)
   expect hanging(tab).size == 63
   expect_clear_numbers(tab)
-  roll_to_the_floor(tab)
-  wait(2s)
+  finish(tab)
   expect tab.count(css(".results li")) == 57
   expect 0.0 <= tab.bounding_box(css(".results h2")).y < 100.0
   expect not tab.overflows_horizontally(css("html, .results"))
@@ -180,8 +175,7 @@ test "on a phone, the results open at the verdict, and their numbers can be read
   // Once it's left alone, the tree takes two more fruit to reach the floor.
   climb(tab, 0, tended)
   make_moves(tab, last_moves)
-  roll_to_the_floor(tab)
-  wait(2s)
+  finish(tab)
   expect 0.0 <= tab.bounding_box(css(".results h2")).y < 100.0
   expect not tab.overflows_horizontally(css("html, .results, .results article"))
 
@@ -201,11 +195,11 @@ test "the help and the results each say what puts the rival out" {
   set_time_limit(120s)
   rule = "fruit on the floor puts the rival out before it can balance."
   tab = started("climbing", true)
-  roll_to_the_floor(tab)
+  roll_to_the_end(tab)
   tab.click("How to play")
   expect tab.has_text(css(".help"), rule)
   tab.click("Got it")
-  wait(2s)
+  wait_for_results()
   expect tab.has_text(css(".results"), rule)
   expect numbers_in(tab, ".results strong") == [6, 32, 6]
   expect not tab.has_text(css(".results"), "below the floor")
@@ -228,7 +222,7 @@ test "the other trees get a mixed crop's numbers in the order that they fell" {
     wait(200ms)
   }
 
-  wait(2s)
+  wait_for_results()
   for (card, is_balanced) in [("#balanced", true), ("#untouched", false)] {
     expected = stages(fallen, is_balanced)[fallen.size]
     expect numbers_in(tab, "{card} .fruit") == expected.numbers
@@ -244,7 +238,7 @@ test "the speed shows on the clock and not in practice, whatever is chosen for t
   tab = started("climbing", is_practice)
   expect tab.is_visible("Speed") == not is_practice
   make_moves(tab, ". .. ... .R")
-  roll_to_the_floor(tab)
+  roll_to_the_end(tab)
   tab.click("Practice with no clock")
   expect text_of(tab, "#score") == "7" and text_of(tab, "#speed") == speed
 }
@@ -252,8 +246,7 @@ test "the speed shows on the clock and not in practice, whatever is chosen for t
 test "each crop keeps its best score, through a worse game and a reload" {
   set_time_limit(120s)
   tab = started("zigzag", false)
-  roll_to_the_floor(tab)
-  wait(2s)
+  finish(tab)
   tab.click("New numbers")
   make_moves(tab, ". ..")
   tab.click("Pause")
@@ -273,11 +266,10 @@ test "a score that the clock alone reaches is saved too" {
 test "new numbers are different ones, of the same crop" {
   set_time_limit(120s)
   tab = started("zigzag", false)
-  roll_to_the_floor(tab)
-  wait(2s)
+  finish(tab)
   first = hanging(tab)
   tab.click("New numbers")
-  roll_to_the_floor(tab)
+  roll_to_the_end(tab)
   wait(1s)
   expect hanging(tab) != first and drawn_levels(tab) == [1, 3, 5, 7, 6, 4, 2]
 }
@@ -292,7 +284,7 @@ test "two tabs that play at once both keep their scores" {
 test "choosing another crop as a game ends brings up no results" {
   set_time_limit(120s)
   tab = started("climbing", false)
-  roll_to_the_floor(tab)
+  roll_to_the_end(tab)
   tab.click(css("#mixed"))
   wait(3s)
   expect tab.count(css(".results")) == 0 and tab.is_visible("Start")

@@ -1,5 +1,6 @@
 import test_tabs { BrowserTab, css, open_tab, wait }
-import ../reading { drawn_levels, drawn_parents, hanging, make_moves, text_of }
+import ../helpers/playing { make_moves }
+import ../helpers/reading { drawn_levels, drawn_parents, hanging, text_of }
 
 with test_tabs
 

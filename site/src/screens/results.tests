@@ -1,5 +1,6 @@
-import test_tabs { BrowserTab, css, wait }
-import ../reading { climb, numbers_in, press_keys, roll_to_the_floor, text_of, with_list }
+import test_tabs { BrowserTab, css }
+import ../helpers/playing { climb, finish, press_keys, wait_for_results, with_list }
+import ../helpers/reading { numbers_in, text_of }
 
 with test_tabs
 
@@ -8,8 +9,7 @@ fn finished(list: Str, moves: Str = "") -> BrowserTab {
   tab = with_list(list)
   tab.click("Start")
   press_keys(tab, moves)
-  roll_to_the_floor(tab)
-  wait(2s)
+  finish(tab)
   tab
 }
 
@@ -57,7 +57,7 @@ test "on a phone, three digits fit their fruit in the results, in type of at lea
   tab.click("Start")
   climb(tab, 0, 31)
   tab.resize(390, 800)
-  wait(2s)
+  wait_for_results()
 
   // A fruit that's 40 pixels across has type of 19.
   fruit = tab.bounding_boxes(css(".results .skin"))

@@ -1,7 +1,6 @@
 import test_tabs { BrowserTab, css, open_tab, wait }
-import ../reading {
-  drawn_levels, falling, hanging, make_moves, roll_to_the_floor, text_of, with_list,
-}
+import ../helpers/playing { make_moves, roll_to_the_end, wait_for_results, with_list }
+import ../helpers/reading { drawn_levels, falling, hanging, text_of }
 
 with test_tabs
 
@@ -15,7 +14,7 @@ test "Undo takes back the move that ended a game, and the next ending has fresh 
   tab.click("Rotate")
   expect tab.is_disabled("Undo")
   make_moves(tab, ". .R.")
-  wait(2s)
+  wait_for_results()
   make_moves(tab, "U")
   expect text_of(tab, "#score, .results h2") == "3|You grew the very same tree!"
 
@@ -29,7 +28,7 @@ test "Undo takes back the move that ended a game, and the next ending has fresh 
   }
 
   make_moves(tab, "..")
-  wait(2s)
+  wait_for_results()
   expect text_of(tab, ".results h2") == "All hung, but the rival is shallower"
   expect text_of(tab, "#yours .detail") == "3 deep, after 0 rotations"
 
@@ -44,14 +43,14 @@ fn just_lost(on_the_clock: Bool) -> BrowserTab {
   tab.click(css("#climbing"))
   if not on_the_clock { tab.click("Practice with no clock") }
   tab.click("Start")
-  roll_to_the_floor(tab)
+  roll_to_the_end(tab)
   tab
 }
 
 test "a game begun on the clock has no Undo, even once practice is turned on" {
   set_time_limit(120s)
   tab = just_lost(true)
-  wait(2s)
+  wait_for_results()
   tab.click("Close")
   tab.click("Practice with no clock")
   make_moves(tab, "U")
@@ -77,7 +76,7 @@ test "U does nothing behind a dialog, even after a click beside it" {
   if each(true, false) {
     tab.click("How to play")
   } else {
-    wait(2s)
+    wait_for_results()
     tab.point_at(css(".results"), -5.0, 50.0)
     tab.pointer_down()
     tab.pointer_up()

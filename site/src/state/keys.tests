@@ -1,8 +1,6 @@
 import test_tabs { BrowserTab, css, open_blank_tab, wait }
-import ../reading {
-  add_number, drawn_levels, hanging, make_moves, press_keys, roll_to_the_floor, text_of, waiting,
-  with_list,
-}
+import ../helpers/playing { add_number, finish, make_moves, press_keys, with_list }
+import ../helpers/reading { drawn_levels, hanging, text_of, waiting }
 
 with test_tabs
 
@@ -49,8 +47,7 @@ test "a second Enter after the results' Close doesn't throw the exercise away" {
   set_time_limit(120s)
   tab = with_list("10, 20, 30")
   tab.click("Start")
-  roll_to_the_floor(tab)
-  wait(2s)
+  finish(tab)
   tab.focus("Close")
   enter_twice(tab)
   expect hanging(tab) == [10, 20, 30] and tab.is_focused("Play again")
@@ -78,8 +75,7 @@ fn open_at(tab: BrowserTab, scene: Scene) {
     :paused => tab.press("p")
     :help => tab.click("How to play")
     else => {
-      roll_to_the_floor(tab)
-      wait(2s)
+      finish(tab)
       if scene == :game_over { tab.click("Close") }
     }
   }

@@ -1,8 +1,6 @@
 import test_tabs { BrowserTab, css, open_tab, wait }
-import ../reading {
-  add_number, climb, drawn_levels, falling, hanging, make_moves, numbers_in, roll_to_the_floor,
-  text_of, waiting, with_list,
-}
+import ../helpers/playing { add_number, climb, finish, make_moves, with_list }
+import ../helpers/reading { drawn_levels, falling, hanging, numbers_in, text_of, waiting }
 
 with test_tabs
 
@@ -12,11 +10,6 @@ fn started(list: Str) -> BrowserTab {
   tab.click("Start")
   make_moves(tab, ". .")
   tab
-}
-
-fn finish(tab: BrowserTab) {
-  roll_to_the_floor(tab)
-  wait(2s)
 }
 
 test "an added number falls next on all three trees, and is replayed, but isn't in the list" {

@@ -1,7 +1,6 @@
 import test_tabs { css, open_tab, wait }
-import ../reading {
-  drawn_levels, falling, hanging, make_moves, numbers_in, roll_to_the_floor, text_of, with_list,
-}
+import ../helpers/playing { finish, make_moves, with_list }
+import ../helpers/reading { drawn_levels, falling, hanging, numbers_in, text_of, waiting }
 
 with test_tabs
 
@@ -15,9 +14,8 @@ test "typed numbers fall in order, with the same results on the clock, and set n
   expect hanging(tab).size == 12 and hanging(tab).all(number => number < 100)
   tab.click("Start")
   expect tab.is_visible("Speed") == not is_practice
-  expect [falling(tab)] + numbers_in(tab, ".waiting .fruit") == [300, 100, 200, 0, 999]
-  roll_to_the_floor(tab)
-  wait(2s)
+  expect [falling(tab)] + waiting(tab) == [300, 100, 200, 0, 999]
+  finish(tab)
   expect text_of(tab, ".results h2") == "As shallow as the rival!"
   expect text_of(tab, ".results li") == "200 unbalanced 300: rotated 100 left, then 300 right."
   expect tab.count(css(".record")) == 0 and tab.stored_keys(:local).is_empty()
@@ -47,8 +45,7 @@ test "Change numbers leads to the box, still filled, and the next game has the n
   tab = with_list("07, 8")
   tab.resize(390, 800)
   tab.click("Start")
-  roll_to_the_floor(tab)
-  wait(2s)
+  finish(tab)
   expect text_of(tab, ".results button") == "Close|Same numbers again|Change numbers"
   tab.click("Change numbers")
   box = css("#numbers")
@@ -56,15 +53,14 @@ test "Change numbers leads to the box, still filled, and the next game has the n
   expect 0.0 <= tab.bounding_box(box).y < 760.0
   tab.type(box, "3 1 2")
   tab.click("Start")
-  expect [falling(tab)] + numbers_in(tab, ".waiting .fruit") == [3, 1, 2]
+  expect [falling(tab)] + waiting(tab) == [3, 1, 2]
 }
 
 test "typing after a game works nothing, and a list that it spoils can't be played again" {
   set_time_limit(120s)
   tab = with_list("1 2")
   tab.click("Start")
-  roll_to_the_floor(tab)
-  wait(2s)
+  finish(tab)
   tab.click("Close")
   expect tab.is_enabled("Play again")
   for key in ["space", "u", "p", "enter", "down"] { tab.press_in(css("#numbers"), key) }
@@ -120,8 +116,7 @@ test "a linked exercise waits for Start, and can be worked through to the rival'
   expect text_of(tab, "#rival .working") == "30 unbalanced 10: rotated 10 left."
   make_moves(tab, "....")
   expect text_of(tab, "#rival .working") == "40 needed no rotation."
-  roll_to_the_floor(tab)
-  wait(2s)
+  finish(tab)
   expect text_of(tab, ".results h2") == "All hung, but the rival is shallower"
   expect numbers_in(tab, ".results strong") == [6, 6, 6]
   expect text_of(tab, "#yours .detail") == "5 deep, after 0 rotations"
@@ -134,8 +129,7 @@ test "a linked exercise waits for Start, and can be worked through to the rival'
 
   tab.click("Same numbers again")
   make_moves(tab, ". .. ... .... ..... .RR")
-  roll_to_the_floor(tab)
-  wait(2s)
+  finish(tab)
   expect drawn_levels(tab) == [3, 2, 3, 1, 2, 3]
   expect text_of(tab, ".results h2") == "You grew the very same tree!"
 }

@@ -1,5 +1,6 @@
-import test_tabs { BrowserTab, css, open_tab, wait }
-import ../reading { add_number, make_moves, roll_to_the_floor, text_of }
+import test_tabs { BrowserTab, css, open_tab }
+import ../helpers/playing { add_number, finish, make_moves }
+import ../helpers/reading { text_of }
 
 with test_tabs
 
@@ -12,11 +13,6 @@ fn practicing() -> BrowserTab {
   tab.click("Start")
   make_moves(tab, ". .")
   tab
-}
-
-fn finish(tab: BrowserTab) {
-  roll_to_the_floor(tab)
-  wait(2s)
 }
 
 // Finishes the practice game, and then plays the same numbers on the clock.

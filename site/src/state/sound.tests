@@ -1,5 +1,5 @@
 import test_tabs { BrowserTab, css, open_tab, wait }
-import ../reading { make_moves, roll_to_the_floor, with_list }
+import ../helpers/playing { make_moves, roll_to_the_end, wait_for_results, with_list }
 
 with test_tabs, Speaker = FakeSpeaker {}
 
@@ -40,9 +40,9 @@ test "Mute silences a game that's under way, to its end, and the sound can be tu
 
   tab.click("Mute")
   make_moves(tab, ".. .R")
-  roll_to_the_floor(tab)
+  roll_to_the_end(tab)
   tab.click("Mute")
-  wait(2s)
+  wait_for_results()
   expect Speaker.start_note.calls.size == 2
 
   tab.click("New numbers")
@@ -57,7 +57,7 @@ test "Mute cuts off the rest of a tune, whether it's pressed in this tab or anot
   muter = if is_elsewhere { opened(false) } else { tab }
   tab.click("Puzzles")
   wait(1.5s)
-  roll_to_the_floor(tab)
+  roll_to_the_end(tab)
   expect Speaker.start_note.calls.any(call => call.args.seconds_from_now > 0.4)
   expect Speaker.silence.calls.size == 0
   muter.click("Mute")
@@ -71,7 +71,7 @@ test "large numbers have notes in the usual range, and hanging them all ends on 
   set_time_limit(120s)
   tab = with_list("999 500 0")
   tab.click("Start")
-  roll_to_the_floor(tab)
+  roll_to_the_end(tab)
   notes = Speaker.start_note.calls.map(call => call.args.frequency)
   expect notes.all(frequency => 98.0 <= frequency <= 1046.5)
   expect notes[notes.size - 4..] == [523.3, 659.3, 784.0, 1046.5]
