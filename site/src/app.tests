@@ -1,19 +1,13 @@
 import test_tabs { BrowserTab, becomes_true, css, open_blank_tab, open_tab, wait }
-import ./helpers/playing { finish, make_moves, roll_to_the_end, wait_for_results, with_list }
+import ./helpers/playing { finish, make_moves, roll_to_the_end, wait_for_results }
 import ./helpers/reading { drawn_levels, falling, hanging, numbers_in, text_of, waiting }
+import ./helpers/starting { Pace, opened, set_up, started }
 
 with test_tabs
 
-fn started() -> BrowserTab {
-  tab = open_tab("/")
-  tab.set_frame_rate(10)
-  tab.click("Start")
-  tab
-}
-
 test "left alone, the promised numbers fall and hang in order until one touches the floor" {
   set_time_limit(120s)
-  tab = started()
+  tab = started(:mixed, :on_the_clock)
   var coming = [falling(tab)] + waiting(tab)
   while tab.is_enabled("Rotate") {
     count = hanging(tab).size + 1
@@ -31,8 +25,7 @@ test "left alone, the promised numbers fall and hang in order until one touches 
 }
 
 test "the key, the button and the picture each rotate the fork once" {
-  tab = started()
-  make_moves(tab, ". .. .")
+  tab = started(:mixed, :on_the_clock, moves: ". .. .")
   before = drawn_levels(tab)
   match each("key", "button", "picture", "finger") {
     "key" => tab.press("space")
@@ -46,8 +39,7 @@ test "the key, the button and the picture each rotate the fork once" {
 }
 
 test "a right click rotates nothing" {
-  tab = started()
-  make_moves(tab, ". .. .")
+  tab = started(:mixed, :on_the_clock, moves: ". .. .")
   before = drawn_levels(tab)
   tab.right_click(css("#stage"))
   wait(300ms)
@@ -55,8 +47,7 @@ test "a right click rotates nothing" {
 }
 
 test "a held key rotates just once" {
-  tab = started()
-  make_moves(tab, ". .. .")
+  tab = started(:mixed, :on_the_clock, moves: ". .. .")
   before = drawn_levels(tab)
   tab.key_down("space")
   tab.key_repeat("space")
@@ -67,7 +58,7 @@ test "a held key rotates just once" {
 
 test "late presses don't dismiss the results, and the same numbers can be played again" {
   set_time_limit(120s)
-  tab = started()
+  tab = started(:mixed, :on_the_clock)
   first = [falling(tab)] + waiting(tab)
   roll_to_the_end(tab)
   tab.press("space")
@@ -84,8 +75,7 @@ test "late presses don't dismiss the results, and the same numbers can be played
 }
 
 test "a pause stops the clock and the presses, until the game is resumed" {
-  tab = started()
-  make_moves(tab, ". .. .")
+  tab = started(:mixed, :on_the_clock, moves: ". .. .")
   before = drawn_levels(tab)
   match each("key", "button", "hidden") {
     "key" => tab.press("p")
@@ -108,7 +98,7 @@ test "a pause stops the clock and the presses, until the game is resumed" {
 }
 
 test "P resumes the game that it paused" {
-  tab = started()
+  tab = started(:mixed, :on_the_clock)
   tab.press("p")
   expect tab.is_visible("Paused")
   tab.press("p")
@@ -117,7 +107,7 @@ test "P resumes the game that it paused" {
 }
 
 test "Space on Quit quits the paused game" {
-  tab = started()
+  tab = started(:mixed, :on_the_clock)
   tab.press("p")
   tab.press("tab")
   expect tab.is_focused("Quit")
@@ -148,7 +138,7 @@ test "while the game is paused, Space does what Enter does on each button" {
 }
 
 test "a stalled browser takes only a tenth of a second from the player for each frame" {
-  tab = started()
+  tab = started(:mixed, :on_the_clock)
   tab.set_frame_rate(1)
 
   // The first fruit has 0.75 seconds above the tree, which is now eight frames.
@@ -159,8 +149,7 @@ test "a stalled browser takes only a tenth of a second from the player for each 
 }
 
 test "the first screen plays itself, sets no record, and starts a game at a press of Space" {
-  tab = open_tab("/")
-  tab.set_frame_rate(10)
+  tab = opened()
   expect hanging(tab).size == 12
   wait(6s)
   expect hanging(tab).size > 12 and tab.stored_keys(:local).is_empty()
@@ -170,9 +159,7 @@ test "the first screen plays itself, sets no record, and starts a game at a pres
 
 test "the first screen starts again when its tree touches the floor" {
   set_time_limit(120s)
-  tab = open_tab("/")
-  tab.set_frame_rate(10)
-  tab.click(css("#zigzag"))
+  tab = set_up(:zigzag, :on_the_clock)
   var most = 0
   for _ in 0..40 {
     if hanging(tab).size < most { break }
@@ -185,9 +172,7 @@ test "the first screen starts again when its tree touches the floor" {
 
 test "the Start card covers no fruit when the demo is 6 deep, in a window of any shape" {
   set_time_limit(120s)
-  tab = open_tab("/")
-  tab.set_frame_rate(10)
-  tab.click(css("#zigzag"))
+  tab = set_up(:zigzag, :on_the_clock)
   while not tab.name_of(css("#stage")).contains("level 6") { wait(2s) }
 
   // At this rate the demo hardly moves while it's measured.
@@ -224,7 +209,7 @@ test "muting is remembered" {
 }
 
 test "the help pauses the game, and keeps its keys from it" {
-  tab = started()
+  tab = started(:mixed, :on_the_clock)
   tab.click("How to play")
   expect drawn_levels(tab, picture: "figure:nth-child(1)") == [2, 3, 1]
   expect drawn_levels(tab, picture: "figure:nth-child(2)") == [3, 2, 1]
@@ -253,7 +238,7 @@ test "the help covers your numbers, links, the rival's working, Next number and 
 
 test "help that's opened as a game ends isn't covered by the results, which come after it" {
   set_time_limit(120s)
-  tab = started()
+  tab = started(:mixed, :on_the_clock)
   roll_to_the_end(tab)
   tab.click("How to play")
   wait_for_results()
@@ -307,13 +292,12 @@ test "the results wait for a player who has gone to the puzzles" {
 
 test "random use never breaks the page" {
   set_time_limit(120s)
-  tab = open_tab("/")
-  tab.set_frame_rate(10)
+  tab = opened()
   tab.run_random_steps(60)
 }
 
 test "the second fruit has 1.21 seconds at its fork, and the rim counts them down" {
-  tab = started()
+  tab = started(:mixed, :on_the_clock)
   tab.set_frame_rate(60)
   make_moves(tab, ". .")
   wait(500ms)
@@ -364,7 +348,7 @@ test "it's in view with three digits in the captions and five fruit waiting, too
   (width, height) = each((320, 640), (568, 280), (700, 800), (830, 800), (960, 600), (1150, 600))
 
   // This brings 888 to the top of a kink, which has the longest advice.
-  tab = with_list("300 700 500 888 1 2 3 4 5", is_practice: each(true, false))
+  tab = set_up(:typed("300 700 500 888 1 2 3 4 5"), each(Pace.all))
   tab.resize(width, height)
   tab.click("Start")
   make_moves(tab, ". .. ... .")

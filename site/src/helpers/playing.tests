@@ -1,15 +1,5 @@
-// Helpers for page tests, which begin a game and play it.
-import test_tabs { BrowserTab, css, open_tab, wait }
-
-// The first screen, with this list in the box for your numbers.
-pub fn with_list(list: Str, is_practice: Bool = true) -> BrowserTab {
-  tab = open_tab("/")
-  tab.set_frame_rate(10)
-  tab.click(css("#own"))
-  tab.paste(css("#numbers"), list)
-  if is_practice { tab.click("Practice with no clock") }
-  tab
-}
+// Helpers for page tests, which play a game that has begun.
+import test_tabs { BrowserTab, wait }
 
 // Types this in Next number, and presses Enter.
 pub fn add_number(tab: BrowserTab, typed: Str) {
@@ -45,6 +35,9 @@ pub fn press_keys(tab: BrowserTab, moves: Str) {
     if move == 'U' { tab.press("u") }
   }
 }
+
+// The moves that solve the last puzzle in par, once its first fruit is at the top fork.
+pub const puzzle_8_solution = "..R. ..R.R. ..R.. ..R.. .... ...R."
 
 // The moves that hang 63 climbing fruit, with a word for each fruit.
 const perfect_climb = """

@@ -1,6 +1,7 @@
-import test_tabs { BrowserTab, css, open_tab, wait }
-import ../helpers/playing { climb, make_moves, with_list }
+import test_tabs { BrowserTab, css, wait }
+import ../helpers/playing { climb, make_moves }
 import ../helpers/reading { text_of }
+import ../helpers/starting { counting, opened, set_up, start_puzzle }
 
 with test_tabs
 
@@ -21,8 +22,7 @@ fn expect_clear_badges(tab: BrowserTab) {
 test "the depths hide neither 30 nor 70 below 50, on a short phone or a laptop" {
   set_time_limit(120s)
   (width, height) = each((375, 553), (375, 460), (320, 568), (667, 300), (1280, 800))
-  tab = open_tab("/?numbers=50,30,70,20")
-  tab.set_frame_rate(10)
+  tab = opened("/?numbers=50,30,70,20")
   tab.resize(width, height)
   tab.click("Start")
   wait(2s)
@@ -36,12 +36,9 @@ test "the depths hide neither 30 nor 70 below 50, on a short phone or a laptop" 
 
 test "on a short phone, the depths hide no fruit at any stop of puzzle 7" {
   set_time_limit(120s)
-  tab = open_tab("/")
-  tab.set_frame_rate(10)
+  tab = opened()
   tab.resize(375, 553)
-  tab.click("Puzzles")
-  tab.click(css("#puzzle-7"))
-  wait(1.5s)
+  start_puzzle(tab, 7)
   expect text_of(tab, "#event, .depth") == "3|3|59 is more than 45, so it goes right."
 
   // Each word leads to the next stop. Two rolls bring a new fruit down to the top fork.
@@ -55,7 +52,7 @@ test "on a short phone, the depths hide no fruit at any stop of puzzle 7" {
 
 test "in a crowded tree, badges that have had to rise are tied to their own fork" {
   set_time_limit(5m)
-  tab = with_list(List.filled_by(32, i => "{i + 1}").join(" "))
+  tab = set_up(counting(1, 32), :in_practice)
   tab.resize(320, 460)
   tab.click("Start")
   climb(tab, 0, 31)

@@ -1,22 +1,11 @@
-import test_tabs { BoundingBox, BrowserTab, css, open_tab, wait }
-import ../helpers/playing { finish, make_moves, press_keys }
+import test_tabs { BoundingBox, BrowserTab, css, wait }
+import ../helpers/playing { finish, press_keys }
 import ../helpers/reading { drawn_levels, waiting }
+import ../helpers/starting { Pace, started }
 
 with test_tabs
 
 type Device = mouse | finger
-
-// A climbing game, paused with its third fruit at the top fork.
-fn paused(is_practice: Bool = false) -> BrowserTab {
-  tab = open_tab("/")
-  tab.set_frame_rate(10)
-  tab.click(css("#climbing"))
-  if is_practice { tab.click("Practice with no clock") }
-  tab.click("Start")
-  make_moves(tab, ". .. .")
-  tab.press("p")
-  tab
-}
 
 // Presses one point of the window twice, whatever has come to be there by the second time.
 fn press_twice(tab: BrowserTab, device: Device, x: F64, y: F64) {
@@ -37,7 +26,8 @@ fn press_twice(tab: BrowserTab, device: Device, x: F64, y: F64) {
 
 test "a double click or tap on Resume resumes the game, and rotates nothing" {
   set_time_limit(120s)
-  tab = paused()
+  tab = started(:climbing, :on_the_clock, moves: ". .. .")
+  tab.press("p")
   resume = tab.bounding_box("Resume")
   press_twice(tab, each(Device.all), resume.x + 20.0, resume.y + 20.0)
   expect not tab.is_visible("Paused") and drawn_levels(tab) == [1, 2]
@@ -45,7 +35,8 @@ test "a double click or tap on Resume resumes the game, and rotates nothing" {
 
 test "a double click or tap rotates nothing when the board scrolls Rotate under it" {
   set_time_limit(120s)
-  tab = paused()
+  tab = started(:climbing, :on_the_clock, moves: ". .. .")
+  tab.press("p")
   tab.resize(520, 380)
   tab.hover(css("h1"))
   resume = tab.bounding_box("Resume")
@@ -72,7 +63,9 @@ type Place = card_on_the_clock | card_in_practice | card_beside_the_board | help
 
 // Presses a button there, and brings a fruit to an uneven fork before any time has passed.
 fn just_pressed(place: Place, device: Device) -> BrowserTab {
-  tab = paused(is_practice: place == :card_in_practice)
+  pace: Pace = if place == :card_in_practice { :in_practice } else { :on_the_clock }
+  tab = started(:climbing, pace, moves: ". .. .")
+  tab.press("p")
   match place {
     :card_on_the_clock | :card_in_practice => press_with(tab, device, "Resume")
     :card_beside_the_board => {
@@ -128,7 +121,8 @@ test "Space and Rotate work at once after a click on Resume" {
 
 test "the picture works at once after a key on Resume, or a click on Rotate" {
   set_time_limit(120s)
-  tab = paused()
+  tab = started(:climbing, :on_the_clock, moves: ". .. .")
+  tab.press("p")
   tab.press_in("Resume", "enter")
   expect picture_rotates(tab, :mouse)
   tab.click("Rotate")
@@ -137,8 +131,7 @@ test "the picture works at once after a key on Resume, or a click on Rotate" {
 
 test "a double click or tap on Add brings the board into view, and does nothing there" {
   set_time_limit(120s)
-  tab = paused(is_practice: true)
-  tab.press("p")
+  tab = started(:climbing, :in_practice, moves: ". .. .")
   tab.resize(390, 700)
   tab.type("Next number", "0")
   tab.hover("Add")

@@ -1,18 +1,12 @@
 // The cards that end a puzzle or a game.
-import test_tabs { BrowserTab, css, open_tab, wait }
-import ../helpers/playing { finish, make_moves }
+import test_tabs { BrowserTab, css, wait }
+import ../helpers/playing { finish, make_moves, puzzle_8_solution }
 import ../helpers/reading { hanging }
+import ../helpers/starting { opened, start_puzzle }
 
 with test_tabs
 
 const phones: List<(Int, Int)> = [(360, 640), (375, 553), (667, 300)]
-
-fn opened(address: Str, width: Int, height: Int) -> BrowserTab {
-  tab = open_tab(address)
-  tab.set_frame_rate(10)
-  tab.resize(width, height)
-  tab
-}
 
 // The card that ends a game or a puzzle is in the window with the whole picture and any Undo, and
 // covers no fruit, nor any of the board's words or controls.
@@ -33,10 +27,10 @@ fn expect_clear_ending(tab: BrowserTab, width: Int, height: Int) {
 test "on a phone, all of a solved puzzle can be seen beside its card" {
   set_time_limit(120s)
   (width, height) = each(phones)
-  tab = opened("/", width, height)
-  tab.click("Puzzles")
-  tab.click(css("#puzzle-8"))
-  make_moves(tab, "...R. ..R.R. ..R.. ..R.. .... ...R.")
+  tab = opened()
+  tab.resize(width, height)
+  start_puzzle(tab, 8)
+  make_moves(tab, puzzle_8_solution)
   expect hanging(tab).size == 15 and tab.is_visible("Solved in par! ★")
   expect tab.is_focused("Back to the first") and tab.is_enabled("Undo")
   expect_clear_ending(tab, width, height)
@@ -45,7 +39,8 @@ test "on a phone, all of a solved puzzle can be seen beside its card" {
 test "so can a lost one, though the board hadn't been scrolled to" {
   set_time_limit(120s)
   (width, height) = each(phones)
-  tab = opened("/", width, height)
+  tab = opened()
+  tab.resize(width, height)
   tab.click("Puzzles")
   tab.focus("Mute")
   make_moves(tab, "....")
@@ -57,7 +52,8 @@ test "so can a lost one, though the board hadn't been scrolled to" {
 test "so can a game in which every fruit was hung" {
   set_time_limit(120s)
   (width, height) = each(phones)
-  tab = opened("/?numbers=10,20,30", width, height)
+  tab = opened("/?numbers=10,20,30")
+  tab.resize(width, height)
   tab.click("Start")
   finish(tab)
   tab.click("Close")
@@ -75,17 +71,17 @@ const windows: List<(Int, Int)> = [
 type Ending = in_par | over_par | puzzle_lost | all_hung | lost_in_practice | lost_on_the_clock
 
 fn ended(ending: Ending) -> BrowserTab {
-  tab = opened(if ending == :all_hung { "/?numbers=500,300,700" } else { "/" }, 1280, 800)
+  tab = opened(if ending == :all_hung { "/?numbers=500,300,700" } else { "/" })
+  tab.resize(1280, 800)
   puzzle = match ending {
-    :in_par => some((8, "...R. ..R.R. ..R.. ..R.. .... ...R."))
-    :over_par => some((3, ". RR.R. .R.."))
-    :puzzle_lost => some((1, "...."))
+    :in_par => some((8, puzzle_8_solution))
+    :over_par => some((3, "RR.R. .R.."))
+    :puzzle_lost => some((1, "..."))
     :all_hung | :lost_in_practice | :lost_on_the_clock => none
   }
 
   if puzzle is some((number, moves)) {
-    tab.click("Puzzles")
-    tab.click(css("#puzzle-{number}"))
+    start_puzzle(tab, number)
     make_moves(tab, moves)
     return tab
   }

@@ -1,26 +1,14 @@
 import test_tabs { BoundingBox, BrowserTab, css, open_tab, wait }
-import ../helpers/playing {
-  climb, finish, make_moves, roll_to_the_end, wait_for_results, with_list,
-}
+import ../helpers/playing { climb, finish, make_moves, roll_to_the_end, wait_for_results }
 import ../helpers/reading { drawn_levels, falling, hanging, numbers_in, text_of }
+import ../helpers/starting { Pace, counting, opened, started }
 import ../rules/model { stages }
 
 with test_tabs
 
-// A climbing or zigzag crop grows the same shapes whatever its numbers are.
-fn started(crop: Str, is_practice: Bool) -> BrowserTab {
-  tab = open_tab("/")
-  tab.set_frame_rate(10)
-  tab.click(css("#{crop}"))
-  if is_practice { tab.click("Practice with no clock") }
-  tab.click("Start")
-  tab
-}
-
 test "a short climbing game, read back from the board, the rival and the results" {
   set_time_limit(120s)
-  tab = started("climbing", true)
-  make_moves(tab, ". .. ... .")
+  tab = started(:climbing, :in_practice, moves: ". .. ... .")
   wait(5s)
   expect drawn_levels(tab) == [1, 2, 3]
   expect text_of(tab, ".depth") == "0|2↑" and text_of(tab, "#depth") == "3 of 6"
@@ -50,7 +38,7 @@ test "a short climbing game, read back from the board, the rival and the results
 
 test "a zigzag's results show the rival's double rotations, and how long it lasts" {
   set_time_limit(120s)
-  tab = started("zigzag", true)
+  tab = started(:zigzag, :in_practice)
   finish(tab)
   expect text_of(tab, ".results .score") == "Lasts for 6 fruit|Lasts for 23 fruit|Lasts for 6 fruit"
   expect text_of(tab, "#balanced .detail") == "4 deep, after 5 rotations"
@@ -61,7 +49,7 @@ test "a zigzag's results show the rival's double rotations, and how long it last
 
 test "the rival's card gives its working for the last fruit, and the results give each rotation" {
   set_time_limit(120s)
-  tab = started("climbing", true)
+  tab = started(:climbing, :in_practice)
   expect tab.count(css("#rival .working")) == 0
   make_moves(tab, ". .. ...")
   [a, _, c] = hanging(tab) else panic("three fruit are hanging")
@@ -82,7 +70,7 @@ test "the rival's card gives its working for the last fruit, and the results giv
 
 test "on a phone, the rival's card comes straight after the board" {
   set_time_limit(120s)
-  tab = started("climbing", true)
+  tab = started(:climbing, :in_practice)
   tab.resize(390, 800)
   if each(false, true) { roll_to_the_end(tab) }
   board = tab.bounding_box(css("#board"))
@@ -109,7 +97,7 @@ fn expect_clear_numbers(tab: BrowserTab) {
 
 test "a perfect climbing game puts the rival out at its 33rd fruit, and goes on to beat it" {
   set_time_limit(10m)
-  tab = started("climbing", true)
+  tab = started(:climbing, :in_practice)
   climb(tab, 0, 32)
   expect text_of(tab, "#score") == "32" and tab.count(css("#rival .out")) == 0
   climb(tab, 32, 33)
@@ -131,15 +119,9 @@ test "a perfect climbing game puts the rival out at its 33rd fruit, and goes on 
   expect text_of(tab, ".buried") == "57 more below the floor"
 }
 
-fn started_with_range(first: Int, last: Int) -> BrowserTab {
-  tab = with_list(List.filled_by(last - first + 1, i => "{first + i}").join(","))
-  tab.click("Start")
-  tab
-}
-
 test "the rival gives its working once it's out, and Undo brings it back in" {
   set_time_limit(10m)
-  tab = started_with_range(1, 40)
+  tab = started(counting(1, 40), :in_practice)
   climb(tab, 0, 33)
   expect text_of(tab, "#score, #rival .out, #rival .working")
     == "33|It's out! It lasted for 32 fruit.|33 unbalanced 31: rotated 31 left."
@@ -154,7 +136,7 @@ test "the rival gives its working once it's out, and Undo brings it back in" {
 
 test "the longest list of the widest numbers stands clear on a phone, and has all its working" {
   set_time_limit(10m)
-  tab = started_with_range(936, 999)
+  tab = started(counting(936, 999), :in_practice)
   climb(tab, 0, 63)
   tab.resize(360, 800)
   wait(1s)
@@ -168,7 +150,7 @@ test "the longest list of the widest numbers stands clear on a phone, and has al
 
 test "on a phone, the results open at the verdict, and their numbers can be read" {
   set_time_limit(5m)
-  tab = started("climbing", true)
+  tab = started(:climbing, :in_practice)
   tab.resize(390, 800)
   (tended, last_moves, count) = each((27, "..R", 29), (29, "", 31))
 
@@ -194,7 +176,7 @@ test "on a phone, the results open at the verdict, and their numbers can be read
 test "the help and the results each say what puts the rival out" {
   set_time_limit(120s)
   rule = "fruit on the floor puts the rival out before it can balance."
-  tab = started("climbing", true)
+  tab = started(:climbing, :in_practice)
   roll_to_the_end(tab)
   tab.click("How to play")
   expect tab.has_text(css(".help"), rule)
@@ -207,7 +189,7 @@ test "the help and the results each say what puts the rival out" {
 
 test "the other trees get a mixed crop's numbers in the order that they fell" {
   set_time_limit(120s)
-  tab = started("mixed", true)
+  tab = started(:mixed, :in_practice)
   var fallen = List<Int>()
   while tab.is_enabled("Roll on") {
     if not fallen.is_empty() {
@@ -234,9 +216,9 @@ test "the other trees get a mixed crop's numbers in the order that they fell" {
 
 test "the speed shows on the clock and not in practice, whatever is chosen for the next game" {
   set_time_limit(120s)
-  (is_practice, speed) = each((false, "1.3×"), (true, ""))
-  tab = started("climbing", is_practice)
-  expect tab.is_visible("Speed") == not is_practice
+  (pace, speed) = each((Pace.on_the_clock, "1.3×"), (Pace.in_practice, ""))
+  tab = started(:climbing, pace)
+  expect tab.is_visible("Speed") == (pace == :on_the_clock)
   make_moves(tab, ". .. ... .R")
   roll_to_the_end(tab)
   tab.click("Practice with no clock")
@@ -245,7 +227,7 @@ test "the speed shows on the clock and not in practice, whatever is chosen for t
 
 test "each crop keeps its best score, through a worse game and a reload" {
   set_time_limit(120s)
-  tab = started("zigzag", false)
+  tab = started(:zigzag, :on_the_clock)
   finish(tab)
   tab.click("New numbers")
   make_moves(tab, ". ..")
@@ -256,7 +238,7 @@ test "each crop keeps its best score, through a worse game and a reload" {
 }
 
 test "a score that the clock alone reaches is saved too" {
-  tab = started("climbing", false)
+  tab = started(:climbing, :on_the_clock)
   wait(3.5s)
   expect text_of(tab, "#score") == "2"
   tab.reload()
@@ -265,7 +247,7 @@ test "a score that the clock alone reaches is saved too" {
 
 test "new numbers are different ones, of the same crop" {
   set_time_limit(120s)
-  tab = started("zigzag", false)
+  tab = started(:zigzag, :on_the_clock)
   finish(tab)
   first = hanging(tab)
   tab.click("New numbers")
@@ -275,7 +257,7 @@ test "new numbers are different ones, of the same crop" {
 }
 
 test "two tabs that play at once both keep their scores" {
-  (first, second) = (started("climbing", false), started("zigzag", false))
+  (first, second) = (started(:climbing, :on_the_clock), started(:zigzag, :on_the_clock))
   make_moves(first, ". ..")
   make_moves(second, ". .. ...")
   expect text_of(open_tab("/"), ".record") == "Best 2|Best 3"
@@ -283,7 +265,7 @@ test "two tabs that play at once both keep their scores" {
 
 test "choosing another crop as a game ends brings up no results" {
   set_time_limit(120s)
-  tab = started("climbing", false)
+  tab = started(:climbing, :on_the_clock)
   roll_to_the_end(tab)
   tab.click(css("#mixed"))
   wait(3s)
@@ -299,7 +281,7 @@ fn tab_out_of_the_window(tab: BrowserTab, last_control: Str) {
 }
 
 test "a timed game pauses each time its window loses the focus, though it's still in view" {
-  tab = started("climbing", false)
+  tab = started(:climbing, :on_the_clock)
   for moves in [". ..", "..."] {
     make_moves(tab, moves)
     before = (hanging(tab), text_of(tab, "#event"))
@@ -311,7 +293,7 @@ test "a timed game pauses each time its window loses the focus, though it's stil
 }
 
 test "practice has no clock to stop, so it doesn't pause when its player looks away" {
-  tab = started("climbing", true)
+  tab = started(:climbing, :in_practice)
   tab_out_of_the_window(tab, "Add")
   tab.hide()
   tab.show()
@@ -343,7 +325,7 @@ fn make_gesture(tab: BrowserTab, gesture: Gesture) {
 
 test "with no clock, a click or a tap on the picture rotates once, and no other gesture does" {
   set_time_limit(120s)
-  tab = started("climbing", true)
+  tab = started(:climbing, :in_practice)
   tab.resize(390, 700)
   make_moves(tab, ". .. .")
   gesture = each(Gesture.all)
@@ -353,7 +335,7 @@ test "with no clock, a click or a tap on the picture rotates once, and no other 
 }
 
 test "on the clock, a finger rotates as soon as it lands, and can't scroll the board away" {
-  tab = started("climbing", false)
+  tab = started(:climbing, :on_the_clock)
   tab.resize(390, 700)
   make_moves(tab, ". .. .")
   before = tab.bounding_box(css("#board"))
@@ -366,8 +348,7 @@ test "on the clock, a finger rotates as soon as it lands, and can't scroll the b
 }
 
 test "on a phone that's held sideways, the top fork is in view" {
-  tab = open_tab("/")
-  tab.set_frame_rate(10)
+  tab = opened()
   tab.resize(667, 320)
   tab.click("Start")
   make_moves(tab, ". .")

@@ -1,17 +1,9 @@
-import test_tabs { BrowserTab, css, open_tab, wait }
-import ../helpers/playing { make_moves }
+import test_tabs { BrowserTab, css, wait }
+import ../helpers/playing { make_moves, puzzle_8_solution }
 import ../helpers/reading { drawn_levels, drawn_parents, hanging, text_of }
+import ../helpers/starting { opened, start_puzzle, started }
 
 with test_tabs
-
-fn opened(number: Int) -> BrowserTab {
-  tab = open_tab("/")
-  tab.set_frame_rate(10)
-  tab.click("Puzzles")
-  tab.click(css("#puzzle-{number}"))
-  wait(1.5s)
-  tab
-}
 
 // The numbers of the hanging fruit that have this mark centered on them.
 fn marked(tab: BrowserTab, mark: Str) -> List<Int> {
@@ -29,7 +21,8 @@ fn marked(tab: BrowserTab, mark: Str) -> List<Int> {
 }
 
 test "the kink is straightened by one fruit and lifted by the next" {
-  tab = opened(3)
+  tab = opened()
+  start_puzzle(tab, 3)
   expect hanging(tab) == [30, 50, 70] and drawn_levels(tab) == [2, 3, 1]
   expect marked(tab, ".spotlight") == [70] and marked(tab, ".ring.elbow") == [30]
   expect tab.count(css(".route.doomed .trail")) == 4
@@ -50,14 +43,16 @@ test "the kink is straightened by one fruit and lifted by the next" {
 }
 
 test "an even fork stays as it is" {
-  tab = opened(2)
+  tab = opened()
+  start_puzzle(tab, 2)
   make_moves(tab, "R")
   expect drawn_levels(tab) == [3, 2, 1, 2, 3] and text_of(tab, "#rotations") == "0"
 }
 
 test "35 loses the ring that would have saved 5, once 5 has passed it" {
   set_time_limit(120s)
-  tab = opened(2)
+  tab = opened()
+  start_puzzle(tab, 2)
   for fork in [50, 35] {
     expect marked(tab, ".spotlight") == [fork] and marked(tab, ".ring") == [35]
     make_moves(tab, ".")
@@ -68,7 +63,8 @@ test "35 loses the ring that would have saved 5, once 5 has passed it" {
 
 test "a fork that has been passed keeps a ring only if a rotation would shorten its branch" {
   set_time_limit(120s)
-  tab = opened(1)
+  tab = opened()
+  start_puzzle(tab, 1)
   for fork in [20, 40] {
     expect marked(tab, ".spotlight") == [fork] and marked(tab, ".ring") == [20, 40]
     make_moves(tab, ".")
@@ -78,7 +74,8 @@ test "a fork that has been passed keeps a ring only if a rotation would shorten 
 }
 
 test "Roll on lights each fork of the marked route in turn, and rotates none" {
-  tab = opened(7)
+  tab = opened()
+  start_puzzle(tab, 7)
 
   // A trail runs along the branch to each of these four forks, and one more goes to the bud.
   expect tab.count(css(".trail")) == 5
@@ -92,7 +89,8 @@ test "Roll on lights each fork of the marked route in turn, and rotates none" {
 }
 
 test "Start over puts back the puzzle that's open" {
-  tab = opened(3)
+  tab = opened()
+  start_puzzle(tab, 3)
   make_moves(tab, ".R.")
   expect hanging(tab) == [30, 50, 60, 70]
   tab.click("Start over")
@@ -102,7 +100,8 @@ test "Start over puts back the puzzle that's open" {
 
 test "Undo takes back a loss, a rotation and a solution, but not the star" {
   set_time_limit(120s)
-  tab = opened(1)
+  tab = opened()
+  start_puzzle(tab, 1)
   make_moves(tab, "...")
   expect text_of(tab, "#event") == "80 touched the floor."
   tab.click("Undo")
@@ -127,8 +126,9 @@ test "Undo takes back a loss, a rotation and a solution, but not the star" {
 
 test "the last puzzle ends in a full tree, and leads back to the first" {
   set_time_limit(120s)
-  tab = opened(8)
-  make_moves(tab, "..R. ..R.R. ..R.. ..R.. .... ...R.")
+  tab = opened()
+  start_puzzle(tab, 8)
+  make_moves(tab, puzzle_8_solution)
   expect drawn_levels(tab) == [4, 3, 4, 2, 4, 3, 4, 1, 4, 3, 4, 2, 4, 3, 4]
   expect tab.is_visible("Solved in par! ★")
   tab.click("Back to the first")
@@ -137,7 +137,8 @@ test "the last puzzle ends in a full tree, and leads back to the first" {
 
 test "a failed puzzle isn't recorded, and the best solution is the one that's kept" {
   set_time_limit(120s)
-  tab = opened(1)
+  tab = opened()
+  start_puzzle(tab, 1)
   make_moves(tab, "...")
   expect text_of(tab, "#event") == "80 touched the floor." and tab.count(css(".record")) == 0
   tab.click("Try again")
@@ -155,10 +156,7 @@ test "a failed puzzle isn't recorded, and the best solution is the one that's ke
 }
 
 test "a game waits, untouched, while its player visits the puzzles" {
-  tab = open_tab("/")
-  tab.set_frame_rate(10)
-  tab.click("Start")
-  make_moves(tab, ". .. .")
+  tab = started(:mixed, :on_the_clock, moves: ". .. .")
   before = (hanging(tab), drawn_levels(tab))
   tab.click("Puzzles")
   wait(3s)
@@ -170,7 +168,8 @@ test "a game waits, untouched, while its player visits the puzzles" {
 }
 
 test "on a small phone, a chosen puzzle comes into view with all of its numbers" {
-  tab = opened(1)
+  tab = opened()
+  start_puzzle(tab, 1)
   tab.resize(320, 640)
   tab.click(css("#puzzle-8"))
   wait(1s)
@@ -180,7 +179,8 @@ test "on a small phone, a chosen puzzle comes into view with all of its numbers"
 }
 
 test "each branch runs from a fruit's parent down to that fruit" {
-  tab = opened(3)
+  tab = opened()
+  start_puzzle(tab, 3)
   fruit = tab.bounding_boxes(css(".hanging .skin"))
   branches = tab.bounding_boxes(css(".branch"))
 
@@ -193,7 +193,8 @@ test "each branch runs from a fruit's parent down to that fruit" {
 }
 
 test "the branches change hands in a rotation low in the tree, and a new one grows" {
-  tab = opened(7)
+  tab = opened()
+  start_puzzle(tab, 7)
   expect hanging(tab) == [15, 25, 31, 45, 51, 55, 69, 87]
   expect drawn_parents(tab) == [31, 15, 45, none, 55, 45, 87, 55]
 
@@ -206,7 +207,8 @@ test "the branches change hands in a rotation low in the tree, and a new one gro
 }
 
 test "on a phone, a swipe toward the list of puzzles costs no rotation" {
-  tab = opened(1)
+  tab = opened()
+  start_puzzle(tab, 1)
   tab.resize(390, 700)
   wait(400ms)
   tab.finger_down(css(".window"), 100.0, 300.0)

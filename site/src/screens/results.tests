@@ -1,21 +1,14 @@
-import test_tabs { BrowserTab, css }
-import ../helpers/playing { climb, finish, press_keys, wait_for_results, with_list }
+import test_tabs { css }
+import ../helpers/playing { climb, finish, wait_for_results }
 import ../helpers/reading { numbers_in, text_of }
+import ../helpers/starting { counting, started }
 
 with test_tabs
 
-// The results of these moves, and then of rolling on to the end.
-fn finished(list: Str, moves: Str = "") -> BrowserTab {
-  tab = with_list(list)
-  tab.click("Start")
-  press_keys(tab, moves)
-  finish(tab)
-  tab
-}
-
 test "when every number hangs, nothing says that the player touched the floor" {
   set_time_limit(120s)
-  tab = finished("40, 20, 10, 60, 50, 70, 30")
+  tab = started(:typed("40, 20, 10, 60, 50, 70, 30"), :in_practice)
+  finish(tab)
   expect text_of(tab, ".results h2") == "Shallower than the rival!"
   expect numbers_in(tab, ".results strong") == [7, 7, 7]
   expect text_of(tab, ".results .detail")
@@ -28,7 +21,8 @@ test "when every number hangs, nothing says that the player touched the floor" {
 
 test "a last number that attaches on the floor has touched it" {
   set_time_limit(120s)
-  tab = finished("1, 2, 3, 4, 5, 6, 7")
+  tab = started(:typed("1, 2, 3, 4, 5, 6, 7"), :in_practice)
+  finish(tab)
   expect text_of(tab, ".results h2") == "Just as nature would have had it"
   expect numbers_in(tab, ".results strong") == [6, 7, 6]
   expect tab.has_text(css(".results"), "touch") and tab.count(css(".touched")) == 3
@@ -46,15 +40,15 @@ test "two of the four verdicts explain that the rival can't always be matched" {
     ("10 20 30", "", "All hung, but the rival is shallower", true),
   )
 
-  tab = finished(list, moves: moves)
+  tab = started(:typed(list), :in_practice, moves: moves)
+  finish(tab)
   expect text_of(tab, ".results h2") == verdict
   expect tab.has_text(css(".results"), "The rival rotates after a fruit attaches") == explains
 }
 
 test "on a phone, three digits fit their fruit in the results, in type of at least 8 pixels" {
   set_time_limit(5m)
-  tab = with_list(List.filled_by(31, i => "{880 + i}").join(","))
-  tab.click("Start")
+  tab = started(counting(880, 910), :in_practice)
   climb(tab, 0, 31)
   tab.resize(390, 800)
   wait_for_results()

@@ -1,13 +1,13 @@
-import test_tabs { BrowserTab, css, open_tab, wait }
-import ../helpers/playing { make_moves, roll_to_the_end, wait_for_results, with_list }
+import test_tabs { css, wait }
+import ../helpers/playing { finish, make_moves, roll_to_the_end, wait_for_results }
 import ../helpers/reading { drawn_levels, falling, hanging, text_of }
+import ../helpers/starting { started }
 
 with test_tabs
 
 test "Undo takes back the move that ended a game, and the next ending has fresh results" {
   set_time_limit(120s)
-  tab = with_list("10, 20, 30")
-  tab.click("Start")
+  tab = started(:typed("10, 20, 30"), :in_practice)
   wait(2s)
   expect text_of(tab, "#event") == "20 is more than 10, so it goes right."
   expect tab.is_disabled("Undo")
@@ -37,20 +37,10 @@ test "Undo takes back the move that ended a game, and the next ending has fresh 
   expect tab.is_disabled("Undo") and text_of(tab, "#score") == "0"
 }
 
-fn just_lost(on_the_clock: Bool) -> BrowserTab {
-  tab = open_tab("/")
-  tab.set_frame_rate(10)
-  tab.click(css("#climbing"))
-  if not on_the_clock { tab.click("Practice with no clock") }
-  tab.click("Start")
-  roll_to_the_end(tab)
-  tab
-}
-
 test "a game begun on the clock has no Undo, even once practice is turned on" {
   set_time_limit(120s)
-  tab = just_lost(true)
-  wait_for_results()
+  tab = started(:climbing, :on_the_clock)
+  finish(tab)
   tab.click("Close")
   tab.click("Practice with no clock")
   make_moves(tab, "U")
@@ -59,7 +49,8 @@ test "a game begun on the clock has no Undo, even once practice is turned on" {
 
 test "Undo before the results open keeps them shut, and the fruit waits at its last fork" {
   set_time_limit(120s)
-  tab = just_lost(false)
+  tab = started(:climbing, :in_practice)
+  roll_to_the_end(tab)
   wait(1s)
   [_, _, _, _, _, sixth, seventh] = hanging(tab) else panic("seven fruit are hanging")
   if each(true, false) { tab.press("u") } else { tab.click("Undo") }
@@ -72,7 +63,8 @@ test "Undo before the results open keeps them shut, and the fruit waits at its l
 
 test "U does nothing behind a dialog, even after a click beside it" {
   set_time_limit(120s)
-  tab = just_lost(false)
+  tab = started(:climbing, :in_practice)
+  roll_to_the_end(tab)
   if each(true, false) {
     tab.click("How to play")
   } else {
@@ -88,9 +80,7 @@ test "U does nothing behind a dialog, even after a click beside it" {
 
 test "Undo waits out a pause, and the keys still work once it has disabled itself" {
   set_time_limit(120s)
-  tab = with_list("10, 20, 30")
-  tab.click("Start")
-  make_moves(tab, ". ..")
+  tab = started(:typed("10, 20, 30"), :in_practice, moves: ". ..")
   tab.press("p")
   make_moves(tab, "U")
   expect tab.is_disabled("Undo") and hanging(tab) == [10, 20]

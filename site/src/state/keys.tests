@@ -1,6 +1,7 @@
 import test_tabs { BrowserTab, css, open_blank_tab, wait }
-import ../helpers/playing { add_number, finish, make_moves, press_keys, with_list }
+import ../helpers/playing { add_number, finish, make_moves, press_keys }
 import ../helpers/reading { drawn_levels, hanging, text_of, waiting }
+import ../helpers/starting { started }
 
 with test_tabs
 
@@ -10,17 +11,9 @@ fn enter_twice(tab: BrowserTab) {
   tab.press("enter")
 }
 
-// Practice, with 30 at 10.
-fn started() -> BrowserTab {
-  tab = with_list("10, 20, 30, 40")
-  tab.click("Start")
-  make_moves(tab, ". .. .")
-  tab
-}
-
 test "a second Enter after Add or Resume rotates nothing, while those on Rotate all count" {
   set_time_limit(120s)
-  tab = started()
+  tab = started(:typed("10, 20, 30, 40"), :in_practice, moves: ". .. .")
   tab.type("Next number", "7")
   enter_twice(tab)
   wait(500ms)
@@ -45,8 +38,7 @@ test "a second Enter after Add or Resume rotates nothing, while those on Rotate 
 
 test "a second Enter after the results' Close doesn't throw the exercise away" {
   set_time_limit(120s)
-  tab = with_list("10, 20, 30")
-  tab.click("Start")
+  tab = started(:typed("10, 20, 30"), :in_practice)
   finish(tab)
   tab.focus("Close")
   enter_twice(tab)
@@ -119,7 +111,7 @@ test "whichever control an Enter moves the focus from, a quick second one change
 }
 
 test "Enter works again 0.4 seconds after the first, however many have been dropped" {
-  tab = started()
+  tab = started(:typed("10, 20, 30, 40"), :in_practice, moves: ". .. .")
   tab.press("p")
   enter_twice(tab)
   wait(120ms)
@@ -132,7 +124,7 @@ test "Enter works again 0.4 seconds after the first, however many have been drop
 
 test "Enter works at once on a button that another key or a click brought the focus to" {
   set_time_limit(120s)
-  tab = started()
+  tab = started(:typed("10, 20, 30, 40"), :in_practice, moves: ". .. .")
   match each("tab", "space", "click") {
     "tab" => {
       add_number(tab, "7")

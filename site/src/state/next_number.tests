@@ -1,20 +1,13 @@
-import test_tabs { BrowserTab, css, open_tab, wait }
-import ../helpers/playing { add_number, climb, finish, make_moves, with_list }
+import test_tabs { BrowserTab, css, wait }
+import ../helpers/playing { add_number, climb, finish, make_moves }
 import ../helpers/reading { drawn_levels, falling, hanging, numbers_in, text_of, waiting }
+import ../helpers/starting { counting, set_up, started }
 
 with test_tabs
 
-// A practice game, with its second fruit at the first.
-fn started(list: Str) -> BrowserTab {
-  tab = with_list(list)
-  tab.click("Start")
-  make_moves(tab, ". .")
-  tab
-}
-
 test "an added number falls next on all three trees, and is replayed, but isn't in the list" {
   set_time_limit(120s)
-  tab = started("10, 20, 30")
+  tab = started(:typed("10, 20, 30"), :in_practice, moves: ". .")
   add_number(tab, "15")
   expect waiting(tab) == [15, 30] and tab.value("Next number") == "" and tab.is_focused("Rotate")
   expect text_of(tab, "#event") == "20 is more than 10, so it goes right."
@@ -35,7 +28,7 @@ test "an added number falls next on all three trees, and is replayed, but isn't 
 
 test "the last number to be added is the first to fall" {
   set_time_limit(120s)
-  tab = started("50, 30, 70")
+  tab = started(:typed("50, 30, 70"), :in_practice, moves: ". .")
   add_number(tab, " 020 ")
   tab.type("Next number", "80")
   tab.click("Add")
@@ -47,7 +40,7 @@ test "the last number to be added is the first to fall" {
 
 test "a number that's added behind the last fruit keeps the game going, until it's undone" {
   set_time_limit(120s)
-  tab = started("10, 20, 30")
+  tab = started(:typed("10, 20, 30"), :in_practice, moves: ". .")
   make_moves(tab, ". .R")
   add_number(tab, "5")
   make_moves(tab, "..")
@@ -63,7 +56,7 @@ test "a number that's added behind the last fruit keeps the game going, until it
 
 test "an added fruit can touch the floor, and then no more can be added" {
   set_time_limit(120s)
-  tab = started("1, 2, 3, 4, 5, 6")
+  tab = started(:typed("1, 2, 3, 4, 5, 6"), :in_practice, moves: ". .")
   make_moves(tab, ". ... .... ..... .")
   expect text_of(tab, "#event") == "6 is more than 1, so it goes right."
   add_number(tab, "999")
@@ -80,7 +73,7 @@ test "an added fruit can touch the floor, and then no more can be added" {
 
 test "an empty box does nothing, other text is refused whole, and typing works nothing" {
   set_time_limit(120s)
-  tab = started("10, 20, 30")
+  tab = started(:typed("10, 20, 30"), :in_practice, moves: ". .")
   for typed in ["", "x", "1000", "-3", "2.5", "4 5", "  "] {
     add_number(tab, typed)
     words = if typed.is_blank() { "" } else { "\"{typed}\" isn't a whole number from 0 to 999." }
@@ -98,7 +91,7 @@ test "an empty box does nothing, other text is refused whole, and typing works n
 
 test "editing the box or starting a game clears the message" {
   set_time_limit(120s)
-  tab = started("10, 20, 30")
+  tab = started(:typed("10, 20, 30"), :in_practice, moves: ". .")
   add_number(tab, "x")
   expect tab.attribute("Next number", "aria-invalid") == "true"
   if each(true, false) {
@@ -115,7 +108,7 @@ test "editing the box or starting a game clears the message" {
 
 test "a number that's hanging or falling is refused, and one that's waiting is brought forward" {
   set_time_limit(120s)
-  tab = started("10, 20, 30, 40, 50")
+  tab = started(:typed("10, 20, 30, 40, 50"), :in_practice, moves: ". .")
   for (typed, words) in [("010", "is already on the tree."), ("20", "is already falling.")] {
     add_number(tab, typed)
     expect text_of(tab, "#next-status") == "\"{typed}\" {words}"
@@ -135,7 +128,7 @@ test "a number that's hanging or falling is refused, and one that's waiting is b
 
 test "a message about a repeat goes when Undo puts that number back among the waiting" {
   set_time_limit(120s)
-  tab = started("10, 20, 30")
+  tab = started(:typed("10, 20, 30"), :in_practice, moves: ". .")
   make_moves(tab, ".")
   add_number(tab, "30")
   expect text_of(tab, "#next-status") == `"30" is already falling.`
@@ -145,12 +138,7 @@ test "a message about a repeat goes when Undo puts that number back among the wa
 
 test "a grown crop takes a number too, except in a pause, and the box fits a phone" {
   set_time_limit(120s)
-  tab = open_tab("/")
-  tab.set_frame_rate(10)
-  tab.click(css("#climbing"))
-  tab.click("Practice with no clock")
-  tab.click("Start")
-  make_moves(tab, ". .")
+  tab = started(:climbing, :in_practice, moves: ". .")
   third = waiting(tab)[0]
   add_number(tab, "0")
   make_moves(tab, ". ..")
@@ -171,7 +159,7 @@ test "a grown crop takes a number too, except in a pause, and the box fits a pho
 
 test "on a laptop, the box and its message are in view beside the board" {
   set_time_limit(120s)
-  tab = started("10, 20, 30")
+  tab = started(:typed("10, 20, 30"), :in_practice, moves: ". .")
   tab.resize(1280, 600)
   add_number(tab, "x")
   status = tab.bounding_box(css("#next-status"))
@@ -180,7 +168,7 @@ test "on a laptop, the box and its message are in view beside the board" {
 
 test "there's no box on the first screen, in a puzzle, or in a game begun on the clock" {
   set_time_limit(120s)
-  tab = with_list("1 2")
+  tab = set_up(:typed("1 2"), :in_practice)
   expect not tab.is_visible("Next number")
   tab.click("Start")
   expect tab.is_visible("Next number")
@@ -201,7 +189,7 @@ test "there's no box on the first screen, in a puzzle, or in a game begun on the
 
 test "adding the first number with three digits moves nothing on the tree" {
   set_time_limit(120s)
-  tab = with_list(List.filled_by(20, n => "{n}").join(" "))
+  tab = set_up(counting(0, 19), :in_practice)
   tab.resize(360, 800)
   tab.click("Start")
   climb(tab, 0, 8)
@@ -225,7 +213,7 @@ fn places(tab: BrowserTab) -> List<(F64, F64)> {
 
 test "an Enter that's held in the box doesn't go on to press Rotate" {
   set_time_limit(120s)
-  tab = started("10, 20, 30")
+  tab = started(:typed("10, 20, 30"), :in_practice, moves: ". .")
   make_moves(tab, ". .")
   tab.type("Next number", "5")
   tab.key_down("enter")

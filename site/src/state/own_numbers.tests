@@ -1,19 +1,20 @@
 import test_tabs { css, open_tab, wait }
-import ../helpers/playing { finish, make_moves, with_list }
+import ../helpers/playing { finish, make_moves }
 import ../helpers/reading { drawn_levels, falling, hanging, numbers_in, text_of, waiting }
+import ../helpers/starting { Pace, opened, set_up, started }
 
 with test_tabs
 
 test "typed numbers fall in order, with the same results on the clock, and set no best score" {
   set_time_limit(120s)
-  is_practice = each(true, false)
-  tab = with_list("", is_practice)
+  pace = each(Pace.all)
+  tab = set_up(:typed(""), pace)
   tab.type(css("#numbers"), " 300,100\n200 , 00 999,")
 
   // The demo goes on with numbers of its own.
   expect hanging(tab).size == 12 and hanging(tab).all(number => number < 100)
   tab.click("Start")
-  expect tab.is_visible("Speed") == not is_practice
+  expect tab.is_visible("Speed") == (pace == :on_the_clock)
   expect [falling(tab)] + waiting(tab) == [300, 100, 200, 0, 999]
   finish(tab)
   expect text_of(tab, ".results h2") == "As shallow as the rival!"
@@ -32,7 +33,7 @@ test "a bad list says why and disables Start, but another crop can still be play
     (List.filled_by(65, n => "{n}").join(" "), "This list has 65 numbers, and needs 2 to 64."),
   )
 
-  tab = with_list(typed)
+  tab = set_up(:typed(typed), :in_practice)
   expect text_of(tab, "#list-status") == message
   expect tab.is_disabled("Start") and tab.is_disabled("Copy link")
   tab.click(css("#mixed"))
@@ -42,7 +43,7 @@ test "a bad list says why and disables Start, but another crop can still be play
 
 test "Change numbers leads to the box, still filled, and the next game has the new list" {
   set_time_limit(120s)
-  tab = with_list("07, 8")
+  tab = set_up(:typed("07, 8"), :in_practice)
   tab.resize(390, 800)
   tab.click("Start")
   finish(tab)
@@ -58,8 +59,7 @@ test "Change numbers leads to the box, still filled, and the next game has the n
 
 test "typing after a game works nothing, and a list that it spoils can't be played again" {
   set_time_limit(120s)
-  tab = with_list("1 2")
-  tab.click("Start")
+  tab = started(:typed("1 2"), :in_practice)
   finish(tab)
   tab.click("Close")
   expect tab.is_enabled("Play again")
@@ -74,7 +74,7 @@ test "typing after a game works nothing, and a list that it spoils can't be play
 }
 
 test "a long item in a message doesn't widen a phone's page" {
-  tab = with_list("9".repeat(300))
+  tab = set_up(:typed("9".repeat(300)), :in_practice)
   tab.resize(360, 800)
   expect not tab.overflows_horizontally(css("html, .tile"))
 }
@@ -98,15 +98,14 @@ LockedClipboard is Copier {
 }
 
 test "Copy link says when the browser refuses" with Copier = LockedClipboard {} {
-  tab = with_list("1 2")
+  tab = set_up(:typed("1 2"), :in_practice)
   tab.click("Copy link")
   expect text_of(tab, "#copy-notice") == "The link couldn't be copied."
 }
 
 test "a linked exercise waits for Start, and can be worked through to the rival's very tree" {
   set_time_limit(120s)
-  tab = open_tab("/?numbers=10,20,30,40,50,25")
-  tab.set_frame_rate(10)
+  tab = opened("/?numbers=10,20,30,40,50,25")
   wait(2s)
   expect tab.attribute(css("#own"), "aria-pressed") == "true"
   expect tab.value(css("#numbers")) == "10,20,30,40,50,25"

@@ -1,19 +1,9 @@
-import test_tabs { BrowserTab, css, open_tab }
-import ../helpers/playing { add_number, finish, make_moves }
+import test_tabs { BrowserTab, css }
+import ../helpers/playing { add_number, finish }
 import ../helpers/reading { text_of }
+import ../helpers/starting { started }
 
 with test_tabs
-
-// Climbing in practice, with the second fruit at the first.
-fn practicing() -> BrowserTab {
-  tab = open_tab("/")
-  tab.set_frame_rate(10)
-  tab.click(css("#climbing"))
-  tab.click("Practice with no clock")
-  tab.click("Start")
-  make_moves(tab, ". .")
-  tab
-}
 
 // Finishes the practice game, and then plays the same numbers on the clock.
 fn replay_on_the_clock(tab: BrowserTab) {
@@ -28,7 +18,7 @@ fn replay_on_the_clock(tab: BrowserTab) {
 
 test "no replay of a game with added numbers sets a best score, but a new crop does" {
   set_time_limit(120s)
-  tab = practicing()
+  tab = started(:climbing, :in_practice, moves: ". .")
   for number in ["400", "600", "500"] { add_number(tab, number) }
   replay_on_the_clock(tab)
   expect text_of(tab, "#score") == "7" and tab.count(css(".record")) == 0
@@ -45,7 +35,7 @@ test "no replay of a game with added numbers sets a best score, but a new crop d
 
 test "a replay sets a best score if its Add was undone" {
   set_time_limit(120s)
-  tab = practicing()
+  tab = started(:climbing, :in_practice, moves: ". .")
   add_number(tab, "400")
   tab.click("Undo")
   replay_on_the_clock(tab)

@@ -1,5 +1,6 @@
-import test_tabs { BrowserTab, css, open_tab, wait }
-import ../helpers/playing { make_moves, roll_to_the_end, wait_for_results, with_list }
+import test_tabs { css, wait }
+import ../helpers/playing { make_moves, roll_to_the_end, wait_for_results }
+import ../helpers/starting { opened, start_puzzle, started }
 
 with test_tabs, Speaker = FakeSpeaker {}
 
@@ -10,19 +11,12 @@ FakeSpeaker is Speaker {
   fn silence(self) {}
 }
 
-fn opened(is_muted: Bool) -> BrowserTab {
-  tab = open_tab("/")
-  tab.set_frame_rate(10)
-  if is_muted { tab.click("Mute") }
-  tab
-}
-
 test "solving a puzzle starts notes, unless it's muted" {
   set_time_limit(120s)
   is_muted = each(true, false)
-  tab = opened(is_muted)
-  tab.click("Puzzles")
-  wait(1.5s)
+  tab = opened()
+  if is_muted { tab.click("Mute") }
+  start_puzzle(tab, 1)
   make_moves(tab, "R..")
   expect tab.is_visible("Solved in par! ★")
 
@@ -32,10 +26,7 @@ test "solving a puzzle starts notes, unless it's muted" {
 
 test "Mute silences a game that's under way, to its end, and the sound can be turned back on" {
   set_time_limit(120s)
-  tab = opened(false)
-  tab.click(css("#climbing"))
-  tab.click("Start")
-  make_moves(tab, ".")
+  tab = started(:climbing, :on_the_clock, moves: ".")
   expect Speaker.start_note.calls.size == 2
 
   tab.click("Mute")
@@ -52,11 +43,10 @@ test "Mute silences a game that's under way, to its end, and the sound can be tu
 
 test "Mute cuts off the rest of a tune, whether it's pressed in this tab or another" {
   set_time_limit(120s)
-  tab = opened(false)
+  tab = opened()
   is_elsewhere = each(false, true)
-  muter = if is_elsewhere { opened(false) } else { tab }
-  tab.click("Puzzles")
-  wait(1.5s)
+  muter = if is_elsewhere { opened() } else { tab }
+  start_puzzle(tab, 1)
   roll_to_the_end(tab)
   expect Speaker.start_note.calls.any(call => call.args.seconds_from_now > 0.4)
   expect Speaker.silence.calls.size == 0
@@ -69,8 +59,7 @@ test "Mute cuts off the rest of a tune, whether it's pressed in this tab or anot
 
 test "large numbers have notes in the usual range, and hanging them all ends on a rising tune" {
   set_time_limit(120s)
-  tab = with_list("999 500 0")
-  tab.click("Start")
+  tab = started(:typed("999 500 0"), :in_practice)
   roll_to_the_end(tab)
   notes = Speaker.start_note.calls.map(call => call.args.frequency)
   expect notes.all(frequency => 98.0 <= frequency <= 1046.5)
@@ -79,9 +68,7 @@ test "large numbers have notes in the usual range, and hanging them all ends on 
 
 test "Undo starts no note" {
   set_time_limit(120s)
-  tab = with_list("10 20 30 40")
-  tab.click("Start")
-  make_moves(tab, ". .. ... .R..")
+  tab = started(:typed("10 20 30 40"), :in_practice, moves: ". .. ... .R..")
   heard = Speaker.start_note.calls.size
   while tab.is_enabled("Undo") { tab.press("u") }
   expect tab.has_text(css("#event"), "20 is more than 10")
