@@ -1,7 +1,7 @@
 import test_tabs { BrowserTab, becomes_true, css, open_blank_tab, open_tab, wait }
-import ./helpers/playing { finish, make_moves, roll_to_the_end, wait_for_results }
+import ./helpers/playing { make_moves, roll_to_the_end, wait_for_results }
 import ./helpers/reading { drawn_levels, falling, hanging, numbers_in, text_of, waiting }
-import ./helpers/starting { Pace, opened, set_up, started }
+import ./helpers/starting { Pace, Scene, go_to, opened, set_up, started }
 
 with test_tabs
 
@@ -249,30 +249,12 @@ test "help that's opened as a game ends isn't covered by the results, which come
   expect tab.count(css("dialog")) == 0 and tab.is_focused("Rotate")
 }
 
-type Occasion = first_screen | playing | paused | just_ended | ended | in_a_puzzle
-
-fn opened_at(occasion: Occasion) -> BrowserTab {
-  tab = open_tab("/")
-  tab.set_frame_rate(4)
-  tab.click(css("#climbing"))
-  if occasion != :first_screen { tab.click("Start") }
-  match occasion {
-    :first_screen | :playing => {}
-    :paused => tab.click("Pause")
-    :just_ended => roll_to_the_end(tab)
-    :ended => {
-      finish(tab)
-      tab.click("Close")
-    }
-    :in_a_puzzle => tab.click("Puzzles")
-  }
-
-  tab
-}
-
 test "whenever the help is opened, it's the only dialog, and the game waits for it" {
   set_time_limit(120s)
-  tab = opened_at(each(Occasion.all))
+  tab = set_up(:climbing, :on_the_clock)
+
+  // A dialog covers the help's button.
+  go_to(tab, each(Scene.all.filter(scene => scene is not :help | :results)))
   tab.click("How to play")
   before = text_of(tab, "#score, #rotations")
   wait(3s)
@@ -282,7 +264,8 @@ test "whenever the help is opened, it's the only dialog, and the game waits for 
 
 test "the results wait for a player who has gone to the puzzles" {
   set_time_limit(120s)
-  tab = opened_at(:just_ended)
+  tab = started(:climbing, :on_the_clock)
+  roll_to_the_end(tab)
   tab.click("Puzzles")
   wait_for_results()
   expect tab.count(css(".results")) == 0

@@ -1,6 +1,6 @@
 // Helpers for page tests, which open the page and begin a game or a puzzle.
 import test_tabs { BrowserTab, css, open_tab, wait }
-import ./playing { make_moves }
+import ./playing { finish, make_moves, press_keys, roll_to_the_end }
 
 // A climbing or zigzag crop grows the same shapes whatever its numbers are.
 pub type Numbers = mixed | climbing | zigzag | typed(list: Text)
@@ -48,4 +48,39 @@ pub fn start_puzzle(tab: BrowserTab, number: Int) {
   tab.click("Puzzles")
   tab.click(css("#puzzle-{number}"))
   wait(1.5s)
+}
+
+// The places where a player can be, for tests of what has to hold in all of them.
+pub type Scene =
+  | first_screen
+  | playing
+  | paused
+  | help
+  | just_ended  // The results have yet to open.
+  | results
+  | game_over   // The results have been closed.
+  | puzzle
+  | puzzle_over
+
+// Goes there from the first screen. In a game the third fruit is at the top fork, which Rotate
+// would turn. In the puzzle, Roll on would end it.
+pub fn go_to(tab: BrowserTab, scene: Scene) {
+  if scene == :first_screen { return }
+  tab.click("Start")
+  press_keys(tab, ". .. .")
+  match scene {
+    :first_screen | :playing => {}
+    :paused => tab.click("Pause")
+    :help => tab.click("How to play")
+    :just_ended => roll_to_the_end(tab)
+    :results => finish(tab)
+    :game_over => {
+      finish(tab)
+      tab.click("Close")
+    }
+    :puzzle | :puzzle_over => {
+      tab.click("Puzzles")
+      press_keys(tab, if scene == :puzzle { "..." } else { "...." })
+    }
+  }
 }

@@ -1,7 +1,7 @@
 import test_tabs { BrowserTab, css, open_blank_tab, wait }
-import ../helpers/playing { add_number, finish, make_moves, press_keys }
+import ../helpers/playing { add_number, finish, make_moves }
 import ../helpers/reading { drawn_levels, hanging, text_of, waiting }
-import ../helpers/starting { started }
+import ../helpers/starting { Scene, go_to, started }
 
 with test_tabs
 
@@ -47,32 +47,6 @@ test "a second Enter after the results' Close doesn't throw the exercise away" {
   expect text_of(tab, "#event") == "30 is more than 20, so it goes right."
 }
 
-type Scene = first_screen | practice | paused | help | results | game_over | puzzle | puzzle_over
-
-// In practice, 30 is at a fork that Rotate would turn. In the puzzle, Roll on would end it.
-fn open_at(tab: BrowserTab, scene: Scene) {
-  tab.visit("/?numbers=10,20,30")
-  tab.set_frame_rate(4)
-  if scene == :first_screen { return }
-  if scene is :puzzle | :puzzle_over {
-    tab.click("Puzzles")
-    press_keys(tab, if scene == :puzzle { "..." } else { "...." })
-    return
-  }
-
-  tab.click("Start")
-  press_keys(tab, ". .. .")
-  match scene {
-    :practice => tab.type("Next number", "7")
-    :paused => tab.press("p")
-    :help => tab.click("How to play")
-    else => {
-      finish(tab)
-      if scene == :game_over { tab.click("Close") }
-    }
-  }
-}
-
 // The name of the button that has the focus.
 fn focused_button(tab: BrowserTab) -> Text? {
   if tab.count(css("button:focus")) == 0 { return none }
@@ -86,12 +60,18 @@ fn shown(tab: BrowserTab) -> (Text, Text?) {
 
 test "whichever control an Enter moves the focus from, a quick second one changes nothing" {
   set_time_limit(10m)
-  (tab, scene) = (open_blank_tab(), each(Scene.all))
+  tab = open_blank_tab()
+
+  // Just after a game has ended, no Enter moves the focus to a button.
+  scene = each(Scene.all.filter(other => other != :just_ended))
   var tried = List<Text>(), moved = 0
 
   // Each turn starts afresh and goes one Tab further, until it's been to every control.
   for steps in 0..30 {
-    open_at(tab, scene)
+    tab.visit("/?numbers=10,20,30")
+    tab.set_frame_rate(4)
+    go_to(tab, scene)
+    if scene == :playing { tab.type("Next number", "7") }
     for _ in 0..steps { tab.press("tab") }
     if tab.count(css("button:focus, input:focus")) == 0 { continue }
     first = tab.name_of(css(":focus"))
