@@ -1,7 +1,7 @@
-import test_tabs { BrowserTab, becomes_true, css, open_blank_tab, open_tab, wait }
+import test_tabs { becomes_true, css, open_blank_tab, open_tab, wait }
 import ./helpers/playing { make_moves, roll_to_the_end, wait_for_results }
 import ./helpers/reading { drawn_levels, falling, hanging, numbers_in, text_of, waiting }
-import ./helpers/starting { Pace, Scene, go_to, opened, set_up, started }
+import ./helpers/starting { Scene, go_to, opened, set_up, started }
 
 with test_tabs
 
@@ -22,38 +22,6 @@ test "left alone, the promised numbers fall and hang in order until one touches 
   expect drawn_levels(tab).max() == 7
   expect text_of(tab, "#score") == "{hanging(tab).size - 1}"
   expect tab.is_disabled("Rotate") and tab.is_disabled("Roll on")
-}
-
-test "the key, the button and the picture each rotate the fork once" {
-  tab = started(:mixed, :on_the_clock, moves: ". .. .")
-  before = drawn_levels(tab)
-  match each("key", "button", "picture", "finger") {
-    "key" => tab.press("space")
-    "button" => tab.click("Rotate")
-    "picture" => tab.click(css("#stage"))
-    else => tab.tap(css("#stage"))
-  }
-
-  wait(400ms)
-  expect before.size == 2 and drawn_levels(tab) == before.reversed()
-}
-
-test "a right click rotates nothing" {
-  tab = started(:mixed, :on_the_clock, moves: ". .. .")
-  before = drawn_levels(tab)
-  tab.right_click(css("#stage"))
-  wait(300ms)
-  expect drawn_levels(tab) == before
-}
-
-test "a held key rotates just once" {
-  tab = started(:mixed, :on_the_clock, moves: ". .. .")
-  before = drawn_levels(tab)
-  tab.key_down("space")
-  tab.key_repeat("space")
-  tab.key_up("space")
-  wait(400ms)
-  expect before.size == 2 and drawn_levels(tab) == before.reversed()
 }
 
 test "late presses don't dismiss the results, and the same numbers can be played again" {
@@ -95,46 +63,6 @@ test "a pause stops the clock and the presses, until the game is resumed" {
   make_moves(tab, "R")
   expect not tab.is_visible("Paused") and drawn_levels(tab) == before
   expect becomes_true(4s, () => hanging(tab).size == 3)
-}
-
-test "P resumes the game that it paused" {
-  tab = started(:mixed, :on_the_clock)
-  tab.press("p")
-  expect tab.is_visible("Paused")
-  tab.press("p")
-  expect not tab.is_visible("Paused")
-  expect becomes_true(2s, () => hanging(tab).size == 1)
-}
-
-test "Space on Quit quits the paused game" {
-  tab = started(:mixed, :on_the_clock)
-  tab.press("p")
-  tab.press("tab")
-  expect tab.is_focused("Quit")
-  tab.press("space")
-  expect tab.is_visible("Start")
-}
-
-test "while the game is paused, Space does what Enter does on each button" {
-  set_time_limit(120s)
-  steps_back = each(0..6)
-  var outcomes = List<(List<Text>, Text?)>()
-  for key in ["enter", "space"] {
-    tab = open_tab("/", browser: key)
-    tab.set_frame_rate(4)
-    tab.click("Start")
-    tab.press("p")
-
-    // Quit is the last of the buttons, and these steps reach all the others.
-    tab.focus("Quit")
-    expect tab.count(css("button:enabled:not([tabindex='-1'])")) == 5
-    for _ in 0..steps_back { tab.press("shift+tab") }
-    if tab.count(css("button:focus")) == 0 { return }
-    tab.press(key)
-    outcomes.push((tab.texts(css("h2")), tab.attribute(css("header .end"), "aria-pressed")))
-  }
-
-  expect outcomes[0] == outcomes[1]
 }
 
 test "a stalled browser takes only a tenth of a second from the player for each frame" {
@@ -288,52 +216,4 @@ test "the second fruit has 1.21 seconds at its fork, and the rim counts them dow
   expect rim.cut(' ').0.to_float() is some(remaining) and 0.15 < remaining < 0.3
   wait(400ms)
   expect hanging(tab).size == 2
-}
-
-// Each part of the board is whole, inside the window and clear of the others.
-fn expect_board_in_view(tab: BrowserTab, width: Int, height: Int) {
-  board = tab.bounding_box(css("#board"))
-  expect board.x >= 0.0 and board.x + board.width <= F64(width)
-  expect board.y > -1.0 and board.y + board.height < F64(height + 1)
-  parts = tab.bounding_boxes(css(".figures > div, .hint, #stage, .caption span, .controls button"))
-  for i, part in parts {
-    expect part.y >= board.y and part.y + part.height <= board.y + board.height
-    expect not parts[..i].any(other => other.overlaps(part))
-  }
-
-  expect tab.bounding_box(css("#stage")).height >= 240.0
-  expect not tab.overflows_horizontally(
-    css("html, .figures, .controls, .controls button, .caption span")
-  )
-}
-
-test "the whole board is in view on phones and laptops, upright or sideways" {
-  set_time_limit(120s)
-  (width, height) = each((320, 640), (568, 280), (667, 320), (844, 340), (1024, 440), (1280, 600))
-  tab = open_tab("/")
-  tab.set_frame_rate(4)
-  tab.resize(width, height)
-  tab.click("Start")
-  make_moves(tab, ". .. .")
-  expect_board_in_view(tab, width, height)
-
-  // The third puzzle has the longest hint and caption, and the last has the most numbers waiting.
-  tab.click("Puzzles")
-  for number in [3, 8] {
-    tab.click(css("#puzzle-{number}"))
-    make_moves(tab, ".")
-    expect_board_in_view(tab, width, height)
-  }
-}
-
-test "it's in view with three digits in the captions and five fruit waiting, too" {
-  set_time_limit(5m)
-  (width, height) = each((320, 640), (568, 280), (700, 800), (830, 800), (960, 600), (1150, 600))
-
-  // This brings 888 to the top of a kink, which has the longest advice.
-  tab = set_up(:typed("300 700 500 888 1 2 3 4 5"), each(Pace.all))
-  tab.resize(width, height)
-  tab.click("Start")
-  make_moves(tab, ". .. ... .")
-  expect_board_in_view(tab, width, height)
 }

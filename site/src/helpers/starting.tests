@@ -58,7 +58,7 @@ pub type Scene =
   | help
   | just_ended  // The results have yet to open.
   | results
-  | game_over   // The results have been closed.
+  | game_over  // The results have been closed.
   | puzzle
   | puzzle_over
 

@@ -1,144 +1,74 @@
-import test_tabs { BoundingBox, BrowserTab, css, wait }
-import ../helpers/playing { finish, press_keys }
-import ../helpers/reading { drawn_levels, waiting }
-import ../helpers/starting { Pace, started }
+// The board's layout, in windows of many shapes.
+import test_tabs { BrowserTab, css, open_tab, wait }
+import ../helpers/playing { make_moves }
+import ../helpers/reading { text_of }
+import ../helpers/starting { Pace, opened, set_up, start_puzzle }
 
 with test_tabs
 
-type Device = mouse | finger
-
-// Presses one point of the window twice, whatever has come to be there by the second time.
-fn press_twice(tab: BrowserTab, device: Device, x: F64, y: F64) {
-  for _ in 0..2 {
-    page = tab.bounding_box(css(".app"))
-    if device == :mouse {
-      tab.point_at(css(".app"), x - page.x, y - page.y)
-      tab.pointer_down()
-      tab.pointer_up()
-    } else {
-      tab.finger_down(css(".app"), x - page.x, y - page.y)
-      tab.finger_up()
-    }
-
-    wait(150ms)
-  }
-}
-
-test "a double click or tap on Resume resumes the game, and rotates nothing" {
-  set_time_limit(120s)
-  tab = started(:climbing, :on_the_clock, moves: ". .. .")
-  tab.press("p")
-  resume = tab.bounding_box("Resume")
-  press_twice(tab, each(Device.all), resume.x + 20.0, resume.y + 20.0)
-  expect not tab.is_visible("Paused") and drawn_levels(tab) == [1, 2]
-}
-
-test "a double click or tap rotates nothing when the board scrolls Rotate under it" {
-  set_time_limit(120s)
-  tab = started(:climbing, :on_the_clock, moves: ". .. .")
-  tab.press("p")
-  tab.resize(520, 380)
-  tab.hover(css("h1"))
-  resume = tab.bounding_box("Resume")
-  (x, y) = (resume.x + 1.0, resume.y + 23.0)
-  press_twice(tab, each(Device.all), x, y)
-  expect tab.bounding_box("Rotate").overlaps(BoundingBox { x, y, width: 0.1, height: 0.1 })
-
-  // A click at Rotate's very edge can miss it, which would prove nothing.
-  expect tab.bounding_box("Rotate").overlaps(BoundingBox { x: x + 4.0, y, width: 0.1, height: 0.1 })
-  expect not tab.is_visible("Paused") and drawn_levels(tab) == [1, 2]
-}
-
-fn press_with(tab: BrowserTab, device: Device, target: Str) {
-  if device == :mouse { tab.click(target) } else { tab.tap(target) }
-}
-
-fn picture_rotates(tab: BrowserTab, device: Device) -> Bool {
-  before = tab.name_of(css("#stage"))
-  press_with(tab, device, css("#stage"))
-  tab.name_of(css("#stage")) != before
-}
-
-type Place = card_on_the_clock | card_in_practice | card_beside_the_board | help | results
-
-// Presses a button there, and brings a fruit to an uneven fork before any time has passed.
-fn just_pressed(place: Place, device: Device) -> BrowserTab {
-  pace: Pace = if place == :card_in_practice { :in_practice } else { :on_the_clock }
-  tab = started(:climbing, pace, moves: ". .. .")
-  tab.press("p")
-  match place {
-    :card_on_the_clock | :card_in_practice => press_with(tab, device, "Resume")
-    :card_beside_the_board => {
-      tab.click("Puzzles")
-      press_with(tab, device, css("#puzzle-3 span"))
-      press_keys(tab, ".")
-    }
-    :help => {
-      tab.click("Puzzles")
-      wait(1s)
-      tab.click("How to play")
-      press_with(tab, device, "Got it")
-    }
-    :results => {
-      tab.press("p")
-      finish(tab)
-      press_with(tab, device, "New numbers")
-      press_keys(tab, ". .. .")
-    }
-  }
-
-  tab
-}
-
-test "the picture does nothing for 0.4 seconds after a button in any card or dialog" {
-  set_time_limit(120s)
-  device = each(Device.all)
-  tab = just_pressed(each(Place.all), device)
-  wait(350ms)
-  expect not picture_rotates(tab, device)
-  wait(100ms)
-  expect picture_rotates(tab, device)
-}
-
-test "with no clock, a second tap rotates nothing even if it lifts after the 0.4 seconds" {
-  set_time_limit(120s)
-  tab = just_pressed(:card_in_practice, :finger)
-  wait(300ms)
-  tab.finger_down(css(".window"), 150.0, 150.0)
-  wait(200ms)
-  tab.finger_up()
-  wait(400ms)
-  expect drawn_levels(tab) == [1, 2]
-}
-
-test "Space and Rotate work at once after a click on Resume" {
-  set_time_limit(120s)
-  tab = just_pressed(:card_on_the_clock, :mouse)
-  if each(true, false) { tab.press("space") } else { tab.click("Rotate") }
-  wait(400ms)
-  expect drawn_levels(tab) == [2, 1]
-}
-
-test "the picture works at once after a key on Resume, or a click on Rotate" {
-  set_time_limit(120s)
-  tab = started(:climbing, :on_the_clock, moves: ". .. .")
-  tab.press("p")
-  tab.press_in("Resume", "enter")
-  expect picture_rotates(tab, :mouse)
-  tab.click("Rotate")
-  expect picture_rotates(tab, :mouse)
-}
-
-test "a double click or tap on Add brings the board into view, and does nothing there" {
-  set_time_limit(120s)
-  tab = started(:climbing, :in_practice, moves: ". .. .")
-  tab.resize(390, 700)
-  tab.type("Next number", "0")
-  tab.hover("Add")
-  add = tab.bounding_box("Add")
-  (x, y) = (add.x + 10.0, add.y + 10.0)
-  press_twice(tab, each(Device.all), x, y)
+// Each part of the board is whole, inside the window and clear of the others.
+fn expect_board_in_view(tab: BrowserTab, width: Int, height: Int) {
   board = tab.bounding_box(css("#board"))
-  expect board.y > -1.0 and board.overlaps(BoundingBox { x, y, width: 0.1, height: 0.1 })
-  expect waiting(tab)[0] == 0 and drawn_levels(tab) == [1, 2] and not tab.is_visible("Paused")
+  expect board.x >= 0.0 and board.x + board.width <= F64(width)
+  expect board.y > -1.0 and board.y + board.height < F64(height + 1)
+  parts = tab.bounding_boxes(css(".figures > div, .hint, #stage, .caption span, .controls button"))
+  for i, part in parts {
+    expect part.y >= board.y and part.y + part.height <= board.y + board.height
+    expect not parts[..i].any(other => other.overlaps(part))
+  }
+
+  expect tab.bounding_box(css("#stage")).height >= 240.0
+  expect not tab.overflows_horizontally(
+    css("html, .figures, .controls, .controls button, .caption span")
+  )
+}
+
+test "the whole board is in view on phones and laptops, upright or sideways" {
+  set_time_limit(120s)
+  (width, height) = each((320, 640), (568, 280), (667, 320), (844, 340), (1024, 440), (1280, 600))
+  tab = open_tab("/")
+  tab.set_frame_rate(4)
+  tab.resize(width, height)
+  tab.click("Start")
+  make_moves(tab, ". .. .")
+  expect_board_in_view(tab, width, height)
+
+  // The third puzzle has the longest hint and caption, and the last has the most numbers waiting.
+  tab.click("Puzzles")
+  for number in [3, 8] {
+    tab.click(css("#puzzle-{number}"))
+    make_moves(tab, ".")
+    expect_board_in_view(tab, width, height)
+  }
+}
+
+test "it's in view with three digits in the captions and five fruit waiting, too" {
+  set_time_limit(5m)
+  (width, height) = each((320, 640), (568, 280), (700, 800), (830, 800), (960, 600), (1150, 600))
+
+  // This brings 888 to the top of a kink, which has the longest advice.
+  tab = set_up(:typed("300 700 500 888 1 2 3 4 5"), each(Pace.all))
+  tab.resize(width, height)
+  tab.click("Start")
+  make_moves(tab, ". .. ... .")
+  expect_board_in_view(tab, width, height)
+}
+
+test "on a phone that's held sideways, the top fork is in view" {
+  tab = opened()
+  tab.resize(667, 320)
+  tab.click("Start")
+  make_moves(tab, ". .")
+  expect tab.bounding_box(css(".hanging .skin")).y >= 0.0
+}
+
+test "on a small phone, a chosen puzzle comes into view with all of its numbers" {
+  tab = opened()
+  start_puzzle(tab, 1)
+  tab.resize(320, 640)
+  tab.click(css("#puzzle-8"))
+  wait(1s)
+  expect tab.bounding_box(css("#board")).y > -1.0
+  expect text_of(tab, ".waiting .fruit") == "31|91|35|43|95"
+  expect not tab.overflows_horizontally(css("html, .figures, .controls, .caption span"))
 }

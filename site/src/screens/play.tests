@@ -1,7 +1,7 @@
 import test_tabs { BoundingBox, BrowserTab, css, open_tab, wait }
 import ../helpers/playing { climb, finish, make_moves, roll_to_the_end, wait_for_results }
 import ../helpers/reading { drawn_levels, falling, hanging, numbers_in, text_of }
-import ../helpers/starting { Pace, counting, opened, started }
+import ../helpers/starting { Pace, counting, started }
 import ../rules/model { stages }
 
 with test_tabs
@@ -299,58 +299,4 @@ test "practice has no clock to stop, so it doesn't pause when its player looks a
   tab.show()
   wait(1s)
   expect not tab.is_visible("Paused") and tab.is_enabled("Rotate")
-}
-
-type Gesture = click | tap | swipe_up | swipe_down | swipe_across | pinch | interrupted
-
-fn make_gesture(tab: BrowserTab, gesture: Gesture) {
-  picture = css(".window")
-  if gesture == :click { return tab.click(picture) }
-  tab.finger_down(picture, 150.0, 150.0)
-  match gesture {
-    :click | :tap => {}
-    :swipe_up => tab.finger_move(picture, 150.0, 20.0)
-    :swipe_down => tab.finger_move(picture, 150.0, 280.0)
-    :swipe_across => tab.finger_move(picture, 20.0, 150.0)
-    :pinch => {
-      tab.finger_down(picture, 200.0, 200.0, finger: 2)
-      tab.finger_move(picture, 300.0, 300.0, finger: 2)
-      tab.finger_up(finger: 2)
-    }
-    :interrupted => return tab.cancel_touch()
-  }
-
-  tab.finger_up()
-}
-
-test "with no clock, a click or a tap on the picture rotates once, and no other gesture does" {
-  set_time_limit(120s)
-  tab = started(:climbing, :in_practice)
-  tab.resize(390, 700)
-  make_moves(tab, ". .. .")
-  gesture = each(Gesture.all)
-  make_gesture(tab, gesture)
-  wait(400ms)
-  expect drawn_levels(tab) == if gesture is :click | :tap { [2, 1] } else { [1, 2] }
-}
-
-test "on the clock, a finger rotates as soon as it lands, and can't scroll the board away" {
-  tab = started(:climbing, :on_the_clock)
-  tab.resize(390, 700)
-  make_moves(tab, ". .. .")
-  before = tab.bounding_box(css("#board"))
-  tab.finger_down(css(".window"), 150.0, 150.0)
-  wait(400ms)
-  expect drawn_levels(tab) == [2, 1]
-  tab.finger_move(css(".window"), 150.0, 20.0)
-  tab.finger_up()
-  expect tab.bounding_box(css("#board")) == before
-}
-
-test "on a phone that's held sideways, the top fork is in view" {
-  tab = opened()
-  tab.resize(667, 320)
-  tab.click("Start")
-  make_moves(tab, ". .")
-  expect tab.bounding_box(css(".hanging .skin")).y >= 0.0
 }

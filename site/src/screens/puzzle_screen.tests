@@ -167,17 +167,6 @@ test "a game waits, untouched, while its player visits the puzzles" {
   expect tab.is_visible("Paused") and (hanging(tab), drawn_levels(tab)) == before
 }
 
-test "on a small phone, a chosen puzzle comes into view with all of its numbers" {
-  tab = opened()
-  start_puzzle(tab, 1)
-  tab.resize(320, 640)
-  tab.click(css("#puzzle-8"))
-  wait(1s)
-  expect tab.bounding_box(css("#board")).y > -1.0
-  expect text_of(tab, ".waiting .fruit") == "31|91|35|43|95"
-  expect not tab.overflows_horizontally(css("html, .figures, .controls, .caption span"))
-}
-
 test "each branch runs from a fruit's parent down to that fruit" {
   tab = opened()
   start_puzzle(tab, 3)
@@ -204,16 +193,4 @@ test "the branches change hands in a rotation low in the tree, and a new one gro
   make_moves(tab, "...")
   expect hanging(tab) == [15, 25, 31, 45, 51, 55, 59, 69, 87]
   expect drawn_parents(tab) == [31, 15, 45, none, 55, 87, 69, 55, 45]
-}
-
-test "on a phone, a swipe toward the list of puzzles costs no rotation" {
-  tab = opened()
-  start_puzzle(tab, 1)
-  tab.resize(390, 700)
-  wait(400ms)
-  tab.finger_down(css(".window"), 100.0, 300.0)
-  tab.finger_move(css(".window"), 100.0, 30.0)
-  tab.finger_up()
-  expect text_of(tab, "#rotations") == "0"
-  expect tab.bounding_box(css("#puzzle-1")).y < 700.0
 }

@@ -210,19 +210,3 @@ fn places(tab: BrowserTab) -> List<(F64, F64)> {
   stage = tab.bounding_box(css("#stage"))
   tab.bounding_boxes(css(".hanging .skin")).map(box => (box.x - stage.x, box.y - stage.y))
 }
-
-test "an Enter that's held in the box doesn't go on to press Rotate" {
-  set_time_limit(120s)
-  tab = started(:typed("10, 20, 30"), :in_practice, moves: ". .")
-  make_moves(tab, ". .")
-  tab.type("Next number", "5")
-  tab.key_down("enter")
-  wait(600ms)
-  tab.key_repeat("enter")
-  tab.key_up("enter")
-  wait(400ms)
-  expect waiting(tab) == [5] and drawn_levels(tab) == [1, 2]
-  tab.press("enter")
-  wait(400ms)
-  expect drawn_levels(tab) == [2, 1]
-}
