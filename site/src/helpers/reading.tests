@@ -43,3 +43,18 @@ pub fn drawn_parents(tab: BrowserTab, picture: Str = "#stage") -> List<Int?> {
 fn middles(tab: BrowserTab, selector: Str) -> List<(F64, F64)> {
   tab.bounding_boxes(css(selector)).map(box => (box.x + box.width / 2.0, box.y + box.height / 2.0))
 }
+
+// The numbers of the hanging fruit that have this mark centered on them.
+pub fn marked(tab: BrowserTab, mark: Str) -> List<Int> {
+  if tab.count(css(mark)) == 0 { return [] }
+  (marks, numbers) = (tab.bounding_boxes(css(mark)), hanging(tab))
+  var found = List<Int>()
+  for i, fruit in tab.bounding_boxes(css(".hanging .skin")) {
+    middle = fruit.x + fruit.width / 2.0
+    if marks.any(box => box.overlaps(fruit) and (box.x + box.width / 2.0 - middle).abs() < 2.0) {
+      found.push(numbers[i])
+    }
+  }
+
+  found
+}

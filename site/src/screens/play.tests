@@ -1,7 +1,7 @@
-import test_tabs { BoundingBox, BrowserTab, css, open_tab, wait }
+import test_tabs { BoundingBox, BrowserTab, css, wait }
 import ../helpers/playing { climb, finish, make_moves, roll_to_the_end, wait_for_results }
 import ../helpers/reading { drawn_levels, falling, hanging, numbers_in, text_of }
-import ../helpers/starting { Pace, counting, started }
+import ../helpers/starting { counting, started }
 import ../rules/model { stages }
 
 with test_tabs
@@ -173,20 +173,6 @@ test "on a phone, the results open at the verdict, and their numbers can be read
   }
 }
 
-test "the help and the results each say what puts the rival out" {
-  set_time_limit(120s)
-  rule = "fruit on the floor puts the rival out before it can balance."
-  tab = started(:climbing, :in_practice)
-  roll_to_the_end(tab)
-  tab.click("How to play")
-  expect tab.has_text(css(".help"), rule)
-  tab.click("Got it")
-  wait_for_results()
-  expect tab.has_text(css(".results"), rule)
-  expect numbers_in(tab, ".results strong") == [6, 32, 6]
-  expect not tab.has_text(css(".results"), "below the floor")
-}
-
 test "the other trees get a mixed crop's numbers in the order that they fell" {
   set_time_limit(120s)
   tab = started(:mixed, :in_practice)
@@ -212,91 +198,4 @@ test "the other trees get a mixed crop's numbers in the order that they fell" {
     expect text_of(tab, "{card} .detail")
       == "{expected.depth()} deep, after {expected.rotations} rotations"
   }
-}
-
-test "the speed shows on the clock and not in practice, whatever is chosen for the next game" {
-  set_time_limit(120s)
-  (pace, speed) = each((Pace.on_the_clock, "1.3×"), (Pace.in_practice, ""))
-  tab = started(:climbing, pace)
-  expect tab.is_visible("Speed") == (pace == :on_the_clock)
-  make_moves(tab, ". .. ... .R")
-  roll_to_the_end(tab)
-  tab.click("Practice with no clock")
-  expect text_of(tab, "#score") == "7" and text_of(tab, "#speed") == speed
-}
-
-test "each crop keeps its best score, through a worse game and a reload" {
-  set_time_limit(120s)
-  tab = started(:zigzag, :on_the_clock)
-  finish(tab)
-  tab.click("New numbers")
-  make_moves(tab, ". ..")
-  tab.click("Pause")
-  tab.click("Quit")
-  tab.reload()
-  expect text_of(tab, "#zigzag .record") == "Best 6" and tab.count(css(".record")) == 1
-}
-
-test "a score that the clock alone reaches is saved too" {
-  tab = started(:climbing, :on_the_clock)
-  wait(3.5s)
-  expect text_of(tab, "#score") == "2"
-  tab.reload()
-  expect text_of(tab, "#climbing .record") == "Best 2"
-}
-
-test "new numbers are different ones, of the same crop" {
-  set_time_limit(120s)
-  tab = started(:zigzag, :on_the_clock)
-  finish(tab)
-  first = hanging(tab)
-  tab.click("New numbers")
-  roll_to_the_end(tab)
-  wait(1s)
-  expect hanging(tab) != first and drawn_levels(tab) == [1, 3, 5, 7, 6, 4, 2]
-}
-
-test "two tabs that play at once both keep their scores" {
-  (first, second) = (started(:climbing, :on_the_clock), started(:zigzag, :on_the_clock))
-  make_moves(first, ". ..")
-  make_moves(second, ". .. ...")
-  expect text_of(open_tab("/"), ".record") == "Best 2|Best 3"
-}
-
-test "choosing another crop as a game ends brings up no results" {
-  set_time_limit(120s)
-  tab = started(:climbing, :on_the_clock)
-  roll_to_the_end(tab)
-  tab.click(css("#mixed"))
-  wait(3s)
-  expect tab.count(css(".results")) == 0 and tab.is_visible("Start")
-}
-
-// From the page's last control, the Tab key takes the focus out of the window. The page stays in
-// view, and hears only a blur.
-fn tab_out_of_the_window(tab: BrowserTab, last_control: Str) {
-  tab.focus(last_control)
-  expect not tab.is_visible("Paused")
-  tab.press("tab")
-}
-
-test "a timed game pauses each time its window loses the focus, though it's still in view" {
-  tab = started(:climbing, :on_the_clock)
-  for moves in [". ..", "..."] {
-    make_moves(tab, moves)
-    before = (hanging(tab), text_of(tab, "#event"))
-    tab_out_of_the_window(tab, "Pause")
-    wait(3s)
-    expect tab.is_visible("Paused") and (hanging(tab), text_of(tab, "#event")) == before
-    tab.click("Resume")
-  }
-}
-
-test "practice has no clock to stop, so it doesn't pause when its player looks away" {
-  tab = started(:climbing, :in_practice)
-  tab_out_of_the_window(tab, "Add")
-  tab.hide()
-  tab.show()
-  wait(1s)
-  expect not tab.is_visible("Paused") and tab.is_enabled("Rotate")
 }

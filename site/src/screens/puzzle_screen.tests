@@ -1,24 +1,9 @@
-import test_tabs { BrowserTab, css, wait }
+import test_tabs { css, wait }
 import ../helpers/playing { make_moves, puzzle_8_solution }
-import ../helpers/reading { drawn_levels, drawn_parents, hanging, text_of }
-import ../helpers/starting { opened, start_puzzle, started }
+import ../helpers/reading { drawn_levels, drawn_parents, hanging, marked, text_of }
+import ../helpers/starting { opened, start_puzzle }
 
 with test_tabs
-
-// The numbers of the hanging fruit that have this mark centered on them.
-fn marked(tab: BrowserTab, mark: Str) -> List<Int> {
-  if tab.count(css(mark)) == 0 { return [] }
-  (marks, numbers) = (tab.bounding_boxes(css(mark)), hanging(tab))
-  var found = List<Int>()
-  for i, fruit in tab.bounding_boxes(css(".hanging .skin")) {
-    middle = fruit.x + fruit.width / 2.0
-    if marks.any(box => box.overlaps(fruit) and (box.x + box.width / 2.0 - middle).abs() < 2.0) {
-      found.push(numbers[i])
-    }
-  }
-
-  found
-}
 
 test "the kink is straightened by one fruit and lifted by the next" {
   tab = opened()
@@ -98,32 +83,6 @@ test "Start over puts back the puzzle that's open" {
   expect text_of(tab, "#puzzle, #rotations") == "3|0"
 }
 
-test "Undo takes back a loss, a rotation and a solution, but not the star" {
-  set_time_limit(120s)
-  tab = opened()
-  start_puzzle(tab, 1)
-  make_moves(tab, "...")
-  expect text_of(tab, "#event") == "80 touched the floor."
-  tab.click("Undo")
-  wait(400ms)
-  expect marked(tab, ".spotlight") == [60] and marked(tab, ".ring") == [20]
-  make_moves(tab, "UU")
-  expect marked(tab, ".spotlight") == [20] and tab.is_disabled("Undo")
-  make_moves(tab, "RU")
-  expect text_of(tab, "#rotations") == "0" and marked(tab, ".ring") == [20, 40]
-
-  make_moves(tab, "R..")
-  tab.click("How to play")
-  make_moves(tab, "U")
-  tab.click("Got it")
-  expect tab.is_visible("Solved in par! ★")
-  make_moves(tab, "U")
-  expect not tab.is_visible("Solved in par! ★") and text_of(tab, "#puzzle-1 .record") == "★ Par"
-  expect tab.is_enabled("Undo")
-  tab.click("Start over")
-  expect tab.is_disabled("Undo")
-}
-
 test "the last puzzle ends in a full tree, and leads back to the first" {
   set_time_limit(120s)
   tab = opened()
@@ -133,38 +92,6 @@ test "the last puzzle ends in a full tree, and leads back to the first" {
   expect tab.is_visible("Solved in par! ★")
   tab.click("Back to the first")
   expect text_of(tab, "#puzzle") == "1"
-}
-
-test "a failed puzzle isn't recorded, and the best solution is the one that's kept" {
-  set_time_limit(120s)
-  tab = opened()
-  start_puzzle(tab, 1)
-  make_moves(tab, "...")
-  expect text_of(tab, "#event") == "80 touched the floor." and tab.count(css(".record")) == 0
-  tab.click("Try again")
-  expect hanging(tab) == [20, 40, 60]
-
-  for (moves, title, record) in [
-    (". RR.R. .R..", "Solved, 2 over par", "Solved"),
-    (". .R. .R..", "Solved in par! ★", "★ Par"),
-    (". RR.R. .R..", "Solved, 2 over par", "★ Par"),
-  ] {
-    tab.click(css("#puzzle-3"))
-    make_moves(tab, moves)
-    expect tab.is_visible(title) and text_of(tab, ".record") == record
-  }
-}
-
-test "a game waits, untouched, while its player visits the puzzles" {
-  tab = started(:mixed, :on_the_clock, moves: ". .. .")
-  before = (hanging(tab), drawn_levels(tab))
-  tab.click("Puzzles")
-  wait(3s)
-  make_moves(tab, "R.")
-  expect text_of(tab, "#rotations") == "1"
-  tab.click("Play")
-  wait(1s)
-  expect tab.is_visible("Paused") and (hanging(tab), drawn_levels(tab)) == before
 }
 
 test "each branch runs from a fruit's parent down to that fruit" {

@@ -1,4 +1,5 @@
-import test_tabs { css, wait }
+// The notes that a game plays, and Mute.
+import test_tabs { css, open_tab, wait }
 import ../helpers/playing { make_moves, roll_to_the_end, wait_for_results }
 import ../helpers/starting { opened, start_puzzle, started }
 
@@ -73,4 +74,12 @@ test "Undo starts no note" {
   while tab.is_enabled("Undo") { tab.press("u") }
   expect tab.has_text(css("#event"), "20 is more than 10")
   expect Speaker.start_note.calls.size == heard
+}
+
+test "muting is remembered" {
+  tab = open_tab("/")
+  expect tab.attribute("Mute", "aria-pressed") == "false"
+  tab.click("Mute")
+  tab.reload()
+  expect tab.attribute("Mute", "aria-pressed") == "true"
 }

@@ -1,7 +1,8 @@
+// Undo, in practice and in puzzles.
 import test_tabs { css, wait }
 import ../helpers/playing { finish, make_moves, roll_to_the_end, wait_for_results }
-import ../helpers/reading { drawn_levels, falling, hanging, text_of }
-import ../helpers/starting { started }
+import ../helpers/reading { drawn_levels, falling, hanging, marked, text_of }
+import ../helpers/starting { opened, start_puzzle, started }
 
 with test_tabs
 
@@ -90,4 +91,30 @@ test "Undo waits out a pause, and the keys still work once it has disabled itsel
   expect tab.is_disabled("Undo") and hanging(tab) == [10]
   make_moves(tab, ".")
   expect drawn_levels(tab) == [1, 2]
+}
+
+test "Undo takes back a loss, a rotation and a solution, but not the star" {
+  set_time_limit(120s)
+  tab = opened()
+  start_puzzle(tab, 1)
+  make_moves(tab, "...")
+  expect text_of(tab, "#event") == "80 touched the floor."
+  tab.click("Undo")
+  wait(400ms)
+  expect marked(tab, ".spotlight") == [60] and marked(tab, ".ring") == [20]
+  make_moves(tab, "UU")
+  expect marked(tab, ".spotlight") == [20] and tab.is_disabled("Undo")
+  make_moves(tab, "RU")
+  expect text_of(tab, "#rotations") == "0" and marked(tab, ".ring") == [20, 40]
+
+  make_moves(tab, "R..")
+  tab.click("How to play")
+  make_moves(tab, "U")
+  tab.click("Got it")
+  expect tab.is_visible("Solved in par! ★")
+  make_moves(tab, "U")
+  expect not tab.is_visible("Solved in par! ★") and text_of(tab, "#puzzle-1 .record") == "★ Par"
+  expect tab.is_enabled("Undo")
+  tab.click("Start over")
+  expect tab.is_disabled("Undo")
 }
