@@ -1,6 +1,8 @@
+// The page from end to end. Each of its rules has its own tests, in a file named for the subject.
 import test_tabs { css, wait }
+import ./helpers/playing { finish, make_moves }
 import ./helpers/reading { drawn_levels, falling, hanging, numbers_in, text_of, waiting }
-import ./helpers/starting { opened, set_up, started }
+import ./helpers/starting { opened, started }
 
 with test_tabs
 
@@ -23,22 +25,34 @@ test "left alone, the promised numbers fall and hang in order until one touches 
   expect tab.is_disabled("Rotate") and tab.is_disabled("Roll on")
 }
 
-test "the Start card covers no fruit when the demo is 6 deep, in a window of any shape" {
+test "a short climbing game, read back from the board, the rival and the results" {
   set_time_limit(120s)
-  tab = set_up(:zigzag, :on_the_clock)
-  while not tab.name_of(css("#stage")).contains("level 6") { wait(2s) }
+  tab = started(:climbing, :in_practice, moves: ". .. ... .")
+  wait(5s)
+  expect drawn_levels(tab) == [1, 2, 3]
+  expect text_of(tab, ".depth") == "0|2↑" and text_of(tab, "#depth") == "3 of 6"
+  expect drawn_levels(tab, picture: "#rival") == [2, 1, 2]
+  expect tab.has_text(css("#rival"), "It's 2 deep.")
 
-  // At this rate the demo hardly moves while it's measured.
-  tab.set_frame_rate(1)
-  for (width, height) in [(390, 800), (360, 640), (320, 568), (568, 280), (667, 320), (1280, 800)] {
-    tab.resize(width, height)
-    wait(2s)
-    tab.hover("Start")
-    card = tab.bounding_box(css(".notice"))
-    expect drawn_levels(tab).max() == 6
-    expect not tab.bounding_boxes(css("#stage, .hanging .skin")).any(box => box.overlaps(card))
-    expect not tab.overflows_horizontally(css("html, #board, .notice"))
-  }
+  make_moves(tab, "R")
+  expect drawn_levels(tab) == [2, 1, 2]
+  expect text_of(tab, ".depth") == "1|1" and text_of(tab, "#depth") == "2 of 6"
+
+  // The fork is even now, so this press does nothing and isn't counted.
+  make_moves(tab, "R")
+  finish(tab)
+  expect text_of(tab, "#score") == "7"
+  expect text_of(tab, ".results .score") == "Lasts for 7 fruit|Lasts for 32 fruit|Lasts for 6 fruit"
+  expect text_of(tab, "#yours .detail") == "7 deep, after 1 rotation"
+  expect text_of(tab, "#balanced .detail") == "4 deep, after 4 rotations"
+  expect text_of(tab, "#untouched .detail") == "8 deep, after 0 rotations"
+  expect text_of(tab, "#untouched .buried") == "1 more below the floor"
+  expect drawn_levels(tab, picture: "#yours") == [2, 1, 2, 3, 4, 5, 6, 7]
+  expect drawn_levels(tab, picture: "#balanced") == [3, 2, 3, 1, 3, 2, 3, 4]
+  expect numbers_in(tab, "#balanced .fruit") == hanging(tab)
+
+  // Practice sets no record.
+  expect tab.count(css(".record")) == 0
 }
 
 test "random use never breaks the page" {

@@ -1,5 +1,5 @@
 // Helpers for page tests, which read the game back from what's drawn.
-import test_tabs { BrowserTab, css }
+import test_tabs { BoundingBox, BrowserTab, css }
 
 pub fn text_of(tab: BrowserTab, selector: Str) -> Text { tab.texts(css(selector)).join("|") }
 
@@ -57,4 +57,22 @@ pub fn marked(tab: BrowserTab, mark: Str) -> List<Int> {
   }
 
   found
+}
+
+// All the numbers are on the ground and in order, with a space between any two in a row.
+pub fn expect_clear_numbers(tab: BrowserTab) {
+  expect numbers_in(tab, ".number-line text") == hanging(tab)
+  ground = tab.bounding_box(css(".ground"))
+  boxes = tab.bounding_boxes(css(".number-line text"))
+  for i, box in boxes {
+    expect box.y >= ground.y and box.y + box.height <= ground.y + ground.height
+    expect box.x >= ground.x and box.x + box.width <= ground.x + ground.width
+    padded = BoundingBox { ..box, x: box.x - 2.0, width: box.width + 4.0 }
+    for other in boxes[..i] { expect other.x < box.x and not other.overlaps(padded) }
+
+    // That's the height of a line of type at 11 pixels.
+    expect box.height >= 12.0
+  }
+
+  expect not tab.overflows_horizontally(css("html, #board"))
 }

@@ -1,6 +1,7 @@
+// The rings, the route and the depth badges, as the page draws them.
 import test_tabs { BrowserTab, css, wait }
 import ../helpers/playing { climb, make_moves }
-import ../helpers/reading { text_of }
+import ../helpers/reading { marked, text_of }
 import ../helpers/starting { counting, opened, set_up, start_puzzle }
 
 with test_tabs
@@ -68,4 +69,43 @@ test "in a crowded tree, badges that have had to rise are tied to their own fork
   expect (tether.y - (left.y + left.height)).abs() < 4.0
   expect fork.y < tether.y + tether.height < fork.y + fork.height
   expect left.x < tether.x < fork.x < tether.x + tether.width < right.x + right.width
+}
+
+test "35 loses the ring that would have saved 5, once 5 has passed it" {
+  set_time_limit(120s)
+  tab = opened()
+  start_puzzle(tab, 2)
+  for fork in [50, 35] {
+    expect marked(tab, ".spotlight") == [fork] and marked(tab, ".ring") == [35]
+    make_moves(tab, ".")
+  }
+
+  expect marked(tab, ".spotlight") == [20] and tab.count(css(".ring")) == 0
+}
+
+test "a fork that has been passed keeps a ring only if a rotation would shorten its branch" {
+  set_time_limit(120s)
+  tab = opened()
+  start_puzzle(tab, 1)
+  for fork in [20, 40] {
+    expect marked(tab, ".spotlight") == [fork] and marked(tab, ".ring") == [20, 40]
+    make_moves(tab, ".")
+  }
+
+  expect marked(tab, ".spotlight") == [60] and marked(tab, ".ring") == [20]
+}
+
+test "Roll on lights each fork of the marked route in turn, and rotates none" {
+  tab = opened()
+  start_puzzle(tab, 7)
+
+  // A trail runs along the branch to each of these four forks, and one more goes to the bud.
+  expect tab.count(css(".trail")) == 5
+  for fork in [45, 55, 87, 69] {
+    expect marked(tab, ".spotlight") == [fork]
+    tab.click("Roll on")
+    wait(400ms)
+  }
+
+  expect text_of(tab, "#event") == "59 touched the floor." and text_of(tab, "#rotations") == "0"
 }

@@ -1,6 +1,7 @@
+// What the results say and show.
 import test_tabs { css }
-import ../helpers/playing { climb, finish, wait_for_results }
-import ../helpers/reading { numbers_in, text_of }
+import ../helpers/playing { climb, finish, make_moves, wait_for_results }
+import ../helpers/reading { drawn_levels, numbers_in, text_of }
 import ../helpers/starting { counting, started }
 
 with test_tabs
@@ -65,4 +66,40 @@ test "on a phone, three digits fit their fruit in the results, in type of at lea
   // The colors run from plum to lime.
   expect tab.attribute(css(".hanging > :first-child .skin"), "fill") == "oklch(0.68 0.17 295)"
   expect tab.attribute(css(".hanging > :last-child .skin"), "fill") == "oklch(0.68 0.17 133)"
+}
+
+test "a zigzag's results show the rival's double rotations, and how long it lasts" {
+  set_time_limit(120s)
+  tab = started(:zigzag, :in_practice)
+  finish(tab)
+  expect text_of(tab, ".results .score") == "Lasts for 6 fruit|Lasts for 23 fruit|Lasts for 6 fruit"
+  expect text_of(tab, "#balanced .detail") == "4 deep, after 5 rotations"
+  expect not tab.has_text(css(".results"), "below the floor")
+  expect drawn_levels(tab, picture: "#balanced") == [3, 2, 1, 4, 3, 2, 3]
+  expect drawn_levels(tab, picture: "#untouched") == [1, 3, 5, 7, 6, 4, 2]
+}
+
+test "on a phone, the results open at the verdict, and their numbers can be read" {
+  set_time_limit(5m)
+  tab = started(:climbing, :in_practice)
+  tab.resize(390, 800)
+  (tended, last_moves, count) = each((27, "..R", 29), (29, "", 31))
+
+  // Once it's left alone, the tree takes two more fruit to reach the floor.
+  climb(tab, 0, tended)
+  make_moves(tab, last_moves)
+  finish(tab)
+  expect 0.0 <= tab.bounding_box(css(".results h2")).y < 100.0
+  expect not tab.overflows_horizontally(css("html, .results, .results article"))
+
+  // A fruit that's 40 pixels across has type of 19.
+  fruit = tab.bounding_boxes(css(".results .skin"))
+  expect fruit.size == 3 * count and fruit.all(box => box.width * 19.0 / 40.0 >= 8.0)
+  expect tab.bounding_boxes(css(".results .fruit text")).all(box => box.height >= 9.0)
+
+  tab.scroll_by(css(".results"), 0.0, 2000.0)
+  for button in ["Close", "Same numbers again", "New numbers"] {
+    box = tab.bounding_box(button)
+    expect box.y >= 0.0 and box.y + box.height <= 800.0
+  }
 }

@@ -1,3 +1,4 @@
+// Adding a number in the middle of practice.
 import test_tabs { BrowserTab, css, wait }
 import ../helpers/playing { add_number, climb, finish, make_moves }
 import ../helpers/reading { drawn_levels, falling, hanging, numbers_in, text_of, waiting }

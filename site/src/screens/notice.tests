@@ -1,8 +1,8 @@
-// The cards that end a puzzle or a game.
+// The board's cards, which start a game and end a game or a puzzle.
 import test_tabs { BrowserTab, css, wait }
 import ../helpers/playing { finish, make_moves, puzzle_8_solution }
-import ../helpers/reading { hanging }
-import ../helpers/starting { opened, start_puzzle }
+import ../helpers/reading { drawn_levels, hanging }
+import ../helpers/starting { opened, set_up, start_puzzle }
 
 with test_tabs
 
@@ -112,5 +112,23 @@ test "in any window, and wherever it's scrolled to, each ending's card is in vie
 
     wait(500ms)
     expect_clear_ending(tab, width, height)
+  }
+}
+
+test "the Start card covers no fruit when the demo is 6 deep, in a window of any shape" {
+  set_time_limit(120s)
+  tab = set_up(:zigzag, :on_the_clock)
+  while not tab.name_of(css("#stage")).contains("level 6") { wait(2s) }
+
+  // At this rate the demo hardly moves while it's measured.
+  tab.set_frame_rate(1)
+  for (width, height) in [(390, 800), (360, 640), (320, 568), (568, 280), (667, 320), (1280, 800)] {
+    tab.resize(width, height)
+    wait(2s)
+    tab.hover("Start")
+    card = tab.bounding_box(css(".notice"))
+    expect drawn_levels(tab).max() == 6
+    expect not tab.bounding_boxes(css("#stage, .hanging .skin")).any(box => box.overlaps(card))
+    expect not tab.overflows_horizontally(css("html, #board, .notice"))
   }
 }
