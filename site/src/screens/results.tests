@@ -103,3 +103,15 @@ test "on a phone, the results open at the verdict, and their numbers can be read
     expect box.y >= 0.0 and box.y + box.height <= 800.0
   }
 }
+
+test "the results say when the player lasted for every number, and the rival never rotated" {
+  set_time_limit(120s)
+  tab = started(:typed("50, 30, 70"), :in_practice)
+  finish(tab)
+  expect text_of(tab, ".results h2") == "You grew the very same tree!"
+  expect tab.has_text(
+    css(".results"),
+    "These trees hold the same 3 numbers. Yours lasted for them all.",
+  )
+  expect text_of(tab, ".results .working p") == "It needed no rotations."
+}

@@ -279,3 +279,18 @@ test "an Enter that's held in the box doesn't go on to press Rotate" {
   wait(400ms)
   expect drawn_levels(tab) == [2, 1]
 }
+
+test "after a click on Resume, Enter works at once, but the picture has to wait" {
+  set_time_limit(120s)
+  tab = started(:typed("10, 20, 30, 40"), :in_practice, moves: ". .. .")
+  tab.press("p")
+  tab.click("Resume")
+  tab.press("enter")
+  expect tab.name_of(css("#stage")) == "A tree with 10 at level 2, 20 at level 1"
+  wait(100ms)
+  expect not picture_rotates(tab, :mouse)
+  wait(400ms)
+  expect picture_rotates(tab, :mouse)
+  wait(400ms)
+  expect drawn_levels(tab) == [1, 2]
+}

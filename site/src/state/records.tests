@@ -1,7 +1,7 @@
 // The best scores and the solutions that are saved.
 import test_tabs { BrowserTab, css, open_tab, wait }
 import ../helpers/playing { add_number, finish, make_moves }
-import ../helpers/reading { hanging, text_of }
+import ../helpers/reading { hanging, text_of, waiting }
 import ../helpers/starting { opened, start_puzzle, started }
 
 with test_tabs
@@ -68,6 +68,16 @@ test "a replay sets a best score if its Add was undone" {
   tab.click("Undo")
   replay_on_the_clock(tab)
   expect text_of(tab, "#climbing .record") == "Best 6"
+}
+
+test "a replay sets no best score after an Add of the number that was next anyway" {
+  set_time_limit(120s)
+  tab = started(:climbing, :in_practice, moves: ". .")
+  before = waiting(tab)
+  add_number(tab, "{before[0]}")
+  expect waiting(tab) == before and tab.is_enabled("Undo")
+  replay_on_the_clock(tab)
+  expect text_of(tab, "#score") == "6" and tab.count(css(".record")) == 0
 }
 
 test "a failed puzzle isn't recorded, and the best solution is the one that's kept" {
