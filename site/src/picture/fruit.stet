@@ -6,15 +6,17 @@ import ./layout { Point }
 // The shapes here are drawn at this radius, and then scaled.
 const drawn_radius = 20.0
 
-pub fn hue(number: Int, crop: [Int]) -> Int { (295 + ripeness(number, crop) * 2) % 360 }
+pub fn hue(number: Int, all_numbers: [Int]) -> Int {
+  (295 + ripeness(number, all_numbers) * 2) % 360
+}
 
 pub fn placement(at: Point, radius: F64) -> Text {
   "translate({at.x.to_fixed(1)} {at.y.to_fixed(1)}) scale({(radius / drawn_radius).to_fixed(3)})"
 }
 
 // The fruit turns by `spin` degrees, while its number stays upright.
-pub view Fruit(number: Int, crop: [Int], at: Point, radius: F64, spin: F64 = 0.0) {
-  live color = hue(number, crop)
+pub view Fruit(number: Int, all_numbers: [Int], at: Point, radius: F64, spin: F64 = 0.0) {
+  live color = hue(number, all_numbers)
 
   <g class="fruit" transform={placement(at, radius)}>
     <g transform="rotate({spin.to_fixed(0)})">

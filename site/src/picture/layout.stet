@@ -44,8 +44,8 @@ pub table Digits | large_width: F64 | small_width: F64 | margin: F64 {
   three          | 32.0             | 26.0             | 7.0
 }
 
-pub fn digits_for(crop: [Int]) -> Digits {
-  if crop.any(number => number > 99) { :three } else { :two }
+pub fn digits_for(numbers: [Int]) -> Digits {
+  if numbers.any(number => number > 99) { :three } else { :two }
 }
 
 // The columns and levels of a picture, in pixels. `top` is the middle of the top fruit, and a fruit

@@ -15,12 +15,12 @@ pub view Stage(round: Round) {
   var height = 560.0
 
   live game = round.game
-  live crop = @game.numbers
+  live all_numbers = @game.numbers
   live passing = @game.passing()
   live columns = @game.attached + (if @game.falling() is none { 0 } else { 1 })
 
   // An added number gets no room until it falls, since making room moves the tree.
-  live digits = digits_for(round.first_numbers() + @crop[..@columns])
+  live digits = digits_for(round.first_numbers() + @all_numbers[..@columns])
   live grid = stage_grid(@width, @height, @game.floor, @columns, @digits)
   live target = Pose(round, @grid)
   var pose = @target
@@ -47,35 +47,40 @@ pub view Stage(round: Round) {
   <svg id="stage" viewBox="0 0 {@width} {@height}" role="img" aria-label={description(@game.tree)}>
     <Backdrop width={@width} height={@height} ground={@grid.ground}/>
     <Levels grid={@grid} is_touched={@game.ending() == some(:touched_floor)}/>
-    <NumberLine beads={@hanging} crop={@crop} grid={@grid}/>
+    <NumberLine beads={@hanging} all_numbers={@all_numbers} grid={@grid}/>
     <Branches beads={@hanging} radius={@pose.radius}/>
     <Route game={@game} pose={@pose}/>
     <Spotlight passing={@passing} pose={@pose} progress={round.progress}/>
     if @game.ending() is none { <Rings game={@game} pose={@pose}/> }
     // A fruit comes out from behind the leaves, but they mustn't hide a badge that has risen.
-    if @game.level == 0 { <Falling pose={@pose} crop={@crop}/> }
+    if @game.level == 0 { <Falling pose={@pose} all_numbers={@all_numbers}/> }
     <Canopy width={@width}/>
     // These keep clear of where the fruit comes to rest, and fruit that's gliding passes in front.
     <Depths passing={@passing} pose={@target} grid={@grid}/>
     <g class="hanging">
       for bead in @hanging key bead.spot.number {
-        <Fruit number={bead.spot.number} crop={@crop} at={bead.at} radius={@pose.radius}/>
+        <Fruit
+          number={bead.spot.number}
+          all_numbers={@all_numbers}
+          at={bead.at}
+          radius={@pose.radius}
+        />
       }
     </g>
-    if @game.level > 0 { <Falling pose={@pose} crop={@crop}/> }
+    if @game.level > 0 { <Falling pose={@pose} all_numbers={@all_numbers}/> }
     if @game.rotations > 0 {
       <Rustle key={@game.rotations} at={@pose.tumbler?.at} radius={@pose.radius}/>
     }
   </svg>
 }
 
-view Falling(pose: Pose, crop: [Int]) {
+view Falling(pose: Pose, all_numbers: [Int]) {
   tumbler = pose.tumbler else return
 
   <g class="falling">
     <Fruit
       number={tumbler.number}
-      crop={crop}
+      all_numbers={all_numbers}
       at={tumbler.at}
       radius={pose.radius}
       spin={tumbler.spin}
@@ -102,14 +107,14 @@ view Levels(grid: Grid, is_touched: Bool) {
 }
 
 // Each number is written on the ground, straight below its fruit.
-view NumberLine(beads: List<Bead>, crop: [Int], grid: Grid) {
+view NumberLine(beads: List<Bead>, all_numbers: [Int], grid: Grid) {
   <g class="number-line" class.crowded={grid.number_rows() > 1}>
     for column, bead in beads key bead.spot.number {
       <path class="plumb-line" d="M {bead.at.x} {bead.at.y} V {grid.ground}"/>
       <text
         x={bead.at.x}
         y={grid.number_y(column)}
-        fill="oklch(0.83 0.13 {hue(bead.spot.number, crop)})"
+        fill="oklch(0.83 0.13 {hue(bead.spot.number, all_numbers)})"
       >
         "{bead.spot.number}"
       </text>

@@ -5,7 +5,7 @@ import ./textbook { avl_of, plain_of }
 import ./tree { Tree, depth_of, grown_from, route_of }
 
 // `tree` and `rotations` are as of the player's last fruit. `score` is how many fruit attach before
-// the first to attach on the floor, if the rest of the crop goes on falling.
+// the first to attach on the floor, if the rest of the numbers go on falling.
 pub data Result { tree: Tree, rotations: Int, score: Int }
 
 // When the player and the rival have both hung every fruit, their trees' shapes decide the verdict.
@@ -18,18 +18,19 @@ pub table Finish | verdict: Str {
 
 pub data Comparison { yours: Result, balanced: Result, untouched: Result, finish: Finish? = none }
 
-type Rival = balanced | untouched
+// The two trees that the player's is compared with. Only the balanced one is called the rival.
+type OtherTree = balanced | untouched
 
 // This many fruit attach above the floor, and the next attaches on it, if there is one.
-spec fn lasts_for(count: Int, rival: Rival, numbers: [Int], floor: Int) -> Bool {
+spec fn lasts_for(count: Int, other: OtherTree, numbers: [Int], floor: Int) -> Bool {
   0 <= count <= numbers.size
-    and (count == numbers.size or landing_level(rival, numbers[..count], numbers[count]) >= floor)
-    and every i in 0..count { landing_level(rival, numbers[..i], numbers[i]) < floor }
+    and (count == numbers.size or landing_level(other, numbers[..count], numbers[count]) >= floor)
+    and every i in 0..count { landing_level(other, numbers[..i], numbers[i]) < floor }
 }
 
 // The level at which a fruit attaches, before any balancing that it sets off.
-spec fn landing_level(rival: Rival, earlier: [Int], fruit: Int) -> Int {
-  match rival {
+spec fn landing_level(other: OtherTree, earlier: [Int], fruit: Int) -> Int {
+  match other {
     :balanced => route_of(avl_of(earlier).tree, fruit).size + 1
     :untouched => route_of(plain_of(earlier), fruit).size + 1
   }

@@ -36,7 +36,7 @@ pub view Board(
   <section id="board" class="board" aria-label="Board">
     <dl class="figures">
       figures()
-      <Waiting numbers={@game.waiting()} crop={@game.numbers}/>
+      <Waiting numbers={@game.waiting()} all_numbers={@game.numbers}/>
     </dl>
     if hint is some(text) { <p class="hint">{text}</p> }
     <div
@@ -91,10 +91,10 @@ pub view Figure(id: HtmlName, label: Str, children: view()) {
   <div><dt>{label}</dt><dd id={id}>children()</dd></div>
 }
 
-view Waiting(numbers: List<Int>, crop: [Int]) {
+view Waiting(numbers: List<Int>, all_numbers: [Int]) {
   if numbers.is_empty() { return }
 
-  // A puzzle's few numbers all show, since it can't be planned without them.
+  // In any game, the last five all show. No puzzle has more waiting, so each can be planned whole.
   shown = if numbers.size <= 5 { numbers.size } else { 3 }
 
   <div class="waiting">
@@ -102,7 +102,12 @@ view Waiting(numbers: List<Int>, crop: [Int]) {
     for number in numbers[..shown] {
       <dd>
         <svg viewBox="-22 -30 44 54">
-          <Fruit number={number} crop={crop} at={Point { x: 0.0, y: 0.0 }} radius={20.0}/>
+          <Fruit
+            number={number}
+            all_numbers={all_numbers}
+            at={Point { x: 0.0, y: 0.0 }}
+            radius={20.0}
+          />
         </svg>
       </dd>
     }

@@ -40,7 +40,7 @@ pub view Help(on.close) {
 
 view Step(numbers: List<Int>, children: view()) {
   <figure>
-    <Portrait tree={grown_from(numbers)} crop={numbers} floor={4}/>
+    <Portrait tree={grown_from(numbers)} all_numbers={numbers} floor={4}/>
     <figcaption class="muted">children()</figcaption>
   </figure>
 }

@@ -76,9 +76,10 @@ view NumberBox() {
 }
 
 pub view Rival() {
-  live fallen: List<Int> = arcade.round.game.numbers[..arcade.round.game.attached]
+  live game = arcade.round.game
+  live fallen: List<Int> = @game.numbers[..@game.attached]
   live rival = Balanced(@fallen)
-  live lasted = rival_score(@fallen, crops.floor)
+  live lasted = rival_score(@fallen, @game.floor)
 
   <section id="rival" class="tile">
     <h2>"Your rival"</h2>
@@ -86,7 +87,7 @@ pub view Rival() {
       <p class="out">"It's out! It lasted for {@lasted} fruit."</p>
     }
     if working.steps(@fallen).last() is some(step) { <p class="working">{step.line()}</p> }
-    <Portrait tree={@rival.tree} crop={arcade.round.game.numbers} floor={crops.floor}/>
+    <Portrait tree={@rival.tree} all_numbers={@game.numbers} floor={@game.floor}/>
     <p class="muted">
       "This tree gets the same numbers, and balances itself. It's {@rival.tree.depth()} deep."
     </p>

@@ -3,7 +3,7 @@ import widgets/dialog { AlertDialog }
 import ../picture/layout { count_below }
 import ../picture/portrait { Portrait }
 import ../rules/comparison { Comparison, Result }
-import ../rules/crops
+import ../rules/game { Game }
 import ../rules/working
 import ../state/arcade
 
@@ -29,9 +29,9 @@ pub view Results() {
       "A fruit on the floor puts the rival out before it can balance."
     </p>
     <div class="trees">
-      <Card id="yours" title="Your tree" result={@compared.yours}/>
-      <Card id="balanced" title="Self-balancing" result={@compared.balanced}/>
-      <Card id="untouched" title="Never rotated" result={@compared.untouched}/>
+      <Card id="yours" title="Your tree" result={@compared.yours} game={@game}/>
+      <Card id="balanced" title="Self-balancing" result={@compared.balanced} game={@game}/>
+      <Card id="untouched" title="Never rotated" result={@compared.untouched} game={@game}/>
     </div>
     <Working fallen={@game.numbers[..@game.attached]}/>
     <footer class="row">
@@ -46,13 +46,13 @@ pub view Results() {
   </AlertDialog>
 }
 
-view Card(id: HtmlName, title: Str, result: Result) {
-  live buried = count_below(result.tree, crops.floor)
+view Card(id: HtmlName, title: Str, result: Result, game: Game) {
+  live buried = count_below(result.tree, game.floor)
 
   <article id={id}>
     <h3>{title}</h3>
     <div class="portrait">
-      <Portrait tree={result.tree} crop={arcade.round.game.numbers} floor={crops.floor}/>
+      <Portrait tree={result.tree} all_numbers={game.numbers} floor={game.floor}/>
       if @buried > 0 { <p class="buried">"{@buried} more below the floor"</p> }
     </div>
     <p class="detail muted">

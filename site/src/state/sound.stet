@@ -28,8 +28,8 @@ pub fn play_change(before: Game, after: Game) {
   }
 }
 
-fn pitch(number: Int, crop: [Int]) -> F64 {
-  step = ripeness(number, crop) / 8
+fn pitch(number: Int, all_numbers: [Int]) -> F64 {
+  step = ripeness(number, all_numbers) / 8
   semitones = 12 * (step / 5) + pentatonic[step % 5]
   196.0 * 2.0.pow(F64(semitones) / 12.0)
 }
