@@ -56,7 +56,7 @@ pub fn Comparison.new(game: Game) -> Comparison {
     none => true
   }
 
-  fallen = game.numbers[..game.attached]
+  fallen = game.fallen()
   balanced = Balanced(fallen)
   lasted = rival_score(game.numbers, game.floor)
   both_hung_all = game.ending() == some(:basket_empty) and lasted == game.numbers.size

@@ -25,8 +25,11 @@ fn from_item(item: Str, game: Game) -> Entry {
 
   if item.is_empty() { return :blank }
   number = number_in(item) else return :not_a_number(item)
-  if game.numbers[..game.attached].has(number) { return :hanging(item) }
-  if game.falling() == number { :falling(item) } else { :good(number) }
+  match game.whereabouts(number) {
+    some(:hanging) => :hanging(item)
+    some(:falling) => :falling(item)
+    none => :good(number)
+  }
 }
 
 // Why it can't be added, if there's anything to say.

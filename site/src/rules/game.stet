@@ -8,6 +8,7 @@ import ./tree {
 }
 
 pub type Ending = touched_floor | basket_empty
+pub type Whereabouts = hanging | falling
 
 pub type Game {
   // Every number of the game, in the order that they fall.
@@ -77,6 +78,13 @@ pub fn Game.ending(self) -> Ending? {
   none
 }
 
+// The numbers that have attached, in the order that they fell.
+pub fn Game.fallen(self) -> [Int] {
+  claim result == @numbers[..@attached]
+
+  @numbers[..@attached]
+}
+
 pub fn Game.falling(self) -> Int? {
   claim result == if is_under_way(self) { some(@numbers[@attached]) } else { none }
 
@@ -92,6 +100,15 @@ pub fn Game.waiting(self) -> List<Int> {
   }
 
   if @ending() is none { @numbers[@attached + 1..] } else { [] }
+}
+
+// Where a number is, if it has left the basket. Such a number can't be added.
+pub fn Game.whereabouts(self, number: Int) -> Whereabouts? {
+  claim (result == Whereabouts.hanging) == reading(@tree).has(number)
+  claim (result == Whereabouts.falling) == (@falling() == number)
+
+  if @fallen().has(number) { return Whereabouts.hanging }
+  if @falling() == number { Whereabouts.falling } else { none }
 }
 
 // The fruit that touches the floor doesn't count.
@@ -155,9 +172,8 @@ pub fn Game.add(edit self, number: Int) -> Bool {
     every n: Int { @numbers.has(n) == (n == number or (old @numbers).has(n)) }
   }
 
-  next = @attached + 1
-  if @ending() is not none or @numbers[..next].has(number) { return false }
-  @numbers = @numbers[..next] + [number] + @waiting().filter(other => other != number)
+  if @ending() is not none or @whereabouts(number) is not none { return false }
+  @numbers = @numbers[..@attached + 1] + [number] + @waiting().filter(other => other != number)
   @has_add = true
   true
 }

@@ -85,6 +85,13 @@ test "a whole game of random presses agrees with the model at every move" (crop:
   expect game.score() == model.levels.count(hung => hung < floor)
 }
 
+test "a game knows which numbers have fallen, and which of them is where" {
+  game = Game([50, 30, 70, 40], 7, planted: 2)
+  expect game.fallen() == [50, 30]
+  expect game.whereabouts(30) == Whereabouts.hanging and game.whereabouts(70) == Whereabouts.falling
+  expect game.whereabouts(each(40, 99)) is none
+}
+
 test "an added number is the next to fall, and one that was waiting isn't doubled" {
   (number, waiting) =
     each((20, [20, 70, 40, 10]), (70, [70, 40, 10]), (40, [40, 70, 10]), (10, [10, 70, 40]))

@@ -77,7 +77,7 @@ view NumberBox() {
 
 pub view Rival() {
   live game = arcade.round.game
-  live fallen: List<Int> = @game.numbers[..@game.attached]
+  live fallen: List<Int> = @game.fallen()
   live rival = Balanced(@fallen)
   live lasted = rival_score(@fallen, @game.floor)
 

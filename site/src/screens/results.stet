@@ -33,7 +33,7 @@ pub view Results() {
       <Card id="balanced" title="Self-balancing" result={@compared.balanced} game={@game}/>
       <Card id="untouched" title="Never rotated" result={@compared.untouched} game={@game}/>
     </div>
-    <Working fallen={@game.numbers[..@game.attached]}/>
+    <Working fallen={@game.fallen()}/>
     <footer class="row">
       <button class="ghost" on.click={arcade.close_results()}>"Close"</button>
       <button on.click={arcade.replay()}>"Same numbers again"</button>
