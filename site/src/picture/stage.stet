@@ -19,8 +19,9 @@ pub view Stage(round: Round) {
   live passing = @game.passing()
   live columns = @game.attached + (if @game.falling() is none { 0 } else { 1 })
 
-  // An added number gets no room until it falls, since making room moves the tree.
-  live digits = digits_for(round.first_numbers() + @all_numbers[..@columns])
+  // Making room on the ground for a third digit moves the tree. So the numbers that the round began
+  // with have their room from the start, and one that's added gets none until it falls.
+  live digits = digits_for(round.first_numbers + @all_numbers[..@columns])
   live grid = stage_grid(@width, @height, @game.floor, @columns, @digits)
   live target = Pose(round, @grid)
   var pose = @target

@@ -20,8 +20,6 @@ pub type Game {
   // The level of the fork that the falling fruit is passing, or 0 while it's above the tree.
   pub readonly level: Size = 0,
   pub readonly rotations: Int = 0,
-  // Whether the player has chosen any of the numbers, even one that was next anyway.
-  pub readonly has_add: Bool = false,
 }
   claim @attached <= @numbers.size
   claim are_different(@numbers)
@@ -60,7 +58,7 @@ pub spec fn lit_branch(game: Game) -> Tree {
 pub fn Game.new(numbers: [Int], floor: Int, planted: Size = 0) -> Game {
   require are_different(numbers)
   claim result.numbers == numbers and result.floor == floor
-  claim result.level == 0 and result.rotations == 0 and not result.has_add
+  claim result.level == 0 and result.rotations == 0
   claim result.attached == planted or (result.attached < planted and not is_under_way(result))
   claim result.tree == plain_of(numbers[..result.attached])
 
@@ -80,7 +78,7 @@ pub fn Game.ending(self) -> Ending? {
 
 // The numbers that have attached, in the order that they fell.
 pub fn Game.fallen(self) -> [Int] {
-  claim result == @numbers[..@attached]
+  claim every n: Int { result.has(n) == reading(@tree).has(n) }
 
   @numbers[..@attached]
 }
@@ -159,7 +157,7 @@ pub fn Game.add(edit self, number: Int) -> Bool {
   claim result
     == (is_under_way(old self) and not reading(@tree).has(number) and old @falling() != number)
   claim if not result { identical(self, old self) }
-  claim identical(self, Game { ..old self, numbers: @numbers, has_add: result or old @has_add })
+  claim identical(self, Game { ..old self, numbers: @numbers })
   claim if result {
     @waiting() == [number] + (old @waiting()).filter(other => other != number)
   }
@@ -174,7 +172,6 @@ pub fn Game.add(edit self, number: Int) -> Bool {
 
   if @ending() is not none or @whereabouts(number) is not none { return false }
   @numbers = @numbers[..@attached + 1] + [number] + @waiting().filter(other => other != number)
-  @has_add = true
   true
 }
 

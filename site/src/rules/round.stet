@@ -1,4 +1,5 @@
-// A game with a clock, which moves the fruit on from each fork when its time there is up.
+// A game as it's played. On the clock, time moves the fruit on, and a crop can set a best score.
+// With no clock, the player can add numbers and take moves back.
 import ./crops { Crop }
 import ./game { Game, is_under_way }
 
@@ -8,24 +9,30 @@ pub type Round {
   pub readonly is_timed: Bool,
   // How much of its time at this fork the fruit has used, from 0 to 1.
   pub readonly progress: F64 = 0.0,
-  // The crop that it began as. Your numbers, puzzles, the demo and replays of an Add have none.
+  // The numbers that the round began with, before any were added.
+  pub readonly first_numbers: List<Int>,
+  // The crop that chose all the game's numbers, and so the only one that it could score for. Your
+  // numbers, puzzles and the demo have none. An Add takes it away, and a replay inherits it.
   crop: Crop? = none,
-  // The game as it was before each move that can be taken back, oldest first.
-  history: List<Game> = [],
+  // How things stood before each move that can be taken back, oldest first.
+  history: List<Snapshot> = [],
 }
   claim if @is_timed { @history.is_empty() }
-  claim if @is_timed and @crop is some(crop) { has_numbers_of(@game, crop) }
-  // With no clock, only an Add takes a game away from its crop's numbers, and Undo can bring it
-  // back.
-  claim if @crop is some(crop) {
-    (@game.has_add or has_numbers_of(@game, crop))
-      and every earlier in @history { earlier.has_add or has_numbers_of(earlier, crop) }
+  // A round has a crop only while it has that crop's numbers, and Undo brings both back together.
+  claim if @crop is some(crop) { has_numbers_of(@game, crop) }
+  claim every earlier in @history {
+    if earlier.crop is some(crop) { has_numbers_of(earlier.game, crop) }
   }
   // Undo leads only to a falling fruit, and never to another game's numbers.
-  claim every earlier in @history { leads_to(earlier, @game) }
+  claim every earlier in @history { leads_to(earlier.game, @game) }
   claim every later in 0..@history.size {
-    every earlier in 0..later { leads_to(@history[earlier], @history[later]) }
+    every earlier in 0..later { leads_to(@history[earlier].game, @history[later].game) }
   }
+
+// What a move can change, and Undo puts back.
+data Snapshot { game: Game, crop: Crop? }
+
+fn Round.snapshot(self) -> Snapshot { Snapshot { game: @game, crop: @crop } }
 
 // The later game has all the earlier one's numbers, and has changed only what was still waiting.
 spec fn leads_to(earlier: Game, later: Game) -> Bool {
@@ -44,26 +51,23 @@ spec fn has_numbers_of(game: Game, crop: Crop) -> Bool {
 pub fn Round.new(take game: Game, is_timed: Bool) -> Round {
   claim not result.can_undo() and result.scoring_crop() is none
 
-  Round { game, is_timed }
+  Round { first_numbers: game.numbers, game, is_timed }
 }
 
 pub fn Round.of_crop(crop: Crop, seed: Int, is_timed: Bool) -> Round {
   claim not result.can_undo()
   claim result.scoring_crop() == if is_timed { some(crop) } else { none }
 
-  Round { game: Game(crop.numbers(seed), crops.floor), is_timed, crop }
+  Round { ..Round(Game(crop.numbers(seed), crops.floor), is_timed), crop }
 }
 
 // The same numbers from the start, with any that were added.
 pub fn Round.replay(self, is_timed: Bool) -> Round {
   claim not result.can_undo() and result.game.numbers == @game.numbers
-
-  // An Add that wasn't undone costs this replay its crop, and so all the later ones too.
-  claim result.crop == if @game.has_add { none } else { @crop }
+  claim result.crop == @crop
   claim result.scoring_crop() == if is_timed { result.crop } else { none }
 
-  crop = if @game.has_add { none } else { @crop }
-  Round { game: Game(@game.numbers, @game.floor), is_timed, crop }
+  Round { ..Round(Game(@game.numbers, @game.floor), is_timed), crop: @crop }
 }
 
 // The crop whose best score this round can set.
@@ -104,8 +108,7 @@ pub fn Round.pass_time(edit self, seconds: F64) {
   // However long a frame is, the clock skips no fork. Without a clock, a fruit never leaves one.
   claim Game.advance.calls.size <= 1 and Game.press never called
   claim if not old @is_timed and old @game.level > 0 { identical(self, old self) }
-  claim @is_timed == old @is_timed and @crop == old @crop
-  claim identical(@history, old @history)
+  claim identical(self, Round { ..old self, game: @game, progress: @progress })
   claim @game == old @game or (@game == after_advance(old @game) and @progress == 0.0)
 
   if @game.ending() is not none or (@game.level > 0 and not @is_timed) { return }
@@ -121,15 +124,15 @@ pub fn Round.pass_time(edit self, seconds: F64) {
 pub fn Round.roll_on(edit self) {
   claim Game.advance.calls.size == 1 and Game.press never called
   claim @game == after_advance(old @game)
-  claim @progress == 0.0 and @is_timed == old @is_timed and @crop == old @crop
+  claim identical(self, Round { ..old self, game: @game, progress: 0.0, history: @history })
 
   // Coming down from above the tree isn't a move.
   claim identical(
     @history,
-    if old @game.level == 0 or @is_timed { old @history } else { old @history + [old @game] },
+    if old @game.level == 0 or @is_timed { old @history } else { old @history + [old @snapshot()] },
   )
 
-  if not @is_timed and @game.level > 0 { @history.push(@game) }
+  if not @is_timed and @game.level > 0 { @history.push(@snapshot()) }
   @game.advance()
   @progress = 0.0
 }
@@ -144,10 +147,10 @@ pub fn Round.press(edit self) -> Bool {
   claim result == (@game != old @game)
   claim identical(
     @history,
-    if not result or @is_timed { old @history } else { old @history + [old @game] },
+    if not result or @is_timed { old @history } else { old @history + [old @snapshot()] },
   )
 
-  before = copy @game
+  before = @snapshot()
   did_move = @game.press()
   if did_move and not @is_timed { @history.push(before) }
   did_move
@@ -155,49 +158,48 @@ pub fn Round.press(edit self) -> Bool {
 
 // Makes `number` the next to fall, and returns whether it could. That's never so on the clock.
 pub fn Round.add(edit self, number: Int) -> Bool {
-  claim identical(self, Round { ..old self, game: @game, history: @history })
+  claim identical(self, Round { ..old self, game: @game, crop: @crop, history: @history })
   claim result
     == (not @is_timed
       and is_under_way(old @game)
       and not (old @game).numbers[..(old @game).attached + 1].has(number))
 
-  // This is a move even if that number was next anyway, so that Undo never takes back more than it.
+  // Any Add costs the round its crop, even of the number that was next anyway. That one is a move
+  // too, so that Undo never takes back more than it.
   claim if result {
-    @game == after_add(old @game, number) and identical(@history, old @history + [old @game])
+    @game == after_add(old @game, number)
+      and @crop is none
+      and identical(@history, old @history + [old @snapshot()])
   } else {
     identical(self, old self)
   }
 
-  before = copy @game
+  before = @snapshot()
   if @is_timed or not @game.add(number) { return false }
+  @crop = none
   @history.push(before)
   true
-}
-
-// The numbers that the round began with, before any were added.
-pub fn Round.first_numbers(self) -> List<Int> {
-  if @history.first() is some(earliest) { earliest.numbers } else { @game.numbers }
 }
 
 pub fn Round.can_undo(self) -> Bool { not @history.is_empty() }
 
 pub fn Round.undo(edit self) {
   claim if (old self).can_undo() {
-    identical(@history + [@game], old @history)
+    identical(@history + [@snapshot()], old @history)
   } else {
     identical(self, old self)
   }
 
-  claim @is_timed == old @is_timed and @crop == old @crop
+  claim @is_timed == old @is_timed and @first_numbers == old @first_numbers
 
-  @game = @history.pop() else return
-  @progress = 0.0
+  Snapshot { game, crop } = @history.pop() else return
+  (@game, @crop, @progress) = (game, crop, 0.0)
 }
 
-// Undo restores the game exactly, with all its earlier moves, even if time has passed since.
+// Undo restores the game and its crop exactly, with all the earlier moves, even if time has passed.
 pub proof fn undo_takes_back_a_move(round: Round, is_press: Bool, seconds: F64) {
   require not round.is_timed and round.game.level > 0
-  claim identical(moved_and_undone(round, is_press, seconds).game, round.game)
+  claim identical(moved_and_undone(round, is_press, seconds).snapshot(), round.snapshot())
   claim identical(moved_and_undone(round, is_press, seconds).history, round.history)
 }
 
@@ -217,7 +219,7 @@ fn moved_and_undone(round: Round, is_press: Bool, seconds: F64) -> Round {
 
 // So it does after an Add, even one made while the fruit was above the tree and has since attached.
 pub proof fn undo_takes_back_an_add(round: Round, number: Int, seconds: F64) {
-  claim identical(added_and_undone(round, number, seconds).game, round.game)
+  claim identical(added_and_undone(round, number, seconds).snapshot(), round.snapshot())
   claim identical(added_and_undone(round, number, seconds).history, round.history)
 }
 

@@ -92,6 +92,12 @@ test "Undo retraces a whole game of random moves, waits and undos" (crop: Crop, 
   expect not round.can_undo()
 }
 
+test "a round's first numbers leave out an Add, which a replay then begins with" {
+  var round = Round(Game([10, 20, 30], 7), false)
+  expect round.add(15) and round.first_numbers == [10, 20, 30]
+  expect round.replay(false).first_numbers == [10, 15, 20, 30]
+}
+
 type Step = roll | press | undo | add_new | add_waiting | add_next | replay(Bool)
 
 test "a round scores for its crop exactly if it's timed and no Add has stood" (
