@@ -196,6 +196,17 @@ pub fn Round.undo(edit self) {
   (@game, @crop, @progress) = (game, crop, 0.0)
 }
 
+// The controls that every board has, in a game or a puzzle.
+pub type Control = rotate | roll_on | undo
+
+pub fn Round.apply(edit self, control: Control) {
+  match control {
+    :rotate => _ = @press()
+    :roll_on => @roll_on()
+    :undo => @undo()
+  }
+}
+
 // Undo restores the game and its crop exactly, with all the earlier moves, even if time has passed.
 pub proof fn undo_takes_back_a_move(round: Round, is_press: Bool, seconds: F64) {
   require not round.is_timed and round.game.level > 0

@@ -6,6 +6,7 @@ import ../picture/layout { Point }
 import ../picture/stage { Stage }
 import ../rules/round { Round }
 import ../state/clicks
+import ../state/mode
 import ./captions { caption }
 
 // `notice` is drawn with the stage, which starts afresh when `round_number` changes.
@@ -18,9 +19,6 @@ pub view Board(
   figures: view(),
   notice: view(),
   extra_button: view(),
-  on.press,
-  on.roll_on,
-  on.undo,
 ) {
   live game = round.game
   live words = caption(@game)
@@ -30,7 +28,7 @@ pub view Board(
 
   fn land(pointer: PointerEvent) {
     @is_meant = pointer.button == 0 and not clicks.is_too_soon(pointer.time_stamp)
-    if @is_meant and not may_scroll(pointer, round) { on.press() }
+    if @is_meant and not may_scroll(pointer, round) { mode.apply(:rotate) }
   }
 
   <section id="board" class="board" aria-label="Board">
@@ -44,7 +42,7 @@ pub view Board(
       class.active={is_active}
       class.timed={round.is_timed}
       on.pointerdown={land(event)}
-      on.pointerup={if @is_meant and may_scroll(event, round) { on.press() }}
+      on.pointerup={if @is_meant and may_scroll(event, round) { mode.apply(:rotate) }}
     >
       <div class="picture"><Stage key={round_number} round={round}/></div>
       notice()
@@ -55,12 +53,12 @@ pub view Board(
         <span id="event">{@words.event}</span>
         <span id="advice" class={@words.shape.name}>{@words.advice}</span>
       </p>
-      <button id="rotate" class="primary" disabled={not is_active} on.click={on.press()}>
+      <button id="rotate" class="primary" disabled={not is_active} on.click={mode.apply(:rotate)}>
         <Icon name={icons.refresh_cw}/>
         "Rotate"
         <span class="wide-only" aria-hidden="true"><KeyCaps keys="space"/></span>
       </button>
-      <button disabled={not is_active} on.click={on.roll_on()}>
+      <button disabled={not is_active} on.click={mode.apply(:roll_on)}>
         <Icon name={icons.chevrons_down}/>
         "Roll on"
         <span class="wide-only" aria-hidden="true"><KeyCaps keys="down"/></span>
@@ -71,7 +69,7 @@ pub view Board(
           aria-label="Undo"
           data-tip="Undo (U)"
           disabled={not can_undo}
-          on.click={on.undo()}
+          on.click={mode.apply(:undo)}
         >
           <Icon name={icons.undo_2}/>
         </button>

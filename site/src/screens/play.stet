@@ -14,9 +14,6 @@ pub view Play() {
     round_number={arcade.round_number}
     is_active={arcade.phase == :playing}
     can_undo={arcade.can_undo}
-    on.press={arcade.press()}
-    on.roll_on={arcade.roll_on()}
-    on.undo={arcade.undo()}
   >
     view figures() {
       if arcade.phase == :demo {

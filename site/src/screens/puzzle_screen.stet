@@ -13,9 +13,6 @@ pub view Puzzles() {
     is_active={solving.is_active}
     hint={solving.puzzle.hint}
     can_undo={solving.round.can_undo()}
-    on.press={solving.press()}
-    on.roll_on={solving.roll_on()}
-    on.undo={solving.undo()}
   >
     view figures() {
       <Figure id="puzzle" label="Puzzle">"{solving.index + 1}"</Figure>

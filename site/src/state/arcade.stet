@@ -3,7 +3,7 @@ import router
 import ../rules/crops { Crop }
 import ../rules/demo
 import ../rules/game { Game }
-import ../rules/round { Round }
+import ../rules/round { Control, Round }
 import ./own_numbers
 import ./records
 
@@ -115,14 +115,14 @@ task pause_when_away {
   }
 }
 
-pub fn press() {
-  if @phase == :playing { _ = @round.press() }
-}
-
-pub fn roll_on() {
-  if @phase != :playing { return }
-  @round.roll_on()
+pub fn apply(control: Control) {
+  is_allowed = if control == :undo { @can_undo } else { @phase == :playing }
+  if not is_allowed { return }
+  @round.apply(control)
   note_score()
+
+  // Undo may have taken back an ending, and the next one gets fresh results.
+  if control == :undo { @results = :unseen }
 }
 
 // Returns whether the number was taken.
@@ -130,12 +130,6 @@ pub fn add(number: Int) -> Bool {
   if @phase != :playing or not @round.add(number) { return false }
   focus_board()
   true
-}
-
-pub fn undo() {
-  if not @can_undo { return }
-  @round.undo()
-  @results = :unseen
 }
 
 pub fn pass_time(seconds: F64) {

@@ -1,4 +1,6 @@
-// Which screen is showing. The other one keeps its place, and its clock stands still.
+// Which screen is showing, and so gets the player's controls and the time. The other one keeps its
+// place.
+import ../rules/round { Control }
 import ./arcade
 import ./solving
 
@@ -12,6 +14,13 @@ pub var current = Mode.play
 pub fn choose(chosen: Mode) {
   if chosen != :play { arcade.pause() }
   @current = chosen
+}
+
+pub fn apply(control: Control) {
+  match @current {
+    :play => arcade.apply(control)
+    :puzzles => solving.apply(control)
+  }
 }
 
 pub fn pass_time(seconds: F64) {

@@ -1,6 +1,6 @@
 // The state of the puzzle that's open.
 import ../rules/puzzles
-import ../rules/round { Round }
+import ../rules/round { Control, Round }
 import ./records
 
 pub var index = 0
@@ -22,15 +22,11 @@ pub fn try_again() {
   Window.scroll_into_view("board")
 }
 
-pub fn press() { _ = @round.press() }
-
-pub fn roll_on() {
-  @round.roll_on()
-  if @round.game.ending() == some(:basket_empty) {
+pub fn apply(control: Control) {
+  @round.apply(control)
+  if control == :roll_on and @round.game.ending() == some(:basket_empty) {
     records.note_solution(@puzzle.title, @round.game.rotations)
   }
 }
-
-pub fn undo() { @round.undo() }
 
 pub fn pass_time(seconds: F64) { @round.pass_time(seconds) }
