@@ -1,6 +1,7 @@
 import random
 import ../rules/crops { Crop }
 import ../rules/game { Game }
+import ../rules/round { Control }
 
 fn pose_of(round: Round) -> Pose {
   Pose(round, Grid {
@@ -23,42 +24,64 @@ test "the fruit rolls toward the side that it's going to take" {
     and falling.at.y < fork.y
 }
 
-test "hanging fruit is in order even while it glides" (seed: Int, presses: [Bool; 60]) {
-  var round = Round(Game(Crop.mixed.numbers(seed), 7), false)
+// Applies each frame's controls, and then glides `share` of the way. A share of 0.05 is one frame
+// at 240 a second, and 0.75 is one at 10.
+fn expect_order_in_each_frame(numbers: [Int], frames: [List<Control>], share: F64) {
+  var round = Round(Game(numbers, 7), false)
   var pose = pose_of(round)
-  for is_press in presses {
-    if is_press { _ = round.press() }
-    round.roll_on()
-    pose = pose.glided(pose_of(round), 0.2)
-    hanging = pose.beads.filter(bead => not pose.is_bud(bead)).sorted_by(bead => bead.at.x)
-    expect hanging.map(bead => bead.spot.number)
-      == round.game.numbers[..round.game.attached].sorted()
-  }
-}
-
-// Plays a whole game at random. A share of 0.05 is one frame at 240 a second, and 0.75 is one
-// at 10.
-fn expect_order_in_each_frame(crop: Crop, seed: Int, share: F64, most_moves: Int) {
-  var round = Round(Game(crop.numbers(seed), 7), false), player = random.new(seed)
-  var pose = pose_of(round)
-  while round.game.ending() is none {
-    for _ in 0..player.below(most_moves + 1) {
-      if player.below(3) == 0 { _ = round.press() } else { round.roll_on() }
-    }
-
+  for controls in frames {
+    for control in controls { round.apply(control) }
     pose = pose.glided(pose_of(round), share)
     expect pose.beads.filter(bead => not pose.is_bud(bead)).map(bead => bead.spot.number)
-      == round.game.numbers[..round.game.attached].sorted()
+      == round.game.fallen().sorted()
     for i in 1..pose.beads.size { expect pose.beads[i - 1].at.x < pose.beads[i].at.x }
   }
 }
 
+test "hanging fruit is in order even while it glides" (seed: Int, presses: [Bool; 60]) {
+  var frames = List<List<Control>>()
+  for is_press in presses {
+    frames.push(if is_press { [:rotate, :roll_on] } else { [:roll_on] })
+  }
+
+  expect_order_in_each_frame(Crop.mixed.numbers(seed), frames, 0.2)
+}
+
+// Up to `most` controls, each of them drawn from `choices`.
+fn random_frame(edit player: random.Rng, choices: [Control], most: Int) -> List<Control> {
+  var controls = List<Control>()
+  for _ in 0..player.below(most + 1) { controls.push(choices[player.below(choices.size)]) }
+  controls
+}
+
+// The frames of a whole game that's played at random.
+fn whole_game(numbers: [Int], seed: Int, most: Int) -> List<List<Control>> {
+  var round = Round(Game(numbers, 7), false), player = random.new(seed)
+  var frames = List<List<Control>>()
+  while round.game.ending() is none {
+    controls = random_frame(edit player, [:rotate, :roll_on, :roll_on], most)
+    for control in controls { round.apply(control) }
+    frames.push(controls)
+  }
+
+  frames
+}
+
 test "it stays in order at any frame rate, with several moves to a frame" (crop: Crop, seed: Int) {
-  expect_order_in_each_frame(crop, seed, each(0.05, 0.2, 0.75), each(2, 12))
+  numbers = crop.numbers(seed)
+  expect_order_in_each_frame(numbers, whole_game(numbers, seed, each(2, 12)), each(0.05, 0.2, 0.75))
+}
+
+test "fruit stays in order while moves are made and taken back" (crop: Crop, seed: Int) {
+  choices: List<Control> = [:undo, :undo, :rotate, :roll_on, :roll_on, :roll_on]
+  var player = random.new(seed), frames = List<List<Control>>()
+  for _ in 0..100 { frames.push(random_frame(edit player, choices, 3)) }
+  expect_order_in_each_frame(crop.numbers(seed), frames, each(0.05, 0.75))
 }
 
 test "a fruit that attaches while its bud is still growing is in order" {
-  expect_order_in_each_frame(:mixed, 520, 0.05, 2)
+  numbers = Crop.mixed.numbers(520)
+  expect_order_in_each_frame(numbers, whole_game(numbers, 520, 2), 0.05)
 }
 
 test "a bud that grows from a fruit that has just landed is on its own side of that fruit" {
@@ -76,22 +99,4 @@ test "a glide comes to rest" {
   expect round.press()
   for _ in 0..60 { pose = pose.glided(pose_of(round), 0.2) }
   expect pose == pose_of(round)
-}
-
-test "fruit stays in order while moves are made and taken back" (crop: Crop, seed: Int) {
-  share = each(0.05, 0.75)
-  var round = Round(Game(crop.numbers(seed), 7), false), player = random.new(seed)
-  var pose = pose_of(round)
-  for _ in 0..100 {
-    for _ in 0..player.below(4) {
-      match player.below(6) {
-        0 | 1 => round.undo()
-        2 => _ = round.press()
-        else => round.roll_on()
-      }
-    }
-
-    pose = pose.glided(pose_of(round), share)
-    for i in 1..pose.beads.size { expect pose.beads[i - 1].at.x < pose.beads[i].at.x }
-  }
 }
