@@ -5,7 +5,8 @@ import ../picture/fruit { Fruit }
 import ../picture/layout { Point }
 import ../picture/stage { Stage }
 import ../rules/round { Round }
-import ../state/clicks
+import ../state/double_press
+import ../state/focus
 import ../state/mode
 import ./captions { caption }
 
@@ -27,7 +28,7 @@ pub view Board(
   var is_meant = false
 
   fn land(pointer: PointerEvent) {
-    @is_meant = pointer.button == 0 and not clicks.is_too_soon(pointer.time_stamp)
+    @is_meant = pointer.button == 0 and not double_press.is_too_soon(pointer.time_stamp)
     if @is_meant and not may_scroll(pointer, round) { mode.apply(:rotate) }
   }
 
@@ -117,10 +118,7 @@ pub type Placing = above | over | below
 
 pub view Notice(title: Str, detail: Str? = none, placing: Placing = :above, children: view()) {
   // A game can end while the board is scrolled away, and the focus would bring back only the card.
-  <div
-    class="notice {placing.name}"
-    on.mount={if placing == :above { Window.scroll_into_view("board") }}
-  >
+  <div class="notice {placing.name}" on.mount={if placing == :above { focus.show_board() }}>
     <div>
       <h2>{title}</h2>
       if detail is some(text) { <p class="muted">{text}</p> }

@@ -4,6 +4,7 @@ import ../rules/crops { Crop }
 import ../rules/demo
 import ../rules/game { Game }
 import ../rules/round { Control, Round }
+import ./focus
 import ./own_numbers
 import ./records
 
@@ -61,12 +62,7 @@ pub fn pause() {
 
 pub fn resume() {
   @is_paused = false
-  focus_board()
-}
-
-fn focus_board() {
-  Window.focus("rotate")
-  Window.scroll_into_view("board")
+  focus.to_board()
 }
 
 pub fn quit() {
@@ -85,12 +81,12 @@ pub fn arrive() {
 }
 
 fn focus_first_screen() {
-  Window.focus(if @can_start { "start" } else { "numbers" })
+  if @can_start { focus.to_start() } else { focus.to_your_numbers() }
 }
 
 pub fn change_numbers() {
   begin_demo()
-  Window.focus("numbers")
+  focus.to_your_numbers()
 }
 
 pub fn choose(chosen: Choice) {
@@ -128,7 +124,7 @@ pub fn apply(control: Control) {
 // Returns whether the number was taken.
 pub fn add(number: Int) -> Bool {
   if @phase != :playing or not @round.add(number) { return false }
-  focus_board()
+  focus.to_board()
   true
 }
 

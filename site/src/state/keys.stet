@@ -1,8 +1,8 @@
 // The keyboard. A key that has no job just now is left to the browser.
-import browser
 import widgets/shortcuts { Command }
 import ../rules/round { Control }
 import ./arcade
+import ./focus
 import ./mode
 import ./solving
 
@@ -39,7 +39,7 @@ live commands: List<Command<Job>> = match mode.current {
 
 pub fn hear(event: KeyEvent) {
   // With no fork to rotate, Space belongs to the button that has the focus, such as Quit.
-  if @commands == paused_keys and event.key == " " and is_on_button() { return }
+  if @commands == paused_keys and event.key == " " and focus.is_on_button() { return }
 
   job = @listener.press(event, @commands) else return
 
@@ -51,34 +51,3 @@ pub fn hear(event: KeyEvent) {
     :resume => arcade.resume()
   }
 }
-
-const second_enter_ms = 400.0
-
-var is_enter_down = false
-
-// When an Enter brought the focus to the button that has it, if one did.
-var focus_entered_at: F64? = none
-
-// A quick second Enter mustn't press a button that the first moved the focus to. This listens on
-// the document, since a key that's pressed in a dialog never reaches `hear`.
-task drop_second_enter {
-  document.on_keydown(key => {
-    @is_enter_down = key.key == "Enter"
-    if not @is_enter_down { return }
-    if @focus_entered_at is some(time) and window.performance.now() - time < second_enter_ms {
-      key.prevent_default()
-      key.stop_propagation()
-    }
-  }, capture: true)
-
-  document.on_keyup(key => if key.key == "Enter" { @is_enter_down = false }, capture: true)
-  document.on_focusin(_ => {
-    @focus_entered_at = if @is_enter_down and is_on_button() {
-      window.performance.now()
-    } else {
-      none
-    }
-  })
-}
-
-fn is_on_button() -> Bool { document.query_selector("button:focus") is not none }

@@ -1,6 +1,7 @@
 // The state of the puzzle that's open.
 import ../rules/puzzles
 import ../rules/round { Control, Round }
+import ./focus
 import ./records
 
 pub var index = 0
@@ -18,8 +19,7 @@ pub fn open(chosen: Int) {
 pub fn try_again() {
   @round = Round(@puzzle.game(), false)
   @round_number += 1
-  Window.focus("rotate")
-  Window.scroll_into_view("board")
+  focus.to_board()
 }
 
 pub fn apply(control: Control) {
