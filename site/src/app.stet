@@ -6,11 +6,13 @@ import ./screens/help { Help }
 import ./screens/play { Play }
 import ./screens/puzzle_screen { Puzzles }
 import ./screens/results { Results }
+import ./state/arcade
 import ./state/copier { Copier, WebClipboard }
 import ./state/keys
 import ./state/mode { Mode }
 import ./state/records
-import ./state/arcade
+import ./state/results_dialog
+import ./state/setup
 import ./state/speaker { Speaker, WebAudio }
 
 with Speaker = WebAudio {}, Copier = WebClipboard {}
@@ -18,7 +20,7 @@ with Speaker = WebAudio {}, Copier = WebClipboard {}
 var shows_help = false
 
 // No game goes on behind a dialog, where its player can't see it or reach it.
-tested claim if arcade.phase == :playing { not @shows_help and arcade.results != :open }
+tested claim if arcade.phase == :playing { not @shows_help and not results_dialog.is_open }
 
 fn open_help() {
   arcade.pause()
@@ -40,7 +42,7 @@ view Page() {
   <div
     class="app dark"
     on.keydown={if not @shows_help { keys.hear(event) }}
-    on.mount={arcade.arrive()}
+    on.mount={setup.arrive()}
   >
     <header>
       <h1>"The " <em>"Leaning"</em> " Number Tree"</h1>
@@ -82,7 +84,7 @@ view Page() {
     // There's one dialog at a time, so the results wait until the help has been read.
     if @shows_help {
       <Help on.close={@shows_help = false}/>
-    } else if mode.current == :play and arcade.results == :open {
+    } else if mode.current == :play and results_dialog.is_open {
       <Results/>
     }
     <Tooltips/>

@@ -9,6 +9,7 @@ import ../state/arcade
 import ../state/next_number
 import ../state/own_numbers
 import ../state/records
+import ../state/setup
 
 pub view Setup() {
   <section class="tile" aria-label="Crops">
@@ -18,8 +19,8 @@ pub view Setup() {
       <button
         id={crop.name}
         class="plain choice"
-        aria-pressed={arcade.choice == :grown(crop)}
-        on.click={arcade.choose(:grown(crop))}
+        aria-pressed={setup.choice == :grown(crop)}
+        on.click={setup.choose(:grown(crop))}
       >
         <strong>{crop.title}</strong>
         if best > 0 { <span class="record">"Best {best}"</span> }
@@ -29,19 +30,19 @@ pub view Setup() {
     <button
       id="own"
       class="plain choice"
-      aria-pressed={arcade.choice == :own}
-      on.click={arcade.choose(:own)}
+      aria-pressed={setup.choice == :own}
+      on.click={setup.choose(:own)}
     >
       <strong>"Your numbers"</strong>
       <small>"Type an exercise, and work through it."</small>
     </button>
-    if arcade.choice == :own { <NumberBox/> }
+    if setup.choice == :own { <NumberBox/> }
     <label>
       <input
         type="checkbox"
         role="switch"
-        checked={arcade.is_practice}
-        on.change={arcade.set_practice(checked)}
+        checked={setup.is_practice}
+        on.change={setup.set_practice(checked)}
       />
       "Practice with no clock"
     </label>

@@ -1,17 +1,24 @@
 // The screen of the main game.
 import icons { Icon }
 import ../state/arcade
+import ../state/demo
 import ../state/own_numbers
+import ../state/results_dialog
+import ../state/setup
 import ../state/sound { Soundtrack }
 import ./board { Board, Figure, Notice }
 import ./panel { Legend, NextNumber, Rival, Setup }
 
 pub view Play() {
-  live game = arcade.round.game
+  live round = if arcade.phase == :demo { demo.round } else { arcade.round }
+  live game = @round.game
+
+  // This goes up whenever the board has a new round, whether it's the demo's or the player's.
+  live round_number = demo.round_number + arcade.round_number
 
   <Board
-    round={arcade.round}
-    round_number={arcade.round_number}
+    round={@round}
+    round_number={@round_number}
     is_active={arcade.phase == :playing}
     can_undo={arcade.can_undo}
   >
@@ -24,8 +31,8 @@ pub view Play() {
       <Figure id="depth" label="Depth">
         if arcade.is_on_floor { "Floor!" } else { "{@game.tree.depth()} of {@game.floor - 1}" }
       </Figure>
-      if arcade.round.is_timed {
-        <Figure id="speed" label="Speed">"{arcade.round.speed().to_fixed(1)}×"</Figure>
+      if @round.is_timed {
+        <Figure id="speed" label="Speed">"{@round.speed().to_fixed(1)}×"</Figure>
       }
     }
     view extra_button() {
@@ -42,11 +49,11 @@ pub view Play() {
     view notice() { <PlayNotice/> }
   </Board>
   if arcade.phase != :demo { <Soundtrack key={arcade.round_number} game={@game}/> }
-  <aside class.over={arcade.phase == :over} class.timed={arcade.round.is_timed}>
+  <aside class.over={arcade.phase == :over} class.timed={@round.is_timed}>
     if arcade.phase != :demo {
       <div class="cards">
         <Rival/>
-        if not arcade.round.is_timed { <NextNumber/> }
+        if not @round.is_timed { <NextNumber/> }
       </div>
     }
     <section id="guide" class="tile">
@@ -62,7 +69,7 @@ pub view Play() {
 
 view PlayNotice() {
   // On a phone, the box is out of sight of Start.
-  live invitation: Text = match (arcade.choice, own_numbers.list) {
+  live invitation: Text = match (setup.choice, own_numbers.list) {
     (:grown(_), _) => "Press as a fruit passes a fork, to rotate it."
     (:own, :good(numbers)) => "Your {numbers.size} numbers are ready to fall."
     (:own, :refused(_)) => "Put a good list in Your numbers first."
@@ -70,19 +77,19 @@ view PlayNotice() {
 
   match arcade.phase {
     :demo => <Notice title="Keep the branches off the floor" detail={@invitation} placing={:below}>
-      <button id="start" class="primary" disabled={not arcade.can_start} on.click={arcade.start()}>
+      <button id="start" class="primary" disabled={not setup.can_start} on.click={setup.start()}>
         <Icon name={icons.play}/>"Start"
       </button>
     </Notice>
     :paused => <Notice title="Paused" placing={:over}>
       <button class="primary" autofocus on.click={arcade.resume()}>"Resume"</button>
-      <button on.click={arcade.quit()}>"Quit"</button>
+      <button on.click={setup.quit()}>"Quit"</button>
     </Notice>
-    :over if arcade.results == :closed => <Notice
+    :over if results_dialog.was_closed => <Notice
       title={if arcade.is_on_floor { "A branch touched the floor" } else { "You hung them all" }}
     >
-      <button on.click={arcade.open_results()}>"Compare"</button>
-      <button class="primary" autofocus disabled={not arcade.can_start} on.click={arcade.start()}>
+      <button on.click={results_dialog.open()}>"Compare"</button>
+      <button class="primary" autofocus disabled={not setup.can_start} on.click={setup.start()}>
         "Play again"
       </button>
     </Notice>

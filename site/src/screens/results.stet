@@ -6,12 +6,14 @@ import ../rules/comparison { Comparison, Result }
 import ../rules/game { Game }
 import ../rules/working
 import ../state/arcade
+import ../state/results_dialog
+import ../state/setup
 
 pub view Results() {
   live game = arcade.round.game
   live compared = Comparison(@game)
 
-  <AlertDialog class="results" aria-label="Results" on.close={arcade.close_results()}>
+  <AlertDialog class="results" aria-label="Results" on.close={results_dialog.close()}>
     // The focus starts here, so that one last press of Space doesn't start another game.
     <h2 tabindex="-1" autofocus>{@compared.verdict()}</h2>
     if @compared.finish is some(:as_shallow | :deeper) {
@@ -35,12 +37,12 @@ pub view Results() {
     </div>
     <Working fallen={@game.fallen()}/>
     <footer class="row">
-      <button class="ghost" on.click={arcade.close_results()}>"Close"</button>
-      <button on.click={arcade.replay()}>"Same numbers again"</button>
-      if arcade.choice == :own {
-        <button class="primary" on.click={arcade.change_numbers()}>"Change numbers"</button>
+      <button class="ghost" on.click={results_dialog.close()}>"Close"</button>
+      <button on.click={setup.replay()}>"Same numbers again"</button>
+      if setup.choice == :own {
+        <button class="primary" on.click={setup.change_numbers()}>"Change numbers"</button>
       } else {
-        <button class="primary" on.click={arcade.start()}>"New numbers"</button>
+        <button class="primary" on.click={setup.start()}>"New numbers"</button>
       }
     </footer>
   </AlertDialog>

@@ -1,26 +1,21 @@
-// The state of the main game, in which fruit comes until it runs out or touches the floor.
-import router
-import ../rules/crops { Crop }
-import ../rules/demo
+// The main game, in which fruit comes until it runs out or touches the floor.
+import ../rules/crops
 import ../rules/game { Game }
 import ../rules/round { Control, Round }
 import ./focus
-import ./own_numbers
 import ./records
+import ./results_dialog
 
+// While there's no game, the board shows the demo in its place.
 pub type Phase = demo | playing | paused | over
-pub type Reveal = unseen | open | closed
-pub type Choice = grown(Crop) | own
 
-pub var choice = Choice.grown(:mixed)
-pub var is_practice = false
-pub var round = demo.round_of(Crop.mixed.numbers(fresh_seed()))
+// The latest game. Before the first, it's an empty one that's never shown.
+pub var round = Round(Game([], crops.floor), false)
 pub var round_number = 0
-var has_started = false
+var has_game = false
 var is_paused = false
-pub var results = Reveal.unseen
 
-pub live phase: Phase = if not @has_started {
+pub live phase: Phase = if not @has_game {
   :demo
 } else if @round.game.ending() is not none {
   :over
@@ -31,29 +26,19 @@ pub live phase: Phase = if not @has_started {
 }
 
 pub live is_on_floor = @round.game.ending() == some(:touched_floor)
-pub live can_undo = @round.can_undo() and @phase != :paused and @results != :open
-pub live can_start = @choice != :own or own_numbers.list is :good(_)
+pub live can_undo = @phase is :playing | :over and @round.can_undo() and not results_dialog.is_open
 
-fn fresh_seed() -> Int { Random.below(1_000_000_000) }
-
-pub fn start() {
-  is_timed = not @is_practice
-  match @choice {
-    :grown(crop) => begin(Round.of_crop(crop, fresh_seed(), is_timed))
-    :own => if own_numbers.list is :good(numbers) {
-      begin(Round(Game(numbers, crops.floor), is_timed))
-    }
-  }
-}
-
-pub fn replay() { begin(@round.replay(not @is_practice)) }
-
-fn begin(take fresh: Round) {
+pub fn begin(take fresh: Round) {
   @round = fresh
   @round_number += 1
-  @results = :unseen
-  @has_started = true
+  @has_game = true
+  results_dialog.reset()
   resume()
+}
+
+pub fn leave() {
+  @has_game = false
+  results_dialog.reset()
 }
 
 pub fn pause() {
@@ -63,45 +48,6 @@ pub fn pause() {
 pub fn resume() {
   @is_paused = false
   focus.to_board()
-}
-
-pub fn quit() {
-  begin_demo()
-  focus_first_screen()
-}
-
-// A link sets up its numbers for practice, and leaves Start to the player.
-pub fn arrive() {
-  if router.query("numbers") is some(linked) {
-    own_numbers.set_text(linked)
-    (@choice, @is_practice) = (:own, true)
-  }
-
-  focus_first_screen()
-}
-
-fn focus_first_screen() {
-  if @can_start { focus.to_start() } else { focus.to_your_numbers() }
-}
-
-pub fn change_numbers() {
-  begin_demo()
-  focus.to_your_numbers()
-}
-
-pub fn choose(chosen: Choice) {
-  @choice = chosen
-  begin_demo()
-}
-
-pub fn set_practice(is_on: Bool) { @is_practice = is_on }
-
-fn begin_demo() {
-  shown = if @choice is :grown(crop) { crop } else { Crop.mixed }
-  @round = demo.round_of(shown.numbers(fresh_seed()))
-  @round_number += 1
-  @has_started = false
-  @results = :unseen
 }
 
 task pause_when_away {
@@ -118,7 +64,7 @@ pub fn apply(control: Control) {
   note_score()
 
   // Undo may have taken back an ending, and the next one gets fresh results.
-  if control == :undo { @results = :unseen }
+  if control == :undo { results_dialog.reset() }
 }
 
 // Returns whether the number was taken.
@@ -129,29 +75,10 @@ pub fn add(number: Int) -> Bool {
 }
 
 pub fn pass_time(seconds: F64) {
-  if @phase == :demo { play_demo(seconds) }
   if @phase != :playing { return }
   @round.pass_time(seconds)
   note_score()
 }
 
-fn play_demo(seconds: F64) {
-  if Window.matches_media("(prefers-reduced-motion: reduce)") { return }
-  demo.play(edit @round, seconds)
-  if @round.game.ending() is not none { begin_demo() }
-}
-
 // A best score is saved as it's reached, so it isn't lost if the game is left unfinished.
 fn note_score() { records.note_score(@round) }
-
-// The player gets a moment to see how the game ended.
-task reveal_results {
-  run while @phase == :over
-
-  await sleep(1.5s)
-  @results = :open
-}
-
-pub fn open_results() { @results = :open }
-
-pub fn close_results() { @results = :closed }

@@ -2,6 +2,7 @@
 // place.
 import ../rules/round { Control }
 import ./arcade
+import ./demo
 import ./solving
 
 pub table Mode | title: Str {
@@ -25,6 +26,7 @@ pub fn apply(control: Control) {
 
 pub fn pass_time(seconds: F64) {
   match @current {
+    :play if arcade.phase == :demo => demo.pass_time(seconds)
     :play => arcade.pass_time(seconds)
     :puzzles => solving.pass_time(seconds)
   }

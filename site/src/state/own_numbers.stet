@@ -1,7 +1,7 @@
-// The box that a student's own numbers are typed in, and links to them.
-import browser
+// The box that a student's own numbers are typed in, and its Copy link button.
 import ../rules/exercise { Exercise }
 import ./copier { Copier }
+import ./links
 
 pub var text = ""
 pub live list = Exercise(@text)
@@ -19,7 +19,6 @@ pub action copy_link() {
   restart if running
 
   :good(numbers) = @list else return
-  query = numbers.map(number => "{number}").join(",")
-  answer = await Copier.write("{window.origin}{window.location.pathname}?numbers={query}")
+  answer = await Copier.write(links.address_of(numbers))
   @copy_notice = if answer is :copied { "Link copied." } else { "The link couldn't be copied." }
 }
