@@ -70,11 +70,16 @@ pub fn Grid.y(self, level: Int) -> F64 {
   @top + (@ground - @radius() - @top) * F64(level - 1) / F64(@floor - 1)
 }
 
+// No fruit hangs in this many pixels at the top of a stage, so the end card is laid over them.
+pub const headroom = 56.0
+
 const least_ground_height = 44.0
 const row_height = 15.0
 
 // The grid for a stage of this size, with room on the ground for its numbers.
 pub fn stage_grid(width: F64, height: F64, floor: Int, columns: Int, digits: Digits) -> Grid {
+  // This has to keep the top fruit out of the headroom, with its leaf, which reaches a radius and a
+  // half above its middle. The fruit grows with the height, but less quickly than this does.
   top = 44.0 + height * 0.13
   grid = Grid { width, top, ground: height - least_ground_height, floor, columns, digits }
 

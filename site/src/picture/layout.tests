@@ -58,11 +58,10 @@ fn expect_clear_numbers(height: F64, count: Int, largest: Int) {
   }
 }
 
-// The card that ends a game is laid over that much of the picture.
-test "no fruit hangs in the top 56 pixels of any stage, even with its leaf" {
+test "no fruit hangs in the headroom of any stage, even with its leaf" {
   floor = each(4..=7)
   for height in 150..2000 by 10 {
     grid = stage_grid(1400.0, F64(height), floor, 2, :two)
-    expect grid.y(1) - 1.5 * grid.radius() > 56.0
+    expect grid.y(1) - 1.5 * grid.radius() > headroom
   }
 }

@@ -16,8 +16,9 @@ dd { margin: 0; font-size: 1.35rem; font-weight: 700; font-variant-numeric: tabu
 .waiting svg { display: block; width: 32px }
 .hint { margin: 0; padding: 0 18px 8px; color: #ffe9bd; line-height: 1.35 }
 
-.window { position: relative; display: grid; flex: 1; grid-template: 1fr / minmax(0, 1fr) }
-.picture { position: relative }
+/* The rows above and below the picture have no height until a card is in them. */
+.window { position: relative; display: grid; flex: 1; grid-template: "above" auto "picture" 1fr "below" auto / minmax(0, 1fr) }
+.picture { position: relative; grid-area: picture }
 .window.active { cursor: pointer; touch-action: manipulation; -webkit-tap-highlight-color: transparent }
 .window.active.timed { touch-action: none }
 
@@ -29,31 +30,6 @@ dd { margin: 0; font-size: 1.35rem; font-weight: 700; font-variant-numeric: tabu
 #advice.trap { color: var(--alarm) }
 #advice.leaning, #advice.rescue { color: var(--gold); font-weight: 700 }
 #advice.elbow { color: var(--ice); font-weight: 700 }
-
-.notice {
-  position: absolute;
-  inset: auto 12px 56px;
-  display: flex;
-  flex-wrap: wrap;
-  align-items: center;
-  justify-content: center;
-  gap: 10px 20px;
-  width: fit-content;
-  margin: auto;
-  padding: 12px 20px;
-  border: 1px solid #fff2;
-  border-radius: 18px;
-  background: #0b1a18e6;
-  box-shadow: 0 10px 30px #0006;
-}
-
-/* No fruit hangs in the picture's top 56 pixels. A card that needs more pushes the picture down. */
-.window:has(.above) { grid-template-rows: auto 1fr }
-.window:has(.above) .picture { grid-row: 2 }
-.notice.above { position: static; z-index: 1; grid-row: 1; max-width: calc(100% - 8px); margin: 4px auto -56px; padding: 6px 8px 6px 16px }
-.notice.below { position: static; flex-wrap: nowrap; max-width: calc(100% - 16px); margin-top: 8px; box-shadow: none }
-.notice p { margin: 0; font-size: 0.9rem; text-align: center }
-.notice h2 { margin: 0; font-size: 1.25rem; text-align: center }
 
 /* Where the board is too narrow for the caption and four buttons, the caption goes above them. */
 @media (width < 830px), (960px <= width < 1150px) {
@@ -70,14 +46,6 @@ dd { margin: 0; font-size: 1.35rem; font-weight: 700; font-variant-numeric: tabu
   dd { font-size: 1.1rem }
   .waiting svg { width: min(26px, 6 * var(--unit)) }
   .hint { padding-inline: 12px; font-size: 0.9rem }
-  .notice.above { gap: 4px 8px; padding-left: 12px }
-  .notice.above > :first-child { flex: 1 }
-  .notice.above .row { gap: 6px }
-  .notice.above :global(button) { padding-inline: 8px }
-  .notice.above h2 { font-size: 1rem; line-height: 1.15; text-align: left }
-  .notice.below { gap: 10px; padding: 8px 12px }
-  .notice.below h2 { font-size: 1rem; text-align: left }
-  .notice.below p { font-size: 0.8rem; line-height: 1.3; text-align: left }
   .controls { flex-wrap: wrap; column-gap: 6px; padding: 8px 12px 12px }
   .controls button:not(.icon) { flex: 1; padding-inline: 0 }
   .caption { flex-basis: 100%; font-size: min(1rem, 4 * var(--unit)) }
@@ -85,7 +53,7 @@ dd { margin: 0; font-size: 1.35rem; font-weight: 700; font-variant-numeric: tabu
 
 /* On a short phone, the Start card makes the board taller, or it would squash the demo. */
 @media (width < 700px) and (height >= 460px) {
-  .board:has(.below) { min-height: 560px }
+  .board:has(:global(.start-card)) { min-height: 560px }
 }
 
 /* Held sideways, the picture needs all of the height, so the rest goes beside it. */
@@ -103,12 +71,4 @@ dd { margin: 0; font-size: 1.35rem; font-weight: 700; font-variant-numeric: tabu
   .hint { grid-area: hint }
   .controls { grid-area: controls }
   .controls .wide-only { display: none }
-
-  /* The picture has no room for a game's cards, so they go where a puzzle has its hint. */
-  .notice.below, .board:not(:has(.hint)) .notice.above {
-    position: absolute;
-    inset: 56px auto auto calc(100% + 8px);
-    width: 288px;
-    max-width: none;
-  }
 }

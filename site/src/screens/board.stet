@@ -6,7 +6,6 @@ import ../picture/layout { Point }
 import ../picture/stage { Stage }
 import ../rules/round { Round }
 import ../state/double_press
-import ../state/focus
 import ../state/mode
 import ./captions { caption }
 
@@ -110,19 +109,5 @@ view Waiting(numbers: List<Int>, all_numbers: [Int]) {
         </svg>
       </dd>
     }
-  </div>
-}
-
-// A card that's above the tree or below the stage hides no fruit, as one that's over it may.
-pub type Placing = above | over | below
-
-pub view Notice(title: Str, detail: Str? = none, placing: Placing = :above, children: view()) {
-  // A game can end while the board is scrolled away, and the focus would bring back only the card.
-  <div class="notice {placing.name}" on.mount={if placing == :above { focus.show_board() }}>
-    <div>
-      <h2>{title}</h2>
-      if detail is some(text) { <p class="muted">{text}</p> }
-    </div>
-    <div class="row">children()</div>
   </div>
 }

@@ -6,7 +6,8 @@ import ../state/own_numbers
 import ../state/results_dialog
 import ../state/setup
 import ../state/sound { Soundtrack }
-import ./board { Board, Figure, Notice }
+import ./board { Board, Figure }
+import ./notice { Notice }
 import ./panel { Legend, NextNumber, Rival, Setup }
 
 pub view Play() {
@@ -76,16 +77,17 @@ view PlayNotice() {
   }
 
   match arcade.phase {
-    :demo => <Notice title="Keep the branches off the floor" detail={@invitation} placing={:below}>
+    :demo => <Notice kind={:start} title="Keep the branches off the floor" detail={@invitation}>
       <button id="start" class="primary" disabled={not setup.can_start} on.click={setup.start()}>
         <Icon name={icons.play}/>"Start"
       </button>
     </Notice>
-    :paused => <Notice title="Paused" placing={:over}>
+    :paused => <Notice kind={:pause} title="Paused">
       <button class="primary" autofocus on.click={arcade.resume()}>"Resume"</button>
       <button on.click={setup.quit()}>"Quit"</button>
     </Notice>
     :over if results_dialog.was_closed => <Notice
+      kind={:end}
       title={if arcade.is_on_floor { "A branch touched the floor" } else { "You hung them all" }}
     >
       <button on.click={results_dialog.open()}>"Compare"</button>

@@ -4,7 +4,8 @@ import ../rules/puzzles
 import ../state/records
 import ../state/solving
 import ../state/sound { Soundtrack }
-import ./board { Board, Figure, Notice }
+import ./board { Board, Figure }
+import ./notice { Notice }
 
 pub view Puzzles() {
   <Board
@@ -42,10 +43,11 @@ view Outcome() {
 
   match @game.ending() {
     none => {}
-    some(:touched_floor) => <Notice title="A branch touched the floor">
+    some(:touched_floor) => <Notice kind={:end} title="A branch touched the floor">
       <button class="primary" autofocus on.click={solving.try_again()}>"Try again"</button>
     </Notice>
     some(:basket_empty) => <Notice
+      kind={:end}
       title={if @over_par == 0 { "Solved in par! ★" } else { "Solved, {@over_par} over par" }}
     >
       <button class="primary" autofocus on.click={solving.open(@next)}>
