@@ -1,10 +1,27 @@
 // The page from end to end. Each of its rules has its own tests, in a file named for the subject.
 import test_tabs { css, wait }
-import ./helpers/playing { finish, make_moves }
+import ./helpers/playing { finish, make_moves, wait_for_results }
 import ./helpers/reading { drawn_levels, falling, hanging, numbers_in, text_of, waiting }
 import ./helpers/starting { opened, started }
 
 with test_tabs
+
+test "the first game in README.md goes as it says" {
+  set_time_limit(120s)
+  tab = opened("/?numbers=10,20,30")
+  tab.click("Start")
+  wait(2s)
+  expect hanging(tab) == [10] and text_of(tab, "#event") == "20 is more than 10, so it goes right."
+  tab.press("down")
+  wait(2s)
+  expect text_of(tab, "#event") == "30 is more than 10, so it goes right."
+  make_moves(tab, "R")
+  expect drawn_levels(tab) == [2, 1]
+  tab.press("down")
+  wait_for_results()
+  expect text_of(tab, ".results h2") == "You grew the very same tree!"
+  expect text_of(tab, ".results li") == "30 unbalanced 10: rotated 10 left."
+}
 
 test "left alone, the promised numbers fall and hang in order until one touches the floor" {
   set_time_limit(120s)
